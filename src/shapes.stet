@@ -1,0 +1,48 @@
+// The starting shapes, and the exact answer: the same shape, further round the ring.
+import math { tau }
+
+pub type Cells = Size where it >= 8, "has to be at least 8"
+
+// Every shape is 1 high, and starts with its peak in the middle cell.
+pub table Shape | description: Str {
+  square        | "a flat top between two cliffs"
+  bell          | "a smooth bump"
+  triangle      | "straight sides, with three corners"
+  sine          | "one wave as long as the ring, the easiest shape to move"
+  spike         | "a single cell, which holds every wavelength equally"
+  packet        | "a burst of short waves"
+}
+
+// Beyond this many cells, a float can't tell one cell from the next.
+pub const max_distance = 9e15
+
+// Returns the height at `gap` cells from the peak, on either side. A cliff slopes across one cell,
+// so that a cliff inside a cell fills a part of it, and rounding in the distance can't flip a cell.
+fn Shape.height(self, cells: Cells, gap: F64) -> F64 {
+  ring = F64(cells)
+  match self {
+    :square => (F64(cells / 8 + 1) - gap).clamp(0.0, 1.0)
+    :bell => bump(gap / (ring / 12.0))
+    :triangle => max(1.0 - gap / (ring / 4.0), 0.0)
+    :sine => (1.0 + (tau * gap / ring).cos()) / 2.0
+    :spike => max(1.0 - gap, 0.0)
+    :packet => bump(gap / (ring / 8.0)) * (tau * gap / max(ring / 8.0, 4.0)).cos()
+  }
+}
+
+fn bump(x: F64) -> F64 { (-x * x).exp() }
+
+// Returns each cell's value once the shape has moved `distance` cells to the right.
+pub fn Shape.shifted(self, cells: Cells, distance: F64) -> List<F64> {
+  require 0.0 <= distance <= max_distance
+
+  // Whole cells are counted in integers, so a whole distance gives the starting values bit for bit.
+  whole = distance.to_int() else panic("a distance fits in an Int")
+  fraction = distance - F64(whole)
+  List.filled_by(cells, cell => {
+    gap = (F64((cell - whole).floor_mod(cells) - cells / 2) - fraction).abs()
+    @height(cells, min(gap, F64(cells) - gap))
+  })
+}
+
+pub fn Shape.start(self, cells: Cells) -> List<F64> { @shifted(cells, 0.0) }

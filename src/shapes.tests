@@ -1,0 +1,26 @@
+type SmallRing = Int where 8 <= it <= 200
+
+expect Shape.square.start(8) == [0.0, 0.0, 0.0, 1.0, 1.0, 1.0, 0.0, 0.0]
+expect Shape.triangle.start(8) == [0.0, 0.0, 0.0, 0.5, 1.0, 0.5, 0.0, 0.0]
+expect Shape.spike.start(9) == [0.0, 0.0, 0.0, 0.0, 1.0, 0.0, 0.0, 0.0, 0.0]
+
+test "a cliff inside a cell fills a part of it, even where the ring joins" {
+  expect Shape.square.shifted(8, 2.25) == [0.25, 0.0, 0.0, 0.0, 0.0, 0.75, 1.0, 1.0]
+}
+
+test "every shape is 1 high, with its peak in the middle" (shape: Shape, cells: SmallRing) {
+  start = shape.start(cells)
+  expect start[cells / 2] == 1.0
+  expect start.all(value => value.abs() <= 1.0)
+}
+
+test "a whole distance only rotates the values" (shape: Shape, cells: SmallRing, distance: u32) {
+  start = shape.start(cells)
+  moved = shape.shifted(cells, F64(distance))
+  for cell, value in start { expect moved[(cell + distance) % cells] == value }
+}
+
+test "a distance that's rounded down gives nearly the same shape" (shape: Shape, cells: SmallRing) {
+  whole = shape.shifted(cells, 63.0)
+  for cell, value in shape.shifted(cells, 63.0 - 1e-13) { expect value.is_near(whole[cell], 1e-12) }
+}
