@@ -1,0 +1,36 @@
+// The update schemes. The wave moves one cell in a unit of time, so a time step is also the number
+// of cells that it moves in each step: the Courant number, c.
+import ./ring { Weights }
+
+// `stable_up_to` is the largest time step at which no wavelength grows, if there's any.
+pub table Classic | title: Str       | stable_up_to: F64? {
+  upwind          | "upwind"         | 1.0
+  lax_friedrichs  | "lax-friedrichs" | 1.0
+  lax_wendroff    | "lax-wendroff"   | 1.0
+  beam_warming    | "beam-warming"   | 2.0
+  fromm           | "fromm"          | 1.0
+  centered        | "centered"       | none
+  downwind        | "downwind"       | none
+}
+
+pub fn Classic.weights(self, c: F64) -> Weights {
+  match self {
+    :upwind => [c, 1.0 - c, 0.0]
+    :lax_friedrichs => [(1.0 + c) / 2.0, 0.0, (1.0 - c) / 2.0]
+    :lax_wendroff => [c * (c + 1.0) / 2.0, 1.0 - c * c, c * (c - 1.0) / 2.0]
+    :beam_warming => [c * (c - 1.0) / 2.0, c * (2.0 - c), (c - 1.0) * (c - 2.0) / 2.0, 0.0, 0.0]
+    :fromm => {
+      outer = c * (c - 1.0) / 4.0
+      [outer, c * (5.0 - c) / 4.0, (1.0 - c) * (4.0 + c) / 4.0, outer, 0.0]
+    }
+    :centered => [c / 2.0, 1.0, -c / 2.0]
+    :downwind => [0.0, 1.0 + c, -c]
+  }
+}
+
+// A scheme that's ready to run at one time step. `classic` is none if it's a student's own.
+pub data Scheme { name: Text, weights: Weights, classic: Classic? = none }
+
+pub fn Classic.scheme(self, time_step: F64) -> Scheme {
+  Scheme { name: @title, weights: @weights(time_step), classic: self }
+}

@@ -1,0 +1,34 @@
+type Hundredths = Int where 1 <= it <= 300
+
+// Returns what one step leaves at x = 0, if the cells hold x to the given power.
+fn stepped_power(weights: [F64], power: Int) -> F64 {
+  var sum = 0.0
+  for tap, weight in weights { sum += weight * F64(tap - weights.size / 2).powi(power) }
+  sum
+}
+
+table order(classic: Classic) -> Int {
+  :upwind or :lax_friedrichs or :centered or :downwind => 1
+  :lax_wendroff or :beam_warming or :fromm             => 2
+}
+
+test "a scheme moves polynomials exactly, up to its order" (classic: Classic, step: Hundredths) {
+  c = F64(step) / 100.0
+  for power in 0..=order(classic) {
+    expect stepped_power(classic.weights(c), power).is_near((-c).powi(power), 1e-12)
+  }
+}
+
+test "Fromm's scheme is the mean of Lax-Wendroff and Beam-Warming" (step: Hundredths) {
+  c = F64(step) / 100.0
+  wendroff = Classic.lax_wendroff.weights(c)
+  warming = Classic.beam_warming.weights(c)
+  for tap, weight in Classic.fromm.weights(c) {
+    expect weight.is_near((warming[tap] + (wendroff.get(tap - 1) else 0.0)) / 2.0, 1e-12)
+  }
+}
+
+expect Classic.upwind.weights(0.25) == [0.25, 0.75, 0.0]
+expect Classic.lax_friedrichs.weights(0.5) == [0.75, 0.0, 0.25]
+expect Classic.centered.weights(0.5) == [0.25, 1.0, -0.25]
+expect Classic.downwind.weights(0.5) == [0.0, 1.5, -0.5]
