@@ -1,18 +1,75 @@
 // The wavelab command: reads the options, and prints the report.
 import cli
+import io
+import system
+import ./diagnosis
+import ./experiment { Setup, TimeStep }
+import ./report
+import ./schemes { Classic, Scheme }
 import ./shapes { Cells, Shape }
+
+type Laps = F64 where it > 0.0 and it.is_finite(), "has to be a number above 0"
 
 // Moves a shape round a ring with several numerical schemes, and shows which
 // ones smear it, add ripples, lag behind or blow up.
 data Options {
-  shape: Shape = :square,  // the starting shape
-  cells: Cells = 64,       // how many cells the ring has
+  schemes: List<Text>,        // a classic scheme's name
+  shape: Shape = :square,     // the starting shape
+  cells: Cells = 64,          // how many cells the ring has
+  time_step: TimeStep = 0.8,  // how many cells the wave moves in a step
+  steps: Size?,               // how many steps to take
+  laps: Laps?,                // or how many times to go round (default: 1)
+} where steps is none or laps is none, "give --steps or --laps, but not both"
+
+Options is cli.Cli {
+  schemes as "SCHEME", shape as "--shape", time_step as "-c --time-step C"
 }
 
-Options is cli.Cli { shape as "--shape" }
+// One that smears, one that smears more, one that lags, one that leads and one that blows up.
+const default_schemes: List<Classic> = [
+  :upwind,
+  :lax_friedrichs,
+  :lax_wendroff,
+  :beam_warming,
+  :centered,
+]
+
+type Refusal { message: Text }
+
+fn Options.setup(self) -> Setup {
+  counted = @steps else experiment.steps_for_laps(@laps else 1.0, @cells, @time_step)
+  steps = counted else fail Refusal { message: "that would take too many steps to count" }
+  if not experiment.is_within_reach(@time_step, steps) {
+    fail Refusal { message: "the wave would travel too far to say which cell it's in" }
+  }
+
+  Setup { shape: @shape, cells: @cells, time_step: @time_step, steps }
+}
+
+fn Options.entrants(self) -> List<Scheme> {
+  if @schemes.is_empty() {
+    return default_schemes.map(classic => classic.scheme(@time_step))
+  }
+
+  @schemes.map(name => {
+    classic = Classic.all.first_where(known => known.title == name)
+      else fail Refusal { message: "there's no scheme called \"{name}\"" }
+    classic.scheme(@time_step)
+  })
+}
+
+fn Options.report(self) -> Text {
+  setup = @setup()
+  diagnoses = diagnosis.compare(setup, @entrants())
+  [report.introduction(setup), report.ranking(diagnoses)].join("\n")
+}
 
 fn main() -> u8 {
   options = cli.read<Options>("wavelab") catch e { return cli.report(e) }
-  Console.print("{options.shape.start(options.cells)}")
+  text = options.report() catch refusal {
+    return io.report(2, "wavelab: {system.unquoted_line(refusal.message)}")
+  }
+
+  io.with_stdout(add => add(text)) catch e { return io.report(1, "wavelab: output was lost: {e}") }
   0
 }

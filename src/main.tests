@@ -3,8 +3,33 @@ import server/scenarios { CommandResult, run_command }
 
 fn with_tool(scene: fn()) { scenarios.run(main, autostart: false, scene) }
 
-test "prints the starting shape" with scenarios {
+fn refused(message: Str) -> CommandResult {
+  CommandResult { exit_code: 2, stderr: "wavelab: {message}\n" }
+}
+
+test "upwind at one cell per step is exact, and a blow-up goes unranked" with scenarios {
+  expected = """
+    A square on a ring of 64 cells moves 1 cell to the right in each step. In 37
+    steps it should travel 37 cells, or 0.58 laps.
+
+    rank  scheme    error  verdict
+       1  upwind       0%  exact
+       -  downwind      -  BLEW UP, stopped at step 4
+
+    """
   with_tool(() => {
-    expect run_command("--cells 8") == CommandResult { stdout: "[0, 0, 0, 1, 1, 1, 0, 0]\n" }
+    expect run_command("downwind upwind -c 1 --steps 37") == CommandResult { stdout: expected }
+  })
+}
+
+test "a run that makes no sense is refused" with scenarios {
+  with_tool(() => {
+    expect run_command("sideways") == refused("there's no scheme called \"sideways\"")
+    expect run_command("-c 1e-300") == refused("that would take too many steps to count")
+    expect run_command("-c 1e300")
+      == refused("the wave would travel too far to say which cell it's in")
+    for arguments in ["-c 0", "-c -1", "-c nan", "--laps 0", "--steps -1", "--laps 1 --steps 1"] {
+      expect run_command(arguments).exit_code == 2
+    }
   })
 }
