@@ -23,3 +23,8 @@ test "equal errors share a place" {
 test "a run that blew up doesn't win even when it's alone" {
   expect ranks(one_lap(:square, 1.5), [:upwind]) == [none]
 }
+
+test "an unstable scheme has no rank, even while its error is the least" {
+  setup = Setup { shape: :sine, cells: 64, time_step: 1.01, steps: 5 }
+  expect ranks(setup, [:lax_wendroff, :beam_warming]) == [none, 1]
+}

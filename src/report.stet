@@ -30,6 +30,7 @@ pub fn ranking(diagnoses: [Diagnosis]) -> Text {
 fn verdict(diagnosis: Diagnosis) -> Text {
   match diagnosis.outcome {
     :blew_up => "BLEW UP, stopped at step {diagnosis.run.steps_taken.with_commas()}"
+    :finished(_) if diagnosis.growth is not none => "UNSTABLE, but hasn't blown up yet"
     :finished(findings) => if findings.is_exact { "exact" } else { "finished" }
   }
 }

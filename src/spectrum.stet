@@ -1,0 +1,65 @@
+// What a scheme does to each wavelength: von Neumann's analysis.
+//
+// Any values on the ring are a sum of waves that fit it a whole number of times, from 0 (a constant
+// level) to half of the cells (a zigzag). A step multiplies each wave by a complex number.
+import math { tau }
+import ./ring { Weights }
+
+// One step multiplies a wave's height by `gain`, and adds `phase` radians to its phase.
+pub data Response { gain: F64, phase: F64 }
+
+// Returns the response of the wave that fits `waves` times round the ring.
+pub fn response(weights: Weights, cells: Size, waves: Size) -> Response {
+  angle = tau * F64(waves) / F64(cells)
+  (cos, sin) = (angle.cos(), angle.sin())
+
+  // Horner's rule. Dividing by the largest weight keeps huge ones from overflowing into a NaN.
+  var scale = 1.0, real = 0.0, imaginary = 0.0
+  for weight in weights { scale = max(scale, weight.abs()) }
+  for weight in reverse weights {
+    (real, imaginary) =
+      (real * cos - imaginary * sin + weight / scale, real * sin + imaginary * cos)
+  }
+
+  Response {
+    gain: scale * real.hypot(imaginary),
+    phase: imaginary.atan2(real) - angle * F64(ring.reach(weights)),
+  }
+}
+
+// Returns a wave's speed as a share of the true one. Returns none if it can't be told: for a
+// constant level, for a zigzag, which has no direction, and for a wave that one step wipes out.
+pub fn speed(weights: Weights, cells: Size, waves: Size, time_step: F64) -> F64? {
+  Response { gain, phase } = response(weights, cells, waves)
+  if waves == 0 or 2 * waves == cells or gain < 1e-9 { return none }
+  true_turn = time_step * tau * F64(waves) / F64(cells)
+
+  // A phase is only known up to whole turns, so this takes the one that's nearest to the truth.
+  behind = phase + true_turn
+  1.0 - (behind - tau * (behind / tau).round()) / true_turn
+}
+
+// An unbroken range of growing waves, as numbers of waves round the ring. It includes both ends.
+pub data Band { fewest: Size, most: Size }
+
+// `fastest` is the number of waves that has the greatest gain, which is `gain`.
+pub data Growth { bands: List<Band>, fastest: Size, gain: F64 }
+
+// Returns the waves that grow, or none if the scheme is stable on this ring.
+pub fn growth(weights: Weights, cells: Size) -> Growth? {
+  // Rounding alone can lift a gain of exactly 1 by a little for each weight.
+  threshold = 1.0 + 1e-14 * F64(weights.size)
+  var found = Growth { bands: [], fastest: 0, gain: threshold }
+  for waves in 0..=cells / 2 {
+    gain = response(weights, cells, waves).gain
+    if gain <= threshold { continue }
+    if gain > found.gain { (found.fastest, found.gain) = (waves, gain) }
+    if edit found.bands.last() is some(band) and band.most + 1 == waves {
+      band.most = waves
+    } else {
+      found.bands.push(Band { fewest: waves, most: waves })
+    }
+  }
+
+  if found.bands.is_empty() { none } else { found }
+}

@@ -1,0 +1,74 @@
+import random
+import ./ring { Ring }
+import ./schemes { Classic }
+
+type SmallRing = Int where 8 <= it <= 40
+type SmallReach = Int where 0 <= it <= 3
+type Hundredths = Int where 1 <= it <= 300
+
+// Takes a real step with one wave, and returns by how much its height changed. A sine and a cosine
+// go side by side, so that the height can be read at any cell.
+fn measured_gain(weights: Weights, cells: Size, waves: Size) -> F64 {
+  angles = List.filled_by(cells, cell => tau * F64(waves * cell) / F64(cells))
+  var cosine = Ring.new(angles.map(angle => angle.cos()), weights)
+  var sine = Ring.new(angles.map(angle => angle.sin()), weights)
+  _ = cosine.step()
+  _ = sine.step()
+  cosine.values()[3].hypot(sine.values()[3])
+}
+
+test "the waves that are said to grow are those that do" (
+  cells: SmallRing,
+  sides: SmallReach,
+  seed: u32,
+) {
+  var rng = random.new(seed)
+  weights = List.filled_by(2 * sides + 1, _ => (3.0 * rng.float() - 1.5) / F64(sides + 1))
+  found = growth(weights, cells)
+  for waves in 0..=cells / 2 {
+    gain = measured_gain(weights, cells, waves)
+    expect response(weights, cells, waves).gain.is_near(gain, 1e-12)
+    is_named = found is some(some_growth)
+      and some_growth.bands.any(band => band.fewest <= waves <= band.most)
+    expect is_named == (gain > 1.0)
+    if found is some(worst) {
+      expect gain <= measured_gain(weights, cells, worst.fastest) + 1e-12
+    }
+  }
+}
+
+test "the classic schemes are stable up to their textbook limits" (
+  classic: Classic,
+  n: Hundredths,
+) {
+  for c in [F64(n) / 100.0, 1.0, 1.000001, 2.0, 2.000001] {
+    expect (growth(classic.weights(c), 64) is none) == (c <= (classic.stable_up_to else 0.0))
+  }
+}
+
+test "centered differences grow fastest at four cells, but spare the level and the zigzag" {
+  found = growth(Classic.centered.weights(0.75), 64) else panic("it's unstable")
+  expect found.bands == [Band { fewest: 1, most: 31 }]
+  expect found.fastest == 16
+  expect found.gain.is_near(1.25, 1e-12)
+}
+
+test "separate bands are kept apart" {
+  expect growth([0.6, 0.0, 0.6], 64)?.bands
+    == [Band { fewest: 0, most: 5 }, Band { fewest: 27, most: 32 }]
+}
+
+test "a wide shift is stable, and huge weights aren't" {
+  expect growth(List.filled_by(1001, tap => if tap == 1000 { 1.0 } else { 0.0 }), 1001) is none
+  expect growth([1e308, 1e308, 1e308, 1e308, 1e308], 8)?.gain == F64.infinity()
+}
+
+test "speeds match the textbook's" {
+  // At four cells, Lax-Wendroff multiplies a wave by 1 - c^2 - ic.
+  expected = (0.5).atan2(0.75) / (0.5 * tau / 4.0)
+  expect speed(Classic.lax_wendroff.weights(0.5), 64, 16, 0.5) is some(x)
+    and x.is_near(expected, 1e-12)
+  expect speed(Classic.upwind.weights(0.5), 64, each(1..32), 0.5) is some(y)
+    and y.is_near(1.0, 1e-9)
+  expect speed(Classic.upwind.weights(0.8), 64, each(0, 32), 0.8) is none
+}
