@@ -19,6 +19,7 @@ data Options {
   time_step: TimeStep = 0.8,  // how many cells the wave moves in a step
   steps: Size?,               // how many steps to take
   laps: Laps?,                // or how many times to go round (default: 1)
+  brief: Bool,                // print only the ranking
 } where steps is none or laps is none, "give --steps or --laps, but not both"
 
 Options is cli.Cli {
@@ -61,7 +62,10 @@ fn Options.entrants(self) -> List<Scheme> {
 fn Options.report(self) -> Text {
   setup = @setup()
   diagnoses = diagnosis.compare(setup, @entrants())
-  [report.introduction(setup), report.ranking(diagnoses)].join("\n")
+  var parts: List<Text> = [report.introduction(setup)]
+  if not @brief { parts.append(diagnoses.map(entry => report.details(entry))) }
+  parts.push(report.ranking(diagnoses))
+  parts.join("\n")
 }
 
 fn main() -> u8 {

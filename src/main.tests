@@ -18,7 +18,8 @@ test "upwind at one cell per step is exact, and a blow-up goes unranked" with sc
 
     """
   with_tool(() => {
-    expect run_command("downwind upwind -c 1 --steps 37") == CommandResult { stdout: expected }
+    expect run_command("downwind upwind -c 1 --steps 37 --brief")
+      == CommandResult { stdout: expected }
   })
 }
 

@@ -2,7 +2,8 @@
 import unicode
 import ./diagnosis { Diagnosis }
 import ./experiment { Setup }
-import ./wording { amount_of, paragraph, percent }
+import ./plot
+import ./wording { amount_of, number, paragraph, percent }
 
 pub fn introduction(setup: Setup) -> Text {
   distance = setup.distance(setup.steps)
@@ -13,6 +14,17 @@ pub fn introduction(setup: Setup) -> Text {
       + "in each step. In {setup.steps.with_noun("step")} it should travel "
       + "{amount_of(distance, "cell")}, or {amount_of(distance / F64(setup.cells), "lap")}.",
   )
+}
+
+// Shows what became of one scheme.
+pub fn details(diagnosis: Diagnosis) -> Text {
+  Diagnosis { scheme, run, exact, .. } = diagnosis
+  [
+    "== {scheme.name}: {verdict(diagnosis)} ==\n",
+    paragraph("Weights, left to right: ", scheme.weights.map(weight => number(weight)).join(", ")),
+    "\nAfter {run.steps_taken.with_noun("step")} (* the scheme, . the exact shape):\n",
+    plot.draw(run.values, exact),
+  ].join("")
 }
 
 // Lists the ranked schemes from the best, and then the others in the order that they were given.
