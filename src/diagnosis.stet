@@ -1,25 +1,93 @@
 // Judges each run, and ranks those that can be trusted.
 import ./experiment { Run, Setup }
-import ./measures
+import ./measures { highest, lowest }
 import ./schemes { Scheme }
 import ./spectrum { Growth }
+
+// What it takes to be blamed for a fault: losing this share of the wave's energy, or growing a
+// crest this deep.
+const smearing_loss = 0.05
+const ripple_depth = 0.01
+
+// A run with no fault is called accurate if its error is below this.
+const accurate_error = 0.05
 
 // A run that blew up isn't measured, so it has no error to be ranked by.
 pub type Outcome = blew_up | finished(Findings)
 
-pub data Findings { is_exact: Bool, error: F64 }
+pub data Findings {
+  is_exact: Bool,
+  error: F64,
+  energy_kept: F64,  // as a share of the exact shape's
+  false_crests: Int,
+  overshoots: Bool,  // A single false dip makes no crest, but is a ripple too.
+}
+
+pub fn Findings.smears(self) -> Bool { @energy_kept <= 1.0 - smearing_loss }
+pub fn Findings.ripples(self) -> Bool { @false_crests > 0 or @overshoots }
+
+pub type Verdict =
+  | blew_up
+  | unstable
+  | exact
+  | accurate
+  | faulty(List<Fault>)
+  | distorted  // The error is large, but it's none of the faults.
+
+pub type Fault = smears | ripples
+
+fn Findings.faults(self) -> List<Fault> {
+  Fault.all.filter(fault => match fault {
+    :smears => @smears()
+    :ripples => @ripples()
+  })
+}
 
 // `exact` is the true shape at the step where the run ended. `growth` is none if it's stable.
 pub data Diagnosis { scheme: Scheme, run: Run, exact: List<F64>, growth: Growth?, outcome: Outcome }
 
 pub fn diagnose(setup: Setup, scheme: Scheme, take run: Run) -> Diagnosis {
   exact = setup.exact(run.steps_taken)
-  outcome: Outcome = if run.blew_up { :blew_up } else { :finished(examine(run, exact)) }
-  Diagnosis { scheme, run, exact, growth: spectrum.growth(scheme.weights, setup.cells), outcome }
+  growth = spectrum.growth(scheme.weights, setup.cells)
+  outcome: Outcome = if run.blew_up {
+    :blew_up
+  } else {
+    :finished(examine(setup, run, exact, is_stable: growth is none))
+  }
+
+  Diagnosis { scheme, run, exact, growth, outcome }
 }
 
-fn examine(run: Run, exact: [F64]) -> Findings {
-  Findings { is_exact: run.values == exact, error: measures.relative_error(run.values, exact) }
+fn examine(setup: Setup, run: Run, exact: [F64], is_stable: Bool) -> Findings {
+  // True crests are counted more generously, so that one on the borderline is never called false.
+  true_crests = max(
+    measures.count_crests(setup.shape.start(setup.cells), ripple_depth / 2.0),
+    measures.count_crests(exact, ripple_depth / 2.0),
+  )
+  overshoot = max(highest(run.values) - 1.0, setup.shape.floor() - lowest(run.values))
+
+  Findings {
+    is_exact: run.values == exact,
+    error: measures.relative_error(run.values, exact),
+    energy_kept: measures.energy(run.values) / measures.energy(exact),
+    false_crests: max(measures.count_crests(run.values, ripple_depth) - true_crests, 0),
+    // An unstable scheme can leave the shape's range just by growing, with no ripple.
+    overshoots: is_stable and overshoot >= ripple_depth,
+  }
+}
+
+pub fn Diagnosis.verdict(self) -> Verdict {
+  :finished(findings) = @outcome else return :blew_up
+  if @growth is not none { return :unstable }
+  faults = findings.faults()
+  if not faults.is_empty() { return :faulty(faults) }
+  if findings.is_exact {
+    :exact
+  } else if findings.error < accurate_error {
+    :accurate
+  } else {
+    :distorted
+  }
 }
 
 // Returns the error that a scheme is ranked by, or none if it may not be ranked. An unstable

@@ -28,3 +28,40 @@ test "an unstable scheme has no rank, even while its error is the least" {
   setup = Setup { shape: :sine, cells: 64, time_step: 1.01, steps: 5 }
   expect ranks(setup, [:lax_wendroff, :beam_warming]) == [none, 1]
 }
+
+type SmallRing = Int where 8 <= it <= 80
+type Hundredths = Int where 1 <= it <= 100
+
+fn diagnosed(setup: Setup, classic: Classic) -> Diagnosis {
+  compare(setup, [classic.scheme(setup.time_step)])[0]
+}
+
+test "the classic schemes get their textbook verdicts" {
+  expect diagnosed(one_lap(:square, 1.0), :upwind).verdict() == :exact
+  expect diagnosed(one_lap(:square, 0.8), :upwind).verdict() == :faulty([:smears])
+  expect diagnosed(one_lap(:bell, 0.8), :lax_wendroff).verdict() == :faulty([:ripples])
+  expect diagnosed(one_lap(:sine, 0.8), :lax_wendroff).verdict() == :accurate
+  expect diagnosed(one_lap(:square, 0.8), :centered).verdict() == :blew_up
+  expect diagnosed(one_lap(:sine, 0.1), :centered).verdict() == :unstable
+}
+
+test "Lax-Friedrichs splits a spike between odd and even cells, without overshooting" {
+  expect diagnosed(one_lap(:spike, 0.5), :lax_friedrichs).verdict() == :faulty([:smears, :ripples])
+}
+
+test "upwind, which only averages, is never blamed for ripples" (
+  shape: Shape,
+  cells: SmallRing,
+  step: Hundredths,
+  steps: u8,
+) {
+  setup = Setup { shape, cells, time_step: F64(step) / 100.0, steps }
+  expect diagnosed(setup, :upwind).outcome is :finished(findings) and not findings.ripples()
+}
+
+test "a sine keeps the energy that its gain predicts" (step: Hundredths, steps: u8) {
+  setup = Setup { shape: :sine, cells: 16, time_step: F64(step) / 100.0, steps }
+  gain = spectrum.response(Classic.upwind.weights(setup.time_step), 16, 1).gain
+  expect diagnosed(setup, :upwind).outcome is :finished(findings)
+    and findings.energy_kept.is_near(gain.powi(2 * Int(steps)), 1e-9)
+}

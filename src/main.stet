@@ -8,6 +8,7 @@ import ./report
 import ./schemes { Classic, Scheme }
 import ./shapes { Cells, Shape }
 
+type CellCount = Int where 8 <= it
 type Laps = F64 where it > 0.0 and it.is_finite(), "has to be a number above 0"
 
 // Moves a shape round a ring with several numerical schemes, and shows which
@@ -15,7 +16,7 @@ type Laps = F64 where it > 0.0 and it.is_finite(), "has to be a number above 0"
 data Options {
   schemes: List<Text>,        // a classic scheme's name
   shape: Shape = :square,     // the starting shape
-  cells: Cells = 64,          // how many cells the ring has
+  cells: CellCount = 64,      // how many cells the ring has
   time_step: TimeStep = 0.8,  // how many cells the wave moves in a step
   steps: Size?,               // how many steps to take
   laps: Laps?,                // or how many times to go round (default: 1)
@@ -38,13 +39,14 @@ const default_schemes: List<Classic> = [
 type Refusal { message: Text }
 
 fn Options.setup(self) -> Setup {
-  counted = @steps else experiment.steps_for_laps(@laps else 1.0, @cells, @time_step)
+  cells = Cells.of(@cells) else fail Refusal { message: "no computer has room for so many cells" }
+  counted = @steps else experiment.steps_for_laps(@laps else 1.0, cells, @time_step)
   steps = counted else fail Refusal { message: "that would take too many steps to count" }
   if not experiment.is_within_reach(@time_step, steps) {
     fail Refusal { message: "the wave would travel too far to say which cell it's in" }
   }
 
-  Setup { shape: @shape, cells: @cells, time_step: @time_step, steps }
+  Setup { shape: @shape, cells, time_step: @time_step, steps }
 }
 
 fn Options.entrants(self) -> List<Scheme> {

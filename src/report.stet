@@ -1,7 +1,8 @@
 // Writes what the student reads.
 import unicode
-import ./diagnosis { Diagnosis }
+import ./diagnosis { Diagnosis, Findings }
 import ./experiment { Setup }
+import ./measures { highest, lowest }
 import ./plot
 import ./wording { amount_of, number, paragraph, percent }
 
@@ -24,6 +25,8 @@ pub fn details(diagnosis: Diagnosis) -> Text {
     paragraph("Weights, left to right: ", scheme.weights.map(weight => number(weight)).join(", ")),
     "\nAfter {run.steps_taken.with_noun("step")} (* the scheme, . the exact shape):\n",
     plot.draw(run.values, exact),
+    "\n",
+    if diagnosis.outcome is :finished(findings) { faults(findings, run.values, exact) } else { "" },
   ].join("")
 }
 
@@ -40,9 +43,33 @@ pub fn ranking(diagnoses: [Diagnosis]) -> Text {
 }
 
 fn verdict(diagnosis: Diagnosis) -> Text {
-  match diagnosis.outcome {
+  match diagnosis.verdict() {
     :blew_up => "BLEW UP, stopped at step {diagnosis.run.steps_taken.with_commas()}"
-    :finished(_) if diagnosis.growth is not none => "UNSTABLE, but hasn't blown up yet"
-    :finished(findings) => if findings.is_exact { "exact" } else { "finished" }
+    :unstable => "UNSTABLE, but hasn't blown up yet"
+    :exact => "exact"
+    :accurate => "accurate"
+    :faulty(faults) => faults.map(fault => fault.name).join(", ")
+    :distorted => "distorted"
   }
+}
+
+fn faults(findings: Findings, values: [F64], exact: [F64]) -> Text {
+  kept = "keeps {percent(findings.energy_kept)} of the wave's energy"
+  peak = "Its peak is {number(highest(values), 3)}, and should be {number(highest(exact), 3)}."
+  smearing = if findings.smears() { "YES. It only {kept}. {peak}" } else { "no. It {kept}." }
+
+  spans = "Its values go {span(values)}, and should go {span(exact)}."
+  ripples = if findings.false_crests > 0 {
+    "YES. It has {findings.false_crests.with_noun("false crest")}. {spans}"
+  } else if findings.overshoots {
+    "YES. It overshoots. {spans}"
+  } else {
+    "no. It has no false crests."
+  }
+
+  paragraph("Smearing:  ", smearing) + paragraph("Ripples:   ", ripples)
+}
+
+fn span(values: [F64]) -> Text {
+  "from {number(lowest(values).round_to(3))} to {number(highest(values).round_to(3))}"
 }

@@ -1,7 +1,7 @@
 // The starting shapes, and the exact answer: the same shape, further round the ring.
 import math { tau }
 
-pub type Cells = Size where it >= 8, "has to be at least 8"
+pub type Cells = Size where 8 <= it
 
 // Every shape is 1 high, and starts with its peak in the middle cell.
 pub table Shape | description: Str {
@@ -11,6 +11,11 @@ pub table Shape | description: Str {
   sine          | "one wave as long as the ring, the easiest shape to move"
   spike         | "a single cell, which holds every wavelength equally"
   packet        | "a burst of short waves"
+}
+
+// Returns a level that the shape never dips below, even between cells.
+pub fn Shape.floor(self) -> F64 {
+  if self is :packet { -0.79 } else { 0.0 }
 }
 
 // Beyond this many cells, a float can't tell one cell from the next.

@@ -24,3 +24,7 @@ test "a distance that's rounded down gives nearly the same shape" (shape: Shape,
   whole = shape.shifted(cells, 63.0)
   for cell, value in shape.shifted(cells, 63.0 - 1e-13) { expect value.is_near(whole[cell], 1e-12) }
 }
+
+test "a shape stays between its floor and 1" (shape: Shape, cells: SmallRing, distance: u8) {
+  expect shape.shifted(cells, F64(distance) / 64.0).all(value => shape.floor() <= value <= 1.0)
+}
