@@ -4,10 +4,13 @@ import ./measures { highest, lowest }
 import ./schemes { Scheme }
 import ./spectrum { Growth }
 
-// What it takes to be blamed for a fault: losing this share of the wave's energy, or growing a
-// crest this deep.
-const smearing_loss = 0.05
-const ripple_depth = 0.01
+// What it takes to be blamed for a fault.
+const smearing_loss = 0.05  // of the wave's energy
+const ripple_depth = 0.01   // of the shape's height
+const lag_cells = 0.25
+
+// With less of its energy left than this, a wave is too faint to say where it is.
+const faintest_energy = 0.01
 
 // A run with no fault is called accurate if its error is below this.
 const accurate_error = 0.05
@@ -21,25 +24,32 @@ pub data Findings {
   energy_kept: F64,  // as a share of the exact shape's
   false_crests: Int,
   overshoots: Bool,  // A single false dip makes no crest, but is a ripple too.
+  lag: F64?,         // in cells, and negative if it's ahead
+  is_lapped: Bool,   // It's half a lap or more from where it should be.
 }
 
 pub fn Findings.smears(self) -> Bool { @energy_kept <= 1.0 - smearing_loss }
 pub fn Findings.ripples(self) -> Bool { @false_crests > 0 or @overshoots }
+pub fn Findings.lags(self) -> Bool { @lag is some(cells) and cells >= lag_cells }
+pub fn Findings.leads(self) -> Bool { @lag is some(cells) and cells <= -lag_cells }
 
 pub type Verdict =
   | blew_up
   | unstable
+  | lapped
   | exact
   | accurate
   | faulty(List<Fault>)
   | distorted  // The error is large, but it's none of the faults.
 
-pub type Fault = smears | ripples
+pub type Fault = smears | ripples | lags | leads
 
 fn Findings.faults(self) -> List<Fault> {
   Fault.all.filter(fault => match fault {
     :smears => @smears()
     :ripples => @ripples()
+    :lags => @lags()
+    :leads => @leads()
   })
 }
 
@@ -65,20 +75,25 @@ fn examine(setup: Setup, run: Run, exact: [F64], is_stable: Bool) -> Findings {
     measures.count_crests(exact, ripple_depth / 2.0),
   )
   overshoot = max(highest(run.values) - 1.0, setup.shape.floor() - lowest(run.values))
+  energy_kept = measures.energy(run.values) / measures.energy(exact)
+  lag = if energy_kept < faintest_energy { none } else { run.lag }
 
   Findings {
     is_exact: run.values == exact,
     error: measures.relative_error(run.values, exact),
-    energy_kept: measures.energy(run.values) / measures.energy(exact),
+    energy_kept,
     false_crests: max(measures.count_crests(run.values, ripple_depth) - true_crests, 0),
     // An unstable scheme can leave the shape's range just by growing, with no ripple.
     overshoots: is_stable and overshoot >= ripple_depth,
+    lag,
+    is_lapped: lag is some(cells) and cells.abs() >= F64(setup.cells) / 2.0,
   }
 }
 
 pub fn Diagnosis.verdict(self) -> Verdict {
   :finished(findings) = @outcome else return :blew_up
   if @growth is not none { return :unstable }
+  if findings.is_lapped { return :lapped }
   faults = findings.faults()
   if not faults.is_empty() { return :faulty(faults) }
   if findings.is_exact {
@@ -91,10 +106,10 @@ pub fn Diagnosis.verdict(self) -> Verdict {
 }
 
 // Returns the error that a scheme is ranked by, or none if it may not be ranked. An unstable
-// scheme can have a tiny error just before it blows up.
+// scheme can have a tiny error just before it blows up, and so can one that's a whole lap out.
 fn Diagnosis.score(self) -> F64? {
   :finished(findings) = @outcome else return none
-  if @growth is none { findings.error } else { none }
+  if @growth is none and not findings.is_lapped { findings.error } else { none }
 }
 
 // Returns this scheme's place among `rivals`, from 1. Equal errors share a place.

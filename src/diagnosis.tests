@@ -39,14 +39,16 @@ fn diagnosed(setup: Setup, classic: Classic) -> Diagnosis {
 test "the classic schemes get their textbook verdicts" {
   expect diagnosed(one_lap(:square, 1.0), :upwind).verdict() == :exact
   expect diagnosed(one_lap(:square, 0.8), :upwind).verdict() == :faulty([:smears])
-  expect diagnosed(one_lap(:bell, 0.8), :lax_wendroff).verdict() == :faulty([:ripples])
+  expect diagnosed(one_lap(:bell, 0.8), :lax_wendroff).verdict() == :faulty([:ripples, :lags])
+  expect diagnosed(one_lap(:bell, 0.5), :beam_warming).verdict() == :faulty([:ripples, :leads])
   expect diagnosed(one_lap(:sine, 0.8), :lax_wendroff).verdict() == :accurate
   expect diagnosed(one_lap(:square, 0.8), :centered).verdict() == :blew_up
   expect diagnosed(one_lap(:sine, 0.1), :centered).verdict() == :unstable
 }
 
 test "Lax-Friedrichs splits a spike between odd and even cells, without overshooting" {
-  expect diagnosed(one_lap(:spike, 0.5), :lax_friedrichs).verdict() == :faulty([:smears, :ripples])
+  expect diagnosed(one_lap(:spike, 0.5), :lax_friedrichs).verdict()
+    == :faulty([:smears, :ripples, :leads])
 }
 
 test "upwind, which only averages, is never blamed for ripples" (
@@ -64,4 +66,24 @@ test "a sine keeps the energy that its gain predicts" (step: Hundredths, steps: 
   gain = spectrum.response(Classic.upwind.weights(setup.time_step), 16, 1).gain
   expect diagnosed(setup, :upwind).outcome is :finished(findings)
     and findings.energy_kept.is_near(gain.powi(2 * Int(steps)), 1e-9)
+}
+
+test "a sine lags by as much as its speed predicts" (step: Hundredths) {
+  setup = Setup { shape: :sine, cells: 16, time_step: F64(step) / 100.0, steps: 60 }
+  weights = Classic.lax_wendroff.weights(setup.time_step)
+  speed = spectrum.speed(weights, 16, 1, setup.time_step) else panic("it has a speed")
+  expect diagnosed(setup, :lax_wendroff).outcome is :finished(findings)
+    and findings.lag is some(lag)
+    and lag.is_near((1.0 - speed) * setup.distance(60), 1e-9)
+}
+
+test "a wave that stands still for a lap has no error, and no rank" {
+  diagnoses = compare(one_lap(:square, 0.5), [Scheme { name: "still", weights: [1.0] }])
+  expect diagnoses[0].outcome is :finished(findings) and findings.error == 0.0
+  expect diagnoses[0].verdict() == :lapped
+  expect diagnoses[0].rank(diagnoses) is none
+}
+
+test "a wave that has faded away isn't blamed for lag" {
+  expect diagnosed(one_lap(:packet, 0.5), :lax_friedrichs).verdict() == :faulty([:smears])
 }

@@ -3,6 +3,7 @@ import parallel
 import ./ring { Ring, Weights }
 import ./schemes { Scheme }
 import ./shapes { Cells, Shape, max_distance }
+import ./tracker { Compass }
 
 pub type TimeStep = F64 where it > 0.0 and it.is_finite(), "has to be a number above 0"
 
@@ -25,21 +26,43 @@ pub fn Setup.distance(self, steps: Size) -> F64 { @time_step * F64(steps) }
 
 pub fn Setup.exact(self, steps: Size) -> List<F64> { @shape.shifted(@cells, @distance(steps)) }
 
-// `values` are the cells after the last step that was taken.
-pub data Run { steps_taken: Size, blew_up: Bool, values: List<F64> }
+pub data Run {
+  steps_taken: Size,
+  blew_up: Bool,
+  values: List<F64>,  // after the last step that was taken
+  lag: F64?,          // how many cells it ended behind the exact shape, unless it lost its center
+}
 
-fn run(start: [F64], weights: Weights, steps: Size) -> Run {
+fn Setup.run(self, start: [F64], compass: Compass, weights: Weights) -> Run {
   var cells = Ring.new(start, weights), steps_taken: Size = 0, blew_up = false
-  while steps_taken < steps and not blew_up {
-    blew_up = not cells.step()
-    steps_taken += 1
+  var position = compass.follow(start, @peak_after(0))
+  between_looks = tracker.steps_between_looks(@cells, ring.reach(weights))
+  while steps_taken < @steps and not blew_up {
+    next_look = min(steps_taken + between_looks, @steps)
+    while steps_taken < next_look and not blew_up {
+      blew_up = not cells.step()
+      steps_taken += 1
+    }
+
+    if position is some(earlier) { position = compass.follow(cells.values(), earlier) }
   }
 
-  Run { steps_taken, blew_up, values: cells.values() }
+  Run { steps_taken, blew_up, values: cells.values(), lag: @lag(compass, position, steps_taken) }
+}
+
+// Returns where the true wave's peak is, counting whole laps.
+fn Setup.peak_after(self, steps: Size) -> F64 { F64(@cells / 2) + @distance(steps) }
+
+// The exact shape's center is measured in the same way as the run's, since it can be a little off
+// the peak when that's between two cells.
+fn Setup.lag(self, compass: Compass, position: F64?, steps: Size) -> F64? {
+  true_position = try compass.follow(@exact(steps), @peak_after(steps))
+  true_position - (try position)
 }
 
 // Returns a run for each scheme, in order.
 pub fn Setup.run_all(self, entrants: [Scheme]) -> List<Run> {
   start = @shape.start(@cells)
-  parallel.map(entrants, scheme => run(start, scheme.weights, @steps))
+  compass = Compass(@cells)
+  parallel.map(entrants, scheme => @run(start, compass, scheme.weights))
 }

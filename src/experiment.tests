@@ -8,7 +8,7 @@ type Tenths = Int where 1 <= it <= 25
 test "upwind at one cell per step is exact" (shape: Shape, cells: SmallRing, steps: u8) {
   setup = Setup { shape, cells, time_step: 1.0, steps }
   expect setup.run_all([Classic.upwind.scheme(1.0)])
-    == [Run { steps_taken: steps, blew_up: false, values: setup.exact(steps) }]
+    == [Run { steps_taken: steps, blew_up: false, values: setup.exact(steps), lag: 0.0 }]
 }
 
 test "schemes share their start and their steps, and stop at the first that blows up" (
@@ -32,9 +32,24 @@ test "schemes share their start and their steps, and stop at the first that blow
   }
 }
 
+fn run_with(setup: Setup, weights: Weights) -> Run {
+  setup.run_all([Scheme { name: "own", weights }])[0]
+}
+
 test "a blow-up on the very last step counts" {
-  expect run([1.0], [2.0], 3) == Run { steps_taken: 3, blew_up: false, values: [8.0] }
-  expect run([1.0], [2.0], each(4, 5)) == Run { steps_taken: 4, blew_up: true, values: [16.0] }
+  steps = each(3, 4, 5)
+  doubled = run_with(Setup { shape: :spike, cells: 8, time_step: 1.0, steps }, [2.0])
+  expect (doubled.blew_up, doubled.steps_taken, doubled.values[4])
+    == if steps == 3 { (false, 3, 8.0) } else { (true, 4, 16.0) }
+}
+
+test "lag counts whole laps, in either direction" (shape: Shape, cells: SmallRing, steps: u8) {
+  setup = Setup { shape, cells, time_step: 1.0, steps }
+  for tap in 0..5 {
+    pace = 2 - tap
+    lag = run_with(setup, List.filled_by(5, at => if at == tap { 1.0 } else { 0.0 })).lag
+    expect lag is some(behind) and behind.is_near(F64((1 - pace) * steps), 1e-6)
+  }
 }
 
 expect steps_for_laps(1.0, 64, 0.8) == 80

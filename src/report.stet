@@ -46,6 +46,7 @@ fn verdict(diagnosis: Diagnosis) -> Text {
   match diagnosis.verdict() {
     :blew_up => "BLEW UP, stopped at step {diagnosis.run.steps_taken.with_commas()}"
     :unstable => "UNSTABLE, but hasn't blown up yet"
+    :lapped => "LOST, half a lap or more out of place"
     :exact => "exact"
     :accurate => "accurate"
     :faulty(faults) => faults.map(fault => fault.name).join(", ")
@@ -67,7 +68,18 @@ fn faults(findings: Findings, values: [F64], exact: [F64]) -> Text {
     "no. It has no false crests."
   }
 
-  paragraph("Smearing:  ", smearing) + paragraph("Ripples:   ", ripples)
+  paragraph("Smearing:  ", smearing)
+    + paragraph("Ripples:   ", ripples)
+    + paragraph("Lag:       ", lag(findings))
+}
+
+fn lag(findings: Findings) -> Text {
+  cells = findings.lag else return "can't be told. The wave is too faint or too spread out."
+  gap = amount_of(cells.abs().round_to(2), "cell")
+  if findings.lags() { return "YES. The wave's center is {gap} behind." }
+  if findings.leads() { return "YES, in reverse. The wave's center is {gap} ahead." }
+  if gap == "0 cells" { return "no. The wave's center is in the right place." }
+  "no. The wave's center is only {gap} {if cells > 0.0 { "behind" } else { "ahead" }}."
 }
 
 fn span(values: [F64]) -> Text {
