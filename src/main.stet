@@ -17,7 +17,7 @@ data Options {
   schemes: List<Text>,        // a classic scheme's name
   shape: Shape = :square,     // the starting shape
   cells: CellCount = 64,      // how many cells the ring has
-  time_step: TimeStep = 0.8,  // how many cells the wave moves in a step
+  time_step: TimeStep = 0.5,  // how many cells the wave moves in a step
   steps: Size?,               // how many steps to take
   laps: Laps?,                // or how many times to go round (default: 1)
   brief: Bool,                // print only the ranking
@@ -65,7 +65,10 @@ fn Options.report(self) -> Text {
   setup = @setup()
   diagnoses = diagnosis.compare(setup, @entrants())
   var parts: List<Text> = [report.introduction(setup)]
-  if not @brief { parts.append(diagnoses.map(entry => report.details(entry))) }
+  if not @brief {
+    parts.append(diagnoses.map(entry => report.details(setup, entry)))
+  }
+
   parts.push(report.ranking(diagnoses))
   parts.join("\n")
 }

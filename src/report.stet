@@ -4,6 +4,8 @@ import ./diagnosis { Diagnosis, Findings }
 import ./experiment { Setup }
 import ./measures { highest, lowest }
 import ./plot
+import ./ring { blow_up_limit }
+import ./wavelengths
 import ./wording { amount_of, number, paragraph, percent }
 
 pub fn introduction(setup: Setup) -> Text {
@@ -18,16 +20,25 @@ pub fn introduction(setup: Setup) -> Text {
 }
 
 // Shows what became of one scheme.
-pub fn details(diagnosis: Diagnosis) -> Text {
-  Diagnosis { scheme, run, exact, .. } = diagnosis
+pub fn details(setup: Setup, diagnosis: Diagnosis) -> Text {
+  Diagnosis { scheme, run, exact, growth, outcome } = diagnosis
+  steps = run.steps_taken.with_noun("step")
+  findings = match outcome {
+    :finished(found) => faults(found, run.values, exact)
+    :blew_up => paragraph(
+      "Stopped:   ",
+      "after {steps} of {setup.steps.with_commas()}, when a value passed {blow_up_limit} times the "
+        + "shape's height.",
+    )
+  }
+
   [
-    "== {scheme.name}: {verdict(diagnosis)} ==\n",
-    paragraph("Weights, left to right: ", scheme.weights.map(weight => number(weight)).join(", ")),
-    "\nAfter {run.steps_taken.with_noun("step")} (* the scheme, . the exact shape):\n",
-    plot.draw(run.values, exact),
-    "\n",
-    if diagnosis.outcome is :finished(findings) { faults(findings, run.values, exact) } else { "" },
-  ].join("")
+    "== {scheme.name}: {verdict(diagnosis)} ==\n"
+      + paragraph("Weights, left to right: ", scheme.weights.map(each => number(each)).join(", ")),
+    "After {steps} (* the scheme, . the exact shape):\n" + plot.draw(run.values, exact),
+    findings + paragraph("Stability: ", wavelengths.stability(setup.cells, scheme, growth)),
+    wavelengths.table(setup, scheme.weights, run.steps_taken),
+  ].join("\n")
 }
 
 // Lists the ranked schemes from the best, and then the others in the order that they were given.

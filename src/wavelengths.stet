@@ -1,0 +1,102 @@
+// The part of the report that says what a scheme does to each wavelength, and which ones grow.
+import math
+import unicode { Align }
+import ./experiment { Setup }
+import ./ring { Weights }
+import ./schemes { Scheme }
+import ./spectrum { Band, Growth }
+import ./wording { number }
+
+// Returns the numbers of waves to show: those nearest to some short wavelengths, and the longest.
+fn samples(cells: Size) -> List<Size> {
+  var waves = List<Size>()
+  for length in [2, 4, 8, 16, 32, cells] {
+    if length <= cells {
+      waves.push_unique(min((cells + length / 2) / length, cells / 2))
+    }
+  }
+
+  waves
+}
+
+fn wavelength(cells: Size, waves: Size) -> Text { number(F64(cells) / F64(waves), 2) }
+
+// Writes how many times a height is multiplied, without the digits of one that's gone or huge.
+fn factor(gain: F64, places: Int) -> Text {
+  require 1 <= places <= 15
+
+  if gain >= 1e6 { return ">1e6" }
+  "x{gain.to_fixed(if gain >= 100.0 { 0 } else { places })}"
+}
+
+// Tabulates a few wavelengths, from the weights alone.
+pub fn table(setup: Setup, weights: Weights, steps: Size) -> Text {
+  var lengths: List<Text> = ["wavelength in cells"], each_step: List<Text> = ["height per step"]
+  var overall: List<Text> = ["after {steps.with_noun("step")}"], speeds: List<Text> = ["speed"]
+  var alignments: List<Align> = [:left]
+  for waves in samples(setup.cells) {
+    gain = spectrum.response(weights, setup.cells, waves).gain
+    speed = spectrum.speed(weights, setup.cells, waves, setup.time_step)
+    lengths.push(wavelength(setup.cells, waves))
+    each_step.push(factor(gain, 4))
+    overall.push(factor(gain.powi(steps), 2))
+    speeds.push(if speed is some(share) { "{number((100.0 * share).round_to(1))}%" } else { "-" })
+    alignments.push(:right)
+  }
+
+  unicode.format_table([lengths, each_step, overall, speeds], alignments)
+}
+
+// Says which wavelengths grow and how fast, and what would help.
+pub fn stability(cells: Size, scheme: Scheme, growth: Growth?) -> Text {
+  var sentences = List<Text>()
+  if growth is some(found) {
+    sentences = ["UNSTABLE.", what_grows(cells, found.bands), fastest(cells, found)]
+    if scheme.classic is some(classic) { sentences.push(advice(classic.stable_up_to)) }
+  } else {
+    sentences = ["stable. No wavelength on this ring grows."]
+  }
+
+  total = math.sum(scheme.weights)
+  if not total.is_near(1.0, 1e-9) and scheme.classic is none {
+    sentences.push(
+      "The weights add up to {number(total, 10)} and not 1, so even a flat level would change."
+    )
+  }
+
+  sentences.join(" ")
+}
+
+fn what_grows(cells: Size, bands: [Band]) -> Text {
+  var lengths = List<Text>()
+  for band in reverse bands {
+    if band.most == 0 { continue }
+    (shortest, longest) = (wavelength(cells, band.most), wavelength(cells, max(band.fewest, 1)))
+    lengths.push(if shortest == longest { shortest } else { "{shortest} to {longest}" })
+  }
+
+  if lengths.is_empty() { return "Only the average level grows." }
+  level = if bands[0].fewest == 0 { ", and so does the average level" } else { "" }
+  "Wavelengths of {lengths.join(" and ")} cells grow{level}."
+}
+
+fn fastest(cells: Size, growth: Growth) -> Text {
+  which = if growth.fastest == 0 {
+    "the average level"
+  } else {
+    "{wavelength(cells, growth.fastest)} cells"
+  }
+
+  pace = if growth.gain >= 2.0 {
+    "is multiplied by {number(growth.gain, 2)} in each step"
+  } else {
+    "doubles every {wording.amount_of(1.0 / growth.gain.log2(), "step", 1)}"
+  }
+
+  "The fastest is {which}, which {pace}."
+}
+
+fn advice(stable_up_to: F64?) -> Text {
+  limit = stable_up_to else return "No time step makes this scheme stable."
+  "A time step of {limit} or less would be stable."
+}

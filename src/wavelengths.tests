@@ -1,0 +1,38 @@
+import ./schemes { Classic }
+
+fn stability_of(scheme: Scheme) -> Text {
+  stability(64, scheme, spectrum.growth(scheme.weights, 64))
+}
+
+expect samples(64) == [32, 16, 8, 4, 2, 1]
+expect samples(9) == [4, 2, 1]
+
+test "upwind at half a cell per step wipes out a zigzag, and keeps every speed" {
+  expect table(Setup { shape: :square, cells: 8, time_step: 0.5, steps: 2 }, [0.5, 0.5, 0.0], 2)
+    == """
+      wavelength in cells        2        4        8
+      height per step      x0.0000  x0.7071  x0.9239
+      after 2 steps          x0.00    x0.50    x0.85
+      speed                      -     100%     100%
+
+      """
+}
+
+test "a classic scheme comes with advice" {
+  expect stability_of(Classic.upwind.scheme(1.0)) == "stable. No wavelength on this ring grows."
+  expect stability_of(Classic.upwind.scheme(1.5))
+    == "UNSTABLE. Wavelengths of 2 to 64 cells grow. The fastest is 2 cells, which is multiplied "
+      + "by 2 in each step. A time step of 1 or less would be stable."
+  expect stability_of(Classic.centered.scheme(0.75))
+    == "UNSTABLE. Wavelengths of 2.06 to 64 cells grow. The fastest is 4 cells, which doubles "
+      + "every 3.1 steps. No time step makes this scheme stable."
+}
+
+test "weights that don't add up to 1 are pointed out" {
+  expect stability_of(Scheme { name: "own", weights: [0.6, 0.1, 0.6] })
+    == "UNSTABLE. Wavelengths of 2 to 2.29 and 9.14 to 64 cells grow, and so does the average "
+      + "level. The fastest is the average level, which doubles every 2.6 steps. The weights add "
+      + "up to 1.3 and not 1, so even a flat level would change."
+  expect stability_of(Scheme { name: "own", weights: [0.333, 0.334, 0.334] })
+    .starts_with("UNSTABLE. Only the average level grows.")
+}
