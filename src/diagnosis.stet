@@ -112,10 +112,11 @@ fn Diagnosis.score(self) -> F64? {
   if @growth is none and not findings.is_lapped { findings.error } else { none }
 }
 
-// Returns this scheme's place among `rivals`, from 1. Equal errors share a place.
+// Returns this scheme's place among `rivals`, from 1. Errors that only differ by rounding share a
+// place.
 pub fn Diagnosis.rank(self, rivals: [Diagnosis]) -> Int? {
   own = try @score()
-  1 + rivals.count(rival => rival.score() is some(other) and other < own)
+  1 + rivals.count(rival => rival.score() is some(other) and other < own * (1.0 - 1e-9))
 }
 
 // Runs every scheme, and returns what became of each, in order.

@@ -20,6 +20,10 @@ test "equal errors share a place" {
   expect ranks(one_lap(:square, 1.0), [:upwind, :lax_wendroff, :centered]) == [1, 1, none]
 }
 
+test "mirror images tie, though they round differently" {
+  expect ranks(one_lap(:square, 0.5), [:upwind, :lax_wendroff, :beam_warming]) == [3, 1, 1]
+}
+
 test "a run that blew up doesn't win even when it's alone" {
   expect ranks(one_lap(:square, 1.5), [:upwind]) == [none]
 }
