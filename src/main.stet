@@ -2,10 +2,10 @@
 import cli
 import io
 import system
+import ./choices { Refusal }
 import ./diagnosis
 import ./experiment { Setup, TimeStep }
 import ./report
-import ./schemes { Classic, Scheme }
 import ./shapes { Cells, Shape }
 
 type CellCount = Int where 8 <= it
@@ -13,8 +13,13 @@ type Laps = F64 where it > 0.0 and it.is_finite(), "has to be a number above 0"
 
 // Moves a shape round a ring with several numerical schemes, and shows which
 // ones smear it, add ripples, lag behind or blow up.
+//
+// Your own weights go from left to right, with the cell's own in the middle.
+// They may be formulas in the time step c, as in:
+//
+//   wavelab --shape bell -c 0.8 upwind 'mine=c*(c+1)/2, 1-c^2, c*(c-1)/2'
 data Options {
-  schemes: List<Text>,        // a classic scheme's name
+  schemes: List<Text>,        // a classic scheme, or your own as NAME=WEIGHTS
   shape: Shape = :square,     // the starting shape
   cells: CellCount = 64,      // how many cells the ring has
   time_step: TimeStep = 0.5,  // how many cells the wave moves in a step
@@ -27,17 +32,6 @@ Options is cli.Cli {
   schemes as "SCHEME", shape as "--shape", time_step as "-c --time-step C"
 }
 
-// One that smears, one that smears more, one that lags, one that leads and one that blows up.
-const default_schemes: List<Classic> = [
-  :upwind,
-  :lax_friedrichs,
-  :lax_wendroff,
-  :beam_warming,
-  :centered,
-]
-
-type Refusal { message: Text }
-
 fn Options.setup(self) -> Setup {
   cells = Cells.of(@cells) else fail Refusal { message: "no computer has room for so many cells" }
   counted = @steps else experiment.steps_for_laps(@laps else 1.0, cells, @time_step)
@@ -49,21 +43,9 @@ fn Options.setup(self) -> Setup {
   Setup { shape: @shape, cells, time_step: @time_step, steps }
 }
 
-fn Options.entrants(self) -> List<Scheme> {
-  if @schemes.is_empty() {
-    return default_schemes.map(classic => classic.scheme(@time_step))
-  }
-
-  @schemes.map(name => {
-    classic = Classic.all.first_where(known => known.title == name)
-      else fail Refusal { message: "there's no scheme called \"{name}\"" }
-    classic.scheme(@time_step)
-  })
-}
-
 fn Options.report(self) -> Text {
   setup = @setup()
-  diagnoses = diagnosis.compare(setup, @entrants())
+  diagnoses = diagnosis.compare(setup, choices.read_all(@schemes, setup))
   var parts: List<Text> = [report.introduction(setup)]
   if not @brief {
     parts.append(diagnoses.map(entry => report.details(setup, entry)))

@@ -25,12 +25,35 @@ test "upwind at one cell per step is exact, and a blow-up goes unranked" with sc
 
 test "a run that makes no sense is refused" with scenarios {
   with_tool(() => {
-    expect run_command("sideways") == refused("there's no scheme called \"sideways\"")
+    expect run_command("sideways") == refused(
+      "there's no scheme called \"sideways\". See --list, or write your own as in mine=c,1-c,0"
+    )
     expect run_command("-c 1e-300") == refused("that would take too many steps to count")
     expect run_command("-c 1e300")
       == refused("the wave would travel too far to say which cell it's in")
     for arguments in ["-c 0", "-c -1", "-c nan", "--laps 0", "--steps -1", "--laps 1 --steps 1"] {
       expect run_command(arguments).exit_code == 2
     }
+  })
+}
+
+test "a student's copy of a classic scheme does just as well" with scenarios {
+  with_tool(() => {
+    expect run_command("upwind mine=c,1-c,0 still=1 --brief").stdout.lines()[3..] == [
+      "rank  scheme  error  verdict",
+      "   1  upwind  40.0%  smears",
+      "   1  mine    40.0%  smears",
+      "   -  still      0%  LOST, half a lap or more out of place",
+    ]
+  })
+}
+
+test "weights that overflow, or wipe the wave out, still get a report" with scenarios {
+  with_tool(() => {
+    result = run_command("--shape square huge=1e308,1e308,-1e308 nothing=0")
+    expect result.exit_code == 0
+    expect not result.stdout.contains("NaN")
+    expect result.stdout.contains("== huge: BLEW UP, stopped at step 1 ==")
+    expect result.stdout.contains("== nothing: smears ==")
   })
 }

@@ -1,0 +1,76 @@
+// Turns the schemes that a student names, or writes out, into schemes that are ready to run.
+import scan
+import ./experiment { Setup }
+import ./formula
+import ./schemes { Classic, Scheme }
+
+pub data Refusal { message: Text }
+
+// One that smears, one that smears more, one that lags, one that leads and one that blows up.
+const defaults: List<Classic> = [:upwind, :lax_friedrichs, :lax_wendroff, :beam_warming, :centered]
+
+pub fn read_all(words: [Text], setup: Setup) -> List<Scheme> {
+  if words.is_empty() {
+    return defaults.map(classic => classic.scheme(setup.time_step))
+  }
+
+  var chosen = List<Scheme>()
+  for word in words {
+    scheme = read(word, setup)
+    if chosen.any(earlier => earlier.name == scheme.name) {
+      fail Refusal { message: "two schemes are called {scheme.name}" }
+    }
+
+    chosen.push(scheme)
+  }
+
+  chosen
+}
+
+fn find_classic(name: Str) -> Classic? { Classic.all.first_where(known => known.title == name) }
+
+fn read(word: Str, setup: Setup) -> Scheme {
+  (before, weights) = word.cut('=')
+  name = before.trim()
+  if weights is some(text) { return read_own(name, text, setup) }
+  classic = find_classic(name) else fail Refusal {
+    message: "there's no scheme called \"{name}\". See --list, or write your own as in mine=c,1-c,0",
+  }
+
+  classic.scheme(setup.time_step)
+}
+
+fn read_own(name: Str, text: Str, setup: Setup) -> Scheme {
+  if name.is_empty() or name.char_list().any(letter => letter.is_unsafe_to_print()) {
+    fail Refusal { message: "your scheme needs a printable name before its =, as in mine=c,1-c,0" }
+  }
+
+  if find_classic(name) is not none { fail refusal(name, "a classic scheme has that name") }
+  weights = formula.evaluate_list(text, setup.time_step) catch e {
+    match e {
+      scan.ParseError(mistake) =>
+        fail refusal(name, "{mistake.message}, {place(text, mistake.offset)}")
+      TooDeep(_) => fail refusal(name, "a formula is nested too deeply")
+    }
+  }
+
+  if weights.find_where(weight => not weight.is_finite()) is some(at) {
+    fail refusal(name, "weight {at + 1} isn't a finite number when c is {setup.time_step}")
+  }
+
+  if weights.size % 2 == 0 {
+    fail refusal(name, "give an odd number of weights, with the cell's own in the middle")
+  }
+
+  if weights.size > setup.cells {
+    fail refusal(name, "it has {weights.size} weights, but the ring has only {setup.cells} cells")
+  }
+
+  Scheme { name, weights }
+}
+
+fn refusal(name: Str, problem: Str) -> Refusal { Refusal { message: "{name}: {problem}" } }
+
+fn place(text: Str, offset: Size) -> Text {
+  if offset == text.size { "at the end" } else { "at \"{text[offset..]}\"" }
+}
