@@ -26,6 +26,7 @@ data Options {
   steps: Size?,               // how many steps to take
   laps: Laps?,                // or how many times to go round (default: 1)
   brief: Bool,                // print only the ranking
+  list: Bool,                 // describe the shapes and the classic schemes
 } where steps is none or laps is none, "give --steps or --laps, but not both"
 
 Options is cli.Cli {
@@ -44,6 +45,7 @@ fn Options.setup(self) -> Setup {
 }
 
 fn Options.report(self) -> Text {
+  if @list { return report.catalog() }
   setup = @setup()
   diagnoses = diagnosis.compare(setup, choices.read_all(@schemes, setup))
   var parts: List<Text> = [report.introduction(setup)]

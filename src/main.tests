@@ -57,3 +57,12 @@ test "weights that overflow, or wipe the wave out, still get a report" with scen
     expect result.stdout.contains("== nothing: smears ==")
   })
 }
+
+test "the list describes the shapes and the schemes" with scenarios {
+  with_tool(() => {
+    lines = run_command("--list").stdout.lines().map(line => "{line}")
+    expect lines.has("bell      a smooth bump")
+    expect lines.has("upwind          c <= 1  c, 1-c, 0")
+    expect lines.has("centered        never   c/2, 1, -c/2")
+  })
+}

@@ -5,8 +5,26 @@ import ./experiment { Setup }
 import ./measures { highest, lowest }
 import ./plot
 import ./ring { blow_up_limit }
+import ./schemes { Classic }
+import ./shapes { Shape }
 import ./wavelengths
 import ./wording { amount_of, number, paragraph, percent }
+
+// Lists the shapes and the classic schemes.
+pub fn catalog() -> Text {
+  var shape_rows: List<List<Text>> = [["shape", "what it is"]]
+  for shape in Shape.all { shape_rows.push([shape.name, shape.description]) }
+
+  var scheme_rows: List<List<Text>> = [
+    ["scheme", "stable", "weights at time step c, left to right"],
+  ]
+  for classic in Classic.all {
+    stable = if classic.stable_up_to is some(limit) { "c <= {limit}" } else { "never" }
+    scheme_rows.push([classic.title, stable, schemes.formulas(classic)])
+  }
+
+  "{unicode.format_table(shape_rows, [])}\n{unicode.format_table(scheme_rows, [])}"
+}
 
 pub fn introduction(setup: Setup) -> Text {
   distance = setup.distance(setup.steps)

@@ -28,6 +28,17 @@ pub fn Classic.weights(self, c: F64) -> Weights {
   }
 }
 
+// The same weights, as a student would type them.
+pub table formulas(classic: Classic) -> Str {
+  :upwind         => "c, 1-c, 0"
+  :lax_friedrichs => "(1+c)/2, 0, (1-c)/2"
+  :lax_wendroff   => "c*(c+1)/2, 1-c^2, c*(c-1)/2"
+  :beam_warming   => "c*(c-1)/2, c*(2-c), (c-1)*(c-2)/2, 0, 0"
+  :fromm          => "c*(c-1)/4, c*(5-c)/4, (1-c)*(4+c)/4, c*(c-1)/4, 0"
+  :centered       => "c/2, 1, -c/2"
+  :downwind       => "0, 1+c, -c"
+}
+
 // A scheme that's ready to run at one time step. `classic` is none if it's a student's own.
 pub data Scheme { name: Text, weights: Weights, classic: Classic? = none }
 

@@ -1,3 +1,5 @@
+import ./formula
+
 type Hundredths = Int where 1 <= it <= 300
 
 // Returns what one step leaves at x = 0, if the cells hold x to the given power.
@@ -32,3 +34,10 @@ expect Classic.upwind.weights(0.25) == [0.25, 0.75, 0.0]
 expect Classic.lax_friedrichs.weights(0.5) == [0.75, 0.0, 0.25]
 expect Classic.centered.weights(0.5) == [0.25, 1.0, -0.25]
 expect Classic.downwind.weights(0.5) == [0.0, 1.5, -0.5]
+
+test "the listed formulas give the weights that are used" (classic: Classic, step: Hundredths) {
+  c = F64(step) / 100.0
+  typed = formula.evaluate_list(formulas(classic), c)
+  expect typed.size == classic.weights(c).size
+  for tap, weight in classic.weights(c) { expect typed[tap].is_near(weight, 1e-14) }
+}
