@@ -28,7 +28,16 @@ pub data Findings {
   is_lapped: Bool,   // It's half a lap or more from where it should be.
 }
 
-pub fn Findings.smears(self) -> Bool { @energy_kept <= 1.0 - smearing_loss }
+pub fn Findings.smears(self) -> Bool {
+  loss = 1.0 - @energy_kept
+  if loss >= smearing_loss { return true }
+
+  // On a fine ring, blurred cliffs cost little energy. That's still smearing if it accounts for a
+  // large error that no other fault explains.
+  has_other_fault = @ripples() or @lags() or @leads()
+  not has_other_fault and @error >= accurate_error and loss >= @error * @error
+}
+
 pub fn Findings.ripples(self) -> Bool { @false_crests > 0 or @overshoots }
 pub fn Findings.lags(self) -> Bool { @lag is some(cells) and cells >= lag_cells }
 pub fn Findings.leads(self) -> Bool { @lag is some(cells) and cells <= -lag_cells }

@@ -91,3 +91,11 @@ test "a wave that stands still for a lap has no error, and no rank" {
 test "a wave that has faded away isn't blamed for lag" {
   expect diagnosed(one_lap(:packet, 0.5), :lax_friedrichs).verdict() == :faulty([:smears])
 }
+
+test "blurred cliffs are smearing, even if they cost little energy" {
+  setup = Setup { shape: :square, cells: 1000, time_step: 0.5, steps: 200 }
+  blurred = diagnosed(setup, :upwind)
+  expect blurred.outcome is :finished(findings) and findings.energy_kept > 0.95
+  expect blurred.verdict() == :faulty([:smears])
+  expect diagnosed(setup, :lax_wendroff).verdict() == :faulty([:ripples])
+}
