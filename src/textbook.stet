@@ -1,0 +1,38 @@
+// What a step means, in the slow and obvious way. The claims use this, and it's never compiled.
+
+pub spec fn wrapped(cell: Int, cells: Int) -> Int {
+  require cells > 0
+
+  cell.floor_mod(cells)
+}
+
+pub proof fn wrapping_early(cell: Int, offset: Int, cells: Int) {
+  require cells > 0
+  claim wrapped(wrapped(cell, cells) + offset, cells) == wrapped(cell + offset, cells)
+}
+
+// Adds up the first `taps` weights, each times one of the cell's neighbors round the ring.
+pub spec fn ring_sum(values: [F64], weights: [F64], cell: Int, taps: Int) -> F64 {
+  require 0 <= taps <= weights.size, 0 <= cell < values.size
+  decreases taps
+
+  if taps == 0 { return 0.0 }
+  neighbor = wrapped(cell + taps - 1 - weights.size / 2, values.size)
+  ring_sum(values, weights, cell, taps - 1) + weights[taps - 1] * values[neighbor]
+}
+
+pub spec fn settled(sum: F64) -> F64 {
+  if sum.abs() < 1e-200 { 0.0 } else { sum }
+}
+
+// Returns the ring after one step.
+pub spec fn stepped(values: [F64], weights: [F64]) -> [F64] {
+  claim result.size == values.size
+
+  range_list(0, values.size).map(cell => settled(ring_sum(values, weights, cell, weights.size)))
+}
+
+// A NaN isn't bounded.
+pub spec fn is_bounded(values: [F64]) -> Bool {
+  every value in values { value.abs() <= 10.0 }
+}
