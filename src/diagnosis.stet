@@ -66,6 +66,9 @@ fn Findings.faults(self) -> List<Fault> {
 pub data Diagnosis { scheme: Scheme, run: Run, exact: List<F64>, growth: Growth?, outcome: Outcome }
 
 pub fn diagnose(setup: Setup, scheme: Scheme, take run: Run) -> Diagnosis {
+  claim identical(result.scheme, scheme) and identical(result.run, old run)
+  claim (result.outcome is :blew_up) == result.run.blew_up
+
   exact = setup.exact(run.steps_taken)
   growth = spectrum.growth(scheme.weights, setup.cells)
   outcome: Outcome = if run.blew_up {
@@ -100,6 +103,9 @@ fn examine(setup: Setup, run: Run, exact: [F64], is_stable: Bool) -> Findings {
 }
 
 pub fn Diagnosis.verdict(self) -> Verdict {
+  claim (result is :blew_up) == (@outcome is :blew_up)
+  claim if result is :accurate | :exact { @growth is none }
+
   :finished(findings) = @outcome else return :blew_up
   if @growth is not none { return :unstable }
   if findings.is_lapped { return :lapped }
@@ -124,12 +130,26 @@ fn Diagnosis.score(self) -> F64? {
 // Returns this scheme's place among `rivals`, from 1. Errors that only differ by rounding share a
 // place.
 pub fn Diagnosis.rank(self, rivals: [Diagnosis]) -> Int? {
+  claim (result is not none)
+    == (@outcome is :finished(found) and @growth is none and not found.is_lapped)
+
   own = try @score()
   1 + rivals.count(rival => rival.score() is some(other) and other < own * (1.0 - 1e-9))
 }
 
 // Runs every scheme, and returns what became of each, in order.
 pub fn compare(setup: Setup, entrants: [Scheme]) -> List<Diagnosis> {
+  claim result.size == entrants.size
+  claim every at, entry in result {
+    identical(entry.scheme, entrants[at])
+      and entry.run.is_fair(setup.shape.start(setup.cells), entrants[at].weights, setup.steps)
+  }
+
+  // A run that blew up is never ranked, and no verdict hides it.
+  claim every entry in result {
+    if entry.run.blew_up { entry.rank(result) is none and entry.verdict() is :blew_up }
+  }
+
   var diagnoses = List<Diagnosis>()
   for at, run in take setup.run_all(entrants) { diagnoses.push(diagnose(setup, entrants[at], run)) }
   diagnoses

@@ -3,6 +3,7 @@ import parallel
 import ./ring { Ring, Weights }
 import ./schemes { Scheme }
 import ./shapes { Cells, Shape, max_distance }
+import ./textbook { after_steps, is_bounded }
 import ./tracker { Compass }
 
 pub type TimeStep = F64 where it > 0.0 and it.is_finite(), "has to be a number above 0"
@@ -33,21 +34,42 @@ pub data Run {
   lag: F64?,          // how many cells it ended behind the exact shape, unless it lost its center
 }
 
+// The run began at `start` and took all of its `steps`, or else stopped at the first that blew up.
+pub spec fn Run.is_fair(self, start: [F64], weights: [F64], steps: Int) -> Bool {
+  identical(@values, after_steps(start, weights, @steps_taken))
+    and (if @blew_up { 1 <= @steps_taken <= steps } else { @steps_taken == steps })
+    and @blew_up == (@steps_taken > 0 and not is_bounded(@values))
+    and every step in 1..@steps_taken { is_bounded(after_steps(start, weights, step)) }
+}
+
 fn Setup.run(self, start: [F64], compass: Compass, weights: Weights) -> Run {
+  claim result.is_fair(start, weights, @steps)
+
   var cells = Ring.new(start, weights), steps_taken: Size = 0, blew_up = false
   var position = compass.follow(start, @peak_after(0))
   between_looks = tracker.steps_between_looks(@cells, ring.reach(weights))
+  var next_look: Int = between_looks
   while steps_taken < @steps and not blew_up {
-    next_look = min(steps_taken + between_looks, @steps)
-    while steps_taken < next_look and not blew_up {
-      blew_up = not cells.step()
-      steps_taken += 1
-    }
+    invariant identical(cells.weights, weights) and steps_taken <= @steps
+    invariant identical(cells.values(), after_steps(start, weights, steps_taken))
+    invariant blew_up == (steps_taken > 0 and not is_bounded(cells.values()))
+    invariant every step in 1..steps_taken { is_bounded(after_steps(start, weights, step)) }
 
-    if position is some(earlier) { position = compass.follow(cells.values(), earlier) }
+    blew_up = not cells.step()
+    steps_taken += 1
+    if steps_taken == next_look {
+      position = follow(compass, cells.values(), position)
+      next_look += between_looks
+    }
   }
 
+  position = follow(compass, cells.values(), position)
   Run { steps_taken, blew_up, values: cells.values(), lag: @lag(compass, position, steps_taken) }
+}
+
+// A wave that has once lost its center can't be found again, since its laps weren't counted.
+fn follow(compass: Compass, values: [F64], position: F64?) -> F64? {
+  compass.follow(values, try position)
 }
 
 // Returns where the true wave's peak is, counting whole laps.
@@ -62,6 +84,11 @@ fn Setup.lag(self, compass: Compass, position: F64?, steps: Size) -> F64? {
 
 // Returns a run for each scheme, in order.
 pub fn Setup.run_all(self, entrants: [Scheme]) -> List<Run> {
+  claim result.size == entrants.size
+  claim every at, run in result {
+    run.is_fair(@shape.start(@cells), entrants[at].weights, @steps)
+  }
+
   start = @shape.start(@cells)
   compass = Compass(@cells)
   parallel.map(entrants, scheme => @run(start, compass, scheme.weights))

@@ -32,6 +32,13 @@ pub spec fn stepped(values: [F64], weights: [F64]) -> [F64] {
   range_list(0, values.size).map(cell => settled(ring_sum(values, weights, cell, weights.size)))
 }
 
+pub spec fn after_steps(start: [F64], weights: [F64], steps: Int) -> [F64] {
+  claim result.size == start.size
+  decreases steps
+
+  if steps <= 0 { start } else { stepped(after_steps(start, weights, steps - 1), weights) }
+}
+
 // A NaN isn't bounded.
 pub spec fn is_bounded(values: [F64]) -> Bool {
   every value in values { value.abs() <= 10.0 }
