@@ -40,14 +40,23 @@ fn bump(x: F64) -> F64 { (-x * x).exp() }
 // Returns each cell's value once the shape has moved `distance` cells to the right.
 pub fn Shape.shifted(self, cells: Cells, distance: F64) -> List<F64> {
   require 0.0 <= distance <= max_distance
+  claim result.size == cells
+  claim if distance.to_int() is some(moved) and F64(moved) == distance {
+    every cell in 0..cells {
+      identical(result[cell], @value_at(cells, (cell - moved).floor_mod(cells), 0.0))
+    }
+  }
 
   // Whole cells are counted in integers, so a whole distance gives the starting values bit for bit.
   whole = distance.to_int() else panic("a distance fits in an Int")
-  fraction = distance - F64(whole)
-  List.filled_by(cells, cell => {
-    gap = (F64((cell - whole).floor_mod(cells) - cells / 2) - fraction).abs()
-    @height(cells, min(gap, F64(cells) - gap))
-  })
+  fraction = if distance == F64(whole) { 0.0 } else { distance - F64(whole) }
+  List.filled_by(cells, cell => @value_at(cells, (cell - whole).floor_mod(cells), fraction))
+}
+
+// Returns a cell's value once the shape has moved by a `fraction` of a cell.
+pub fn Shape.value_at(self, cells: Cells, cell: Size, fraction: F64) -> F64 {
+  gap = (F64(cell - cells / 2) - fraction).abs()
+  @height(cells, min(gap, F64(cells) - gap))
 }
 
 pub fn Shape.start(self, cells: Cells) -> List<F64> { @shifted(cells, 0.0) }

@@ -28,3 +28,13 @@ test "a distance that's rounded down gives nearly the same shape" (shape: Shape,
 test "a shape stays between its floor and 1" (shape: Shape, cells: SmallRing, distance: u8) {
   expect shape.shifted(cells, F64(distance) / 64.0).all(value => shape.floor() <= value <= 1.0)
 }
+
+// The proof that upwind is exact takes this as given.
+test "no starting value is so tiny that a step would make it zero" (
+  shape: Shape,
+  cells: SmallRing,
+) {
+  for size in [cells, 16 * cells + 1] {
+    expect shape.start(size).all(value => value == 0.0 or 1e-200 <= value.abs() <= 1.0)
+  }
+}

@@ -1,0 +1,100 @@
+// The proof that upwind, moving one cell per step, gives exactly the shifted shape.
+import ./experiment { Run, Setup }
+import ./schemes { Classic }
+import ./shapes
+import ./textbook { after_steps, is_bounded, ring_sum, stepped, wrapped }
+
+// No value has blown up, and none is so tiny that a step would make it zero. That the shapes are
+// like this rests on `exp` and `cos`, so it's tested in shapes.tests.
+spec fn is_ordinary(values: [F64]) -> Bool {
+  every value in values {
+    value.abs() <= 10.0 and (value == 0.0 or value.abs() >= 1e-200)
+  }
+}
+
+spec fn is_rotation(moved: [F64], start: [F64], distance: Int) -> Bool {
+  moved.size == start.size
+    and every cell in 0..start.size { moved[cell] == start[wrapped(cell - distance, start.size)] }
+}
+
+spec fn takes_from_left(weights: [F64]) -> Bool {
+  weights.size == 3
+    and identical(weights[0], 1.0)
+    and identical(weights[1], 0.0)
+    and identical(weights[2], 0.0)
+}
+
+pub proof fn upwind_is_exact(setup: Setup, run: Run) {
+  require setup.time_step == 1.0, is_ordinary(setup.shape.start(setup.cells))
+  require run.is_fair(
+    setup.shape.start(setup.cells),
+    Classic.upwind.weights(setup.time_step),
+    setup.steps,
+  )
+
+  claim not run.blew_up
+  claim if setup.exact(setup.steps) returns exact { run.values == exact }
+
+  prove identical(setup.time_step, 1.0)
+
+  spec start = setup.shape.start(setup.cells)
+  steps_rotate(start, Classic.upwind.weights(setup.time_step), run.steps_taken)
+  distance_is_whole(setup.steps)
+  prove if setup.exact(setup.steps) returns exact { is_rotation(exact, start, setup.steps) }
+}
+
+proof fn steps_rotate(start: [F64], weights: [F64], steps: Int) {
+  require is_ordinary(start), takes_from_left(weights), steps >= 0, start.size > 0
+  claim is_rotation(after_steps(start, weights, steps), start, steps)
+  claim is_ordinary(after_steps(start, weights, steps))
+  decreases steps
+
+  if steps > 0 {
+    steps_rotate(start, weights, steps - 1)
+    one_step_rotates(after_steps(start, weights, steps - 1), weights)
+    prove every cell in 0..start.size {
+      wrapped(wrapped(cell - 1, start.size) - (steps - 1), start.size)
+        == wrapped(cell - steps, start.size)
+    } by {
+      textbook.wrapping_early(cell - 1, 1 - steps, start.size)
+    }
+  }
+}
+
+proof fn one_step_rotates(values: [F64], weights: [F64]) {
+  require is_ordinary(values), takes_from_left(weights)
+  claim is_rotation(stepped(values, weights), values, 1)
+
+  prove every cell in 0..values.size {
+    ring_sum(values, weights, cell, 3) == values[wrapped(cell - 1, values.size)]
+  } by {
+    one_cell_moves(values, weights, cell)
+  }
+}
+
+proof fn one_cell_moves(values: [F64], weights: [F64], cell: Int) {
+  require is_ordinary(values), takes_from_left(weights), 0 <= cell < values.size
+  claim ring_sum(values, weights, cell, 3) == values[wrapped(cell - 1, values.size)]
+
+  spec left = values[wrapped(cell - 1, values.size)]
+  spec own = values[wrapped(cell, values.size)]
+  spec right = values[wrapped(cell + 1, values.size)]
+  prove identical(
+    ring_sum(values, weights, cell, 3),
+    0.0 + 1.0 * left + 0.0 * own + 0.0 * right,
+  ) by {
+    unfold ring_sum(values, weights, cell, 3) 4
+  }
+
+  sum_is_exact(left, own, right)
+}
+
+proof fn sum_is_exact(left: F64, own: F64, right: F64) {
+  require left.abs() <= 10.0, own.abs() <= 10.0, right.abs() <= 10.0
+  claim 0.0 + 1.0 * left + 0.0 * own + 0.0 * right == left
+}
+
+proof fn distance_is_whole(steps: Size) {
+  require 1.0 * F64(steps) <= shapes.max_distance
+  claim (1.0 * F64(steps)).to_int() == steps and F64(steps) == 1.0 * F64(steps)
+}
