@@ -28,11 +28,13 @@ pub fn response(weights: Weights, cells: Size, waves: Size) -> Response {
 }
 
 // Returns a wave's speed as a share of the true one. Returns none if it can't be told: for a
-// constant level, for a zigzag, which has no direction, and for a wave that one step wipes out.
+// constant level, for a zigzag, which has no direction, for a wave that one step wipes out, and for
+// a move so small that rounding hides it.
 pub fn speed(weights: Weights, cells: Size, waves: Size, time_step: F64) -> F64? {
   Response { gain, phase } = response(weights, cells, waves)
   if waves == 0 or 2 * waves == cells or gain < 1e-9 { return none }
   true_turn = time_step * tau * F64(waves) / F64(cells)
+  if true_turn < 1e-11 { return none }
 
   // A phase is only known up to whole turns, so this takes the one that's nearest to the truth.
   behind = phase + true_turn

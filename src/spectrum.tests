@@ -72,3 +72,5 @@ test "speeds match the textbook's" {
     and y.is_near(1.0, 1e-9)
   expect speed(Classic.upwind.weights(0.8), 64, each(0, 32), 0.8) is none
 }
+
+expect speed(Classic.upwind.weights(1e-17), 64, 4, 1e-17) is none

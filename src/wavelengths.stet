@@ -29,6 +29,15 @@ fn factor(gain: F64, places: Int) -> Text {
   "x{gain.to_fixed(if gain >= 100.0 { 0 } else { places })}"
 }
 
+fn speed_text(speed: F64?) -> Text {
+  share = speed else return "-"
+  if share.abs() >= 10.0 {
+    return if share > 0.0 { ">999%" } else { "<-999%" }
+  }
+
+  "{number((100.0 * share).round_to(1))}%"
+}
+
 // Tabulates a few wavelengths, from the weights alone.
 pub fn table(setup: Setup, weights: Weights, steps: Size) -> Text {
   var lengths: List<Text> = ["wavelength in cells"], each_step: List<Text> = ["height per step"]
@@ -40,7 +49,7 @@ pub fn table(setup: Setup, weights: Weights, steps: Size) -> Text {
     lengths.push(wavelength(setup.cells, waves))
     each_step.push(factor(gain, 4))
     overall.push(factor(gain.powi(steps), 2))
-    speeds.push(if speed is some(share) { "{number((100.0 * share).round_to(1))}%" } else { "-" })
+    speeds.push(speed_text(speed))
     alignments.push(:right)
   }
 

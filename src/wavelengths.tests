@@ -6,6 +6,7 @@ fn stability_of(scheme: Scheme) -> Text {
 
 expect samples(64) == [32, 16, 8, 4, 2, 1]
 expect samples(9) == [4, 2, 1]
+expect [speed_text(none), speed_text(0.9876), speed_text(-3e7)] == ["-", "98.8%", "<-999%"]
 
 test "upwind at half a cell per step wipes out a zigzag, and keeps every speed" {
   expect table(Setup { shape: :square, cells: 8, time_step: 0.5, steps: 2 }, [0.5, 0.5, 0.0], 2)
