@@ -54,6 +54,7 @@ fn Options.report(self) -> Text {
   }
 
   parts.push(report.ranking(diagnoses))
+  if not @brief { parts.push(report.ranking_key()) }
   parts.join("\n")
 }
 

@@ -1,6 +1,8 @@
 // These tests run the real main on a simulated machine.
 import server/scenarios { CommandResult, run_command }
 
+const default_report: [u8] = embed "../test/default.out"
+
 fn with_tool(scene: fn()) { scenarios.run(main, autostart: false, scene) }
 
 fn refused(message: Str) -> CommandResult {
@@ -64,5 +66,11 @@ test "the list describes the shapes and the schemes" with scenarios {
     expect lines.has("bell      a smooth bump")
     expect lines.has("upwind          c <= 1  c, 1-c, 0")
     expect lines.has("centered        never   c/2, 1, -c/2")
+  })
+}
+
+test "the whole report, with no arguments" with scenarios {
+  with_tool(() => {
+    expect run_command("") == CommandResult { stdout: default_report.utf8_lossy() }
   })
 }

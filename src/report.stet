@@ -71,6 +71,14 @@ pub fn ranking(diagnoses: [Diagnosis]) -> Text {
   unicode.format_table(rows, [:right, :left, :right, :left])
 }
 
+pub fn ranking_key() -> Text {
+  paragraph(
+    "",
+    "The error is the root-mean-square difference from the exact shape, as a share of that shape's "
+      + "own size. A scheme gets no rank if it's unstable or lost.",
+  )
+}
+
 fn verdict(diagnosis: Diagnosis) -> Text {
   match diagnosis.verdict() {
     :blew_up => "BLEW UP, stopped at step {diagnosis.run.steps_taken.with_commas()}"
