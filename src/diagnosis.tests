@@ -99,3 +99,14 @@ test "blurred cliffs are smearing, even if they cost little energy" {
   expect blurred.verdict() == :faulty([:smears])
   expect diagnosed(setup, :lax_wendroff).verdict() == :faulty([:ripples])
 }
+
+test "upwind at one cell per step is always called exact, and comes first" (
+  shape: Shape,
+  cells: SmallRing,
+  steps: u8,
+) {
+  setup = Setup { shape, cells, time_step: 1.0, steps }
+  diagnoses = compare(setup, Classic.all.map(classic => classic.scheme(1.0)))
+  expect diagnoses[0].verdict() == :exact
+  expect diagnoses[0].rank(diagnoses) == 1
+}

@@ -20,3 +20,17 @@ has out usage
 
 run 2 --cells 7
 has err 'at least 8'
+
+# The built program's vector code is exact on a large ring whose last row is part full.
+for shape in square bell triangle sine spike packet; do
+  run 0 --brief --shape $shape --cells 5003 --time-step 1 --laps 2.5 upwind
+  has out '1  upwind +0%  exact'
+done
+
+# A million cells, with a run that would never end if it weren't stopped.
+run 0 --cells 1000000 --steps 1000000000000 downwind
+has out 'BLEW UP, stopped at step 6 '
+
+# As many weights as the ring has cells.
+run 0 --brief --cells 2001 --steps 50 -c 1000 "wide=1$(printf ',0%.0s' $(seq 2000))"
+has out '1  wide +0%  exact'
