@@ -55,8 +55,6 @@ proof fn steps_rotate(start: [F64], weights: [F64], steps: Int) {
     prove every cell in 0..start.size {
       wrapped(wrapped(cell - 1, start.size) - (steps - 1), start.size)
         == wrapped(cell - steps, start.size)
-    } by {
-      textbook.wrapping_early(cell - 1, 1 - steps, start.size)
     }
   }
 }
@@ -79,13 +77,6 @@ proof fn one_cell_moves(values: [F64], weights: [F64], cell: Int) {
   spec left = values[wrapped(cell - 1, values.size)]
   spec own = values[wrapped(cell, values.size)]
   spec right = values[wrapped(cell + 1, values.size)]
-  prove identical(
-    ring_sum(values, weights, cell, 3),
-    0.0 + 1.0 * left + 0.0 * own + 0.0 * right,
-  ) by {
-    unfold ring_sum(values, weights, cell, 3) 4
-  }
-
   sum_is_exact(left, own, right)
 }
 

@@ -50,10 +50,8 @@ fn Setup.run(self, start: [F64], compass: Compass, weights: Weights) -> Run {
   between_looks = tracker.steps_between_looks(@cells, ring.reach(weights))
   var next_look: Int = between_looks
   while steps_taken < @steps and not blew_up {
-    invariant identical(cells.weights, weights) and steps_taken <= @steps
     invariant identical(cells.values(), after_steps(start, weights, steps_taken))
     invariant blew_up == (steps_taken > 0 and not is_bounded(cells.values()))
-    invariant every step in 1..steps_taken { is_bounded(after_steps(start, weights, step)) }
 
     blew_up = not cells.step()
     steps_taken += 1

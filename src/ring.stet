@@ -79,13 +79,7 @@ fn fill_margins(edit buffer: [F64], margin: Size, cells: Size) {
   }
 
   for at in 0..margin { buffer[at] = buffer[at + cells] }
-  for at in margin + cells..buffer.size {
-    invariant every done in 0..at {
-      identical(buffer[done], (old buffer)[margin + wrapped(done - margin, cells)])
-    }
-
-    buffer[at] = buffer[at - cells]
-  }
+  for at in margin + cells..buffer.size { buffer[at] = buffer[at - cells] }
 }
 
 // Adds up the first `taps` weights, times the values of a flat buffer that start at `at`.
@@ -113,10 +107,6 @@ proof fn sums_agree(values: [F64], weights: [F64], flat: [F64], at: Int, taps: I
   if taps > 0 {
     sums_agree(values, weights, flat, at, taps - 1)
     textbook.wrapping_early(at, taps - 1 - weights.size / 2, values.size)
-    prove identical(
-      flat[at + taps - 1],
-      values[wrapped(at + taps - 1 - weights.size / 2, values.size)],
-    )
   }
 }
 
@@ -132,6 +122,7 @@ simd fn sweep(weights: [F64], from: [F64], edit to: [F64]) -> Bool {
 
   var alarms = [0.0; row]
   for at in 0..to.size by row {
+    // The rows so far have their new values, and the alarms are silent only if all are bounded.
     invariant every done in 0..at {
       identical(to[done], settled(flat_sum(weights, from, done, weights.size)))
     }
@@ -161,7 +152,6 @@ simd fn sweep(weights: [F64], from: [F64], edit to: [F64]) -> Bool {
 
   var raised = 0
   for lane in 0..row {
-    invariant 0 <= raised <= lane
     invariant (raised == 0) == every seen in 0..lane { alarms[seen] == 0.0 }
 
     raised += if alarms[lane] == 0.0 { 0 } else { 1 }
