@@ -14,3 +14,22 @@
 4. The fast vector code gives the numbers that I'd get by applying the weights cell by cell.
 5. The wavelengths that I'm told will grow are the ones that do grow.
 6. A scheme is blamed for smearing, ripples or lag only if its result shows them.
+
+## Other rules that a user would notice
+- The wave always moves to the right, so the time step has to be above 0.
+- `--laps` is rounded to the nearest whole number of steps, and at least one. The exact shape moves
+  by the steps that were taken, so it may end a little short of the lap, or past it.
+- A run that blew up is plotted against the exact shape at the step where it stopped.
+- A cliff or a spike that lies between two cells is shared between them in the exact shape.
+- A ring has at least 8 cells, and at least as many as a scheme has weights. Only memory limits its
+  size, and running out exits with 102.
+- Only wavelengths that fit the ring a whole number of times are examined. A gain within 1e-14 for
+  each weight of 1 is taken for rounding, and not growth.
+- Errors within a billionth of each other, relatively, share a rank. Unranked schemes come last, in
+  the order given.
+- Lag isn't judged if under 1% of the wave's energy is left, or if it ever spread evenly round the
+  ring.
+- An unstable scheme isn't blamed for ripples just because it grew past the shape's height.
+- Two schemes can't share a name, and a student's can't take a classic one's.
+- A formula needs its `*`, so `2c` is refused. It can nest 200 deep.
+- A refused command line exits with 2. A report exits with 0, even if schemes blew up.
