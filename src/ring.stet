@@ -10,7 +10,7 @@ pub const blow_up_limit = 10.0
 
 // A value nearer to zero than this becomes zero. A smeared shape's tails would otherwise fade into
 // subnormal floats, which made large rings three to five times slower.
-const negligible = 1e-200
+pub const negligible = 1e-200
 
 // The cells that are worked out side by side: four AVX-512 vectors, or eight with AVX2.
 const row = 32

@@ -1,0 +1,88 @@
+// What can be known about a scheme's steps before they're taken: which weights matter, and for how
+// long no value can blow up or become negligible.
+import math
+import ./ring { Ring, Weights, blow_up_limit }
+
+// A leap is a run of steps with no test for a blow-up between them. After one, a cell depends on at
+// most this many others.
+pub const horizon = 384
+
+// The arrangements of weights that have vector code of their own.
+pub type Pattern =
+  | one
+  | two
+  | two_apart  // with a zero between them, as in Lax-Friedrichs
+  | three
+  | four
+  | four_like_ends  // The first equals the last, as in Fromm's scheme, so they share a product.
+  | five
+
+// A scheme's weights without the zeros at their ends. Its step gives a cell the sum that starts at
+// that cell, and so leaves the ring turned by `drift` cells to the right of the scheme's own step.
+pub type Stencil {
+  pub readonly taps: List<F64>,
+  pub readonly pattern: Pattern,
+  pub readonly drift: Int,
+  pub readonly fade: F64,  // the most that a step can shrink the least value that isn't zero
+  swells: List<F64>,       // the most that 1, 2, 3 or more steps can multiply the peak by
+}
+
+// Returns none if the weights have no pattern.
+pub fn Stencil.of(weights: Weights) -> Stencil? {
+  first = try weights.find_where(weight => weight != 0.0)
+  last = try weights.find_last_where(weight => weight != 0.0)
+  taps = weights[first..last + 1]
+  pattern = try pattern_of(taps)
+  drift = first - ring.reach(weights)
+  Stencil { taps, pattern, drift, fade: fade_of(taps), swells: swells_of(taps) }
+}
+
+fn pattern_of(taps: [F64]) -> Pattern? {
+  match taps.size {
+    1 => :one
+    2 => :two
+    3 => if taps[1] == 0.0 { :two_apart } else { :three }
+    4 => if taps[0] == taps[3] { :four_like_ends } else { :four }
+    5 => :five
+    else => none
+  }
+}
+
+// Every product is a multiple of the smallest one's last bit, so a sum that isn't zero is at least
+// that bit. If no weight is positive, a sum can be -0, which has to be settled like a tiny value.
+fn fade_of(taps: [F64]) -> F64 {
+  if not taps.any(tap => tap > 0.0) { return 0.0 }
+  var least = 1.0
+  for tap in taps {
+    if tap != 0.0 { least = min(least, tap.abs()) }
+  }
+
+  least * F64.epsilon() / 4.0
+}
+
+// Up to this swell, a leap's rounding errors come to under a millionth of the bound on its values.
+const max_swell = 1000.0
+const rounding_allowance = 1.001
+
+// Any values are a sum of spikes, so they can't swell by more than the total size of what one spike
+// becomes. For a stable scheme that stays near 1, even if some weights are negative.
+fn swells_of(taps: [F64]) -> List<F64> {
+  var weights = copy taps
+  if weights.size % 2 == 0 { weights.push(0.0) }
+  var spike = Ring.new(List.filled_by(horizon + 1, cell => F64(Int(cell == 0))), weights)
+  var swells = List<F64>(), most = 1.0
+  for _ in 0..horizon / max(taps.size - 1, 1) {
+    _ = spike.step()
+    swell = math.sum_of(spike.values(), value => value.abs())
+    if not (swell <= max_swell) { break }
+    most = max(most, swell)
+    swells.push(most * rounding_allowance)
+  }
+
+  swells
+}
+
+// Returns how many steps are sure not to blow up, if no value is further from zero than `peak`.
+pub fn Stencil.longest_leap(self, peak: F64) -> Size {
+  @swells.partition_point(swell => swell * peak <= blow_up_limit)
+}
