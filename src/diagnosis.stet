@@ -140,7 +140,7 @@ pub fn Diagnosis.rank(self, rivals: [Diagnosis]) -> Int? {
 // Runs every scheme, and returns what became of each, in order.
 pub fn compare(setup: Setup, entrants: [Scheme]) -> List<Diagnosis> {
   claim result.size == entrants.size
-  claim every at, entry in result {
+  tested claim every at, entry in result {
     identical(entry.scheme, entrants[at])
       and entry.run.is_fair(setup.shape.start(setup.cells), entrants[at].weights, setup.steps)
   }

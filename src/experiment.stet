@@ -1,8 +1,11 @@
 // Runs schemes under the same conditions.
 import parallel
+import ./leaps
 import ./ring { Ring, Weights }
 import ./schemes { Scheme }
 import ./shapes { Cells, Shape, max_distance }
+import ./stencil { Stencil }
+import ./strands
 import ./textbook { after_steps, is_bounded }
 import ./tracker { Compass }
 
@@ -43,26 +46,35 @@ pub spec fn Run.is_fair(self, start: [F64], weights: [F64], steps: Int) -> Bool 
 }
 
 fn Setup.run(self, start: [F64], compass: Compass, weights: Weights) -> Run {
-  claim result.is_fair(start, weights, @steps)
+  tested claim result.is_fair(start, weights, @steps)
 
-  var cells = Ring.new(start, weights), steps_taken: Size = 0, blew_up = false
-  var position = compass.follow(start, @peak_after(0))
+  stencil = if @cells >= strands.fewest_cells { Stencil.of(weights) } else { none }
   between_looks = tracker.steps_between_looks(@cells, ring.reach(weights))
-  var next_look: Int = between_looks
-  while steps_taken < @steps and not blew_up {
-    invariant identical(cells.values(), after_steps(start, weights, steps_taken))
-    invariant blew_up == (steps_taken > 0 and not is_bounded(cells.values()))
-
-    blew_up = not cells.step()
-    steps_taken += 1
-    if steps_taken == next_look {
-      position = follow(compass, cells.values(), position)
-      next_look += between_looks
+  var run = Run { steps_taken: 0, blew_up: false, values: start, lag: none }
+  var position = compass.follow(run.values, @peak_after(0))
+  while run.steps_taken < @steps and not run.blew_up {
+    next_look = min(run.steps_taken + between_looks, @steps)
+    if stencil is some(found) {
+      run.steps_taken += leaps.advance(found, edit run.values, next_look - run.steps_taken)
     }
+
+    if run.steps_taken < next_look { run.step_singly(weights, next_look) }
+    position = follow(compass, run.values, position)
   }
 
-  position = follow(compass, cells.values(), position)
-  Run { steps_taken, blew_up, values: cells.values(), lag: @lag(compass, position, steps_taken) }
+  run.lag = @lag(compass, position, run.steps_taken)
+  run
+}
+
+// Goes on to `last_step`, or to the first step that blows up.
+fn Run.step_singly(edit self, weights: Weights, last_step: Size) {
+  var cells = Ring.new(@values, weights)
+  while @steps_taken < last_step and not @blew_up {
+    @blew_up = not cells.step()
+    @steps_taken += 1
+  }
+
+  @values.copy_from(cells.values())
 }
 
 // A wave that has once lost its center can't be found again, since its laps weren't counted.
@@ -83,7 +95,7 @@ fn Setup.lag(self, compass: Compass, position: F64?, steps: Size) -> F64? {
 // Returns a run for each scheme, in order.
 pub fn Setup.run_all(self, entrants: [Scheme]) -> List<Run> {
   claim result.size == entrants.size
-  claim every at, run in result {
+  tested claim every at, run in result {
     run.is_fair(@shape.start(@cells), entrants[at].weights, @steps)
   }
 

@@ -18,10 +18,19 @@ test "schemes share their start and their steps, and stop at the first that blow
   steps: FewSteps,
 ) {
   setup = Setup { shape, cells, time_step: F64(tenths) / 10.0, steps }
+  check_classics(setup)
+}
+
+test "so do schemes that leap" (shape: Shape, extra: u8, tenths: Tenths, steps: FewSteps) {
+  cells = strands.fewest_cells + extra % 64
+  check_classics(Setup { shape, cells, time_step: F64(tenths) / 10.0, steps })
+}
+
+fn check_classics(setup: Setup) {
   entrants = Classic.all.map(classic => classic.scheme(setup.time_step))
   for at, result in setup.run_all(entrants) {
-    var values = shape.start(cells), taken = 0
-    while taken < steps and values.all(value => value.abs() <= 10.0) {
+    var values = setup.shape.start(setup.cells), taken = 0
+    while taken < setup.steps and values.all(value => value.abs() <= 10.0) {
       values = plain_step(values, entrants[at].weights)
       taken += 1
     }

@@ -2,6 +2,7 @@
 //
 // The ring is cut into eight strands, which lie side by side, one in each lane. So a cell's
 // neighbors are in the same lane of the next rows, and each row is loaded once for several steps.
+import hint
 import ./ring { negligible }
 import ./stencil { Pattern, Stencil }
 
@@ -66,6 +67,7 @@ inline fn row_of(cells: [F64]) -> Row {
 }
 
 fn cells_across_seam(own: [F64], beyond: [F64], first: Size) -> Row {
+  hint.no_inline()
   var row = [0.0; lanes]
   for lane in 0..lanes {
     cell = (first + lane) % (own.size + beyond.size)
