@@ -1,7 +1,7 @@
 // What can be known about a scheme's steps before they're taken: which weights matter, and for how
 // long no value can blow up or become negligible.
 import math
-import ./ring { Ring, Weights, blow_up_limit }
+import ./ring { Ring, Weights, blow_up_limit, negligible }
 
 // A leap is a run of steps with no test for a blow-up between them. After one, a cell depends on at
 // most this many others.
@@ -85,4 +85,18 @@ fn swells_of(taps: [F64]) -> List<F64> {
 // Returns how many steps are sure not to blow up, if no value is further from zero than `peak`.
 pub fn Stencil.longest_leap(self, peak: F64) -> Size {
   @swells.partition_point(swell => swell * peak <= blow_up_limit)
+}
+
+// Returns what becomes of a cell whose neighbors all equal it, as far as the steps can see.
+pub fn Stencil.level_after(self, start: F64, steps: Size) -> F64 {
+  var level = start
+  for _ in 0..steps {
+    var sum = 0.0
+    for tap in @taps { sum += tap * level }
+    if sum.abs() < negligible { return 0.0 }
+    if sum == level { break }
+    level = sum
+  }
+
+  level
 }
