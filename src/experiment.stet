@@ -101,5 +101,13 @@ pub fn Setup.run_all(self, entrants: [Scheme]) -> List<Run> {
 
   start = @shape.start(@cells)
   compass = Compass(@cells)
-  parallel.map(entrants, scheme => @run(start, compass, scheme.weights))
+
+  // The schemes with the most weights go first, so that the cores finish at about the same time.
+  var order = List.filled_by(entrants.size, at => at)
+  order.sort_by(at => -entrants[at].weights.count(weight => weight != 0.0))
+  var numbered = parallel.map(order, at => (at, @run(start, compass, entrants[at].weights)))
+  numbered.sort_by(((at, _)) => at)
+  var runs = List<Run>()
+  for (_, run) in take numbered { runs.push(run) }
+  runs
 }
