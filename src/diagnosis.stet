@@ -1,4 +1,5 @@
 // Judges each run, and ranks those that can be trusted.
+import parallel
 import ./experiment { Run, Setup }
 import ./measures { highest, lowest }
 import ./schemes { Scheme }
@@ -63,29 +64,47 @@ fn Findings.faults(self) -> List<Fault> {
 }
 
 // `exact` is the true shape at the step where the run ended. `growth` is none if it's stable.
-pub data Diagnosis { scheme: Scheme, run: Run, exact: List<F64>, growth: Growth?, outcome: Outcome }
+pub data Diagnosis {
+  scheme: Scheme,
+  run: Run,
+  exact: Frozen<List<F64>>,
+  growth: Growth?,
+  outcome: Outcome,
+}
 
-pub fn diagnose(setup: Setup, scheme: Scheme, take run: Run) -> Diagnosis {
+// What every run that took all of its steps is compared with. They share one copy.
+data Truth { exact: Frozen<List<F64>>, crests: Int }
+
+fn Truth.new(setup: Setup) -> Truth {
+  // True crests are counted more generously, so that one on the borderline is never called false.
+  at_start = measures.count_crests(setup.shape.start(setup.cells), ripple_depth / 2.0)
+  exact = setup.exact(setup.steps)
+  crests = max(at_start, measures.count_crests(exact, ripple_depth / 2.0))
+  Truth { exact: Frozen.of(exact), crests }
+}
+
+fn diagnose(
+  setup: Setup,
+  truth: Truth,
+  scheme: Scheme,
+  growth: Growth?,
+  take run: Run,
+) -> Diagnosis {
   claim identical(result.scheme, scheme) and identical(result.run, old run)
   claim (result.outcome is :blew_up) == result.run.blew_up
 
-  exact = setup.exact(run.steps_taken)
-  growth = spectrum.growth(scheme.weights, setup.cells)
+  exact = if run.blew_up { Frozen.of(setup.exact(run.steps_taken)) } else { truth.exact }
   outcome: Outcome = if run.blew_up {
     :blew_up
   } else {
-    :finished(examine(setup, run, exact, is_stable: growth is none))
+    :finished(examine(setup, run, truth, is_stable: growth is none))
   }
 
   Diagnosis { scheme, run, exact, growth, outcome }
 }
 
-fn examine(setup: Setup, run: Run, exact: [F64], is_stable: Bool) -> Findings {
-  // True crests are counted more generously, so that one on the borderline is never called false.
-  true_crests = max(
-    measures.count_crests(setup.shape.start(setup.cells), ripple_depth / 2.0),
-    measures.count_crests(exact, ripple_depth / 2.0),
-  )
+fn examine(setup: Setup, run: Run, truth: Truth, is_stable: Bool) -> Findings {
+  exact = truth.exact.value
   overshoot = max(highest(run.values) - 1.0, setup.shape.floor() - lowest(run.values))
   energy_kept = measures.energy(run.values) / measures.energy(exact)
   lag = if energy_kept < faintest_energy { none } else { run.lag }
@@ -94,7 +113,7 @@ fn examine(setup: Setup, run: Run, exact: [F64], is_stable: Bool) -> Findings {
     is_exact: run.values == exact,
     error: measures.relative_error(run.values, exact),
     energy_kept,
-    false_crests: max(measures.count_crests(run.values, ripple_depth) - true_crests, 0),
+    false_crests: max(measures.count_crests(run.values, ripple_depth) - truth.crests, 0),
     // An unstable scheme can leave the shape's range just by growing, with no ripple.
     overshoots: is_stable and overshoot >= ripple_depth,
     lag,
@@ -150,7 +169,13 @@ pub fn compare(setup: Setup, entrants: [Scheme]) -> List<Diagnosis> {
     if entry.run.blew_up { entry.rank(result) is none and entry.verdict() is :blew_up }
   }
 
+  runs = setup.run_all(entrants)
+  growths = parallel.map(entrants, scheme => spectrum.growth(scheme.weights, setup.cells))
+  truth = Truth(setup)
   var diagnoses = List<Diagnosis>()
-  for at, run in take setup.run_all(entrants) { diagnoses.push(diagnose(setup, entrants[at], run)) }
+  for at, run in take runs {
+    diagnoses.push(diagnose(setup, truth, entrants[at], growths[at], run))
+  }
+
   diagnoses
 }

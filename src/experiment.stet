@@ -34,7 +34,7 @@ pub data Run {
   steps_taken: Size,
   blew_up: Bool,
   values: List<F64>,  // after the last step that was taken
-  lag: F64?,          // how many cells it ended behind the exact shape, unless it lost its center
+  lag: F64?,          // how many cells it ended behind, unless it blew up or lost its center
 }
 
 // The run began at `start` and took all of its `steps`, or else stopped at the first that blew up.
@@ -45,12 +45,12 @@ pub spec fn Run.is_fair(self, start: [F64], weights: [F64], steps: Int) -> Bool 
     and every step in 1..@steps_taken { is_bounded(after_steps(start, weights, step)) }
 }
 
-fn Setup.run(self, start: [F64], compass: Compass, weights: Weights) -> Run {
-  tested claim result.is_fair(start, weights, @steps)
+fn Setup.run(self, compass: Compass, destination: F64?, weights: Weights) -> Run {
+  tested claim result.is_fair(@shape.start(@cells), weights, @steps)
 
   stencil = if @cells >= strands.fewest_cells { Stencil.of(weights) } else { none }
   between_looks = tracker.steps_between_looks(@cells, ring.reach(weights))
-  var run = Run { steps_taken: 0, blew_up: false, values: start, lag: none }
+  var run = Run { steps_taken: 0, blew_up: false, values: @shape.start(@cells), lag: none }
   var position = compass.follow(run.values, @peak_after(0))
   while run.steps_taken < @steps and not run.blew_up {
     next_look = min(run.steps_taken + between_looks, @steps)
@@ -62,7 +62,7 @@ fn Setup.run(self, start: [F64], compass: Compass, weights: Weights) -> Run {
     position = follow(compass, run.values, position)
   }
 
-  run.lag = @lag(compass, position, run.steps_taken)
+  if not run.blew_up { run.lag = lag(destination, position) }
   run
 }
 
@@ -85,12 +85,7 @@ fn follow(compass: Compass, values: [F64], position: F64?) -> F64? {
 // Returns where the true wave's peak is, counting whole laps.
 fn Setup.peak_after(self, steps: Size) -> F64 { F64(@cells / 2) + @distance(steps) }
 
-// The exact shape's center is measured in the same way as the run's, since it can be a little off
-// the peak when that's between two cells.
-fn Setup.lag(self, compass: Compass, position: F64?, steps: Size) -> F64? {
-  true_position = try compass.follow(@exact(steps), @peak_after(steps))
-  true_position - (try position)
-}
+fn lag(destination: F64?, position: F64?) -> F64? { (try destination) - (try position) }
 
 // Returns a run for each scheme, in order.
 pub fn Setup.run_all(self, entrants: [Scheme]) -> List<Run> {
@@ -99,13 +94,15 @@ pub fn Setup.run_all(self, entrants: [Scheme]) -> List<Run> {
     run.is_fair(@shape.start(@cells), entrants[at].weights, @steps)
   }
 
-  start = @shape.start(@cells)
+  // The exact shape's center is measured in the same way as a run's, since it can be a little off
+  // the peak when that's between two cells.
   compass = Compass(@cells)
+  destination = compass.follow(@exact(@steps), @peak_after(@steps))
 
   // The schemes with the most weights go first, so that the cores finish at about the same time.
   var order = List.filled_by(entrants.size, at => at)
   order.sort_by(at => -entrants[at].weights.count(weight => weight != 0.0))
-  var numbered = parallel.map(order, at => (at, @run(start, compass, entrants[at].weights)))
+  var numbered = parallel.map(order, at => (at, @run(compass, destination, entrants[at].weights)))
   numbered.sort_by(((at, _)) => at)
   var runs = List<Run>()
   for (_, run) in take numbered { runs.push(run) }

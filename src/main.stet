@@ -1,6 +1,7 @@
 // The wavelab command: reads the options, and prints the report.
 import cli
 import io
+import parallel
 import system
 import ./choices { Refusal }
 import ./diagnosis
@@ -50,7 +51,7 @@ fn Options.report(self) -> Text {
   diagnoses = diagnosis.compare(setup, choices.read_all(@schemes, setup))
   var parts: List<Text> = [report.introduction(setup)]
   if not @brief {
-    parts.append(diagnoses.map(entry => report.details(setup, entry)))
+    parts.append(parallel.map(diagnoses, entry => report.details(setup, entry)))
   }
 
   parts.push(report.ranking(diagnoses))

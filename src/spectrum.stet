@@ -9,7 +9,8 @@ import ./ring { Weights }
 pub data Response { gain: F64, phase: F64 }
 
 // Returns the response of the wave that fits `waves` times round the ring.
-pub fn response(weights: Weights, cells: Size, waves: Size) -> Response {
+// It's inline so that a caller who only wants the gain doesn't pay for the phase.
+pub inline fn response(weights: Weights, cells: Size, waves: Size) -> Response {
   angle = tau * F64(waves) / F64(cells)
   (cos, sin) = (angle.cos(), angle.sin())
 

@@ -3,6 +3,7 @@
 // The wave's position is the center of its energy. Looking only at the end wouldn't do: after one
 // lap, a wave that never moved is just where it should be.
 import math { tau }
+import parallel
 
 // If the energy is spread more evenly than this, the wave has no center. It's 1 when all of it is
 // in one cell, and 0 when it's the same all round.
@@ -13,13 +14,13 @@ pub type Compass { east: List<F64>, north: List<F64> }
 
 pub fn Compass.new(cells: Size) -> Compass {
   Compass {
-    east: List.filled_by(cells, cell => (tau * F64(cell) / F64(cells)).cos()),
-    north: List.filled_by(cells, cell => (tau * F64(cell) / F64(cells)).sin()),
+    east: parallel.filled_by(cells, cell => (tau * F64(cell) / F64(cells)).cos()),
+    north: parallel.filled_by(cells, cell => (tau * F64(cell) / F64(cells)).sin()),
   }
 }
 
 // Returns the wave's position in cells, give or take whole laps, or none if it has no center.
-pub fn Compass.center(self, values: [F64]) -> F64? {
+pub simd fn Compass.center(self, values: [F64]) -> F64? {
   east = math.sum_of_pairs(values, @east, (value, share) => value * value * share)
   north = math.sum_of_pairs(values, @north, (value, share) => value * value * share)
   if not (east.hypot(north) > least_concentration * math.dot(values, values)) { return none }
