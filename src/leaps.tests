@@ -28,7 +28,7 @@ test "a stable scheme leaps all the way, over several leaps" {
 
 test "a ring too large for one piece matches single steps" {
   var rng = random.new(1)
-  expect check_leaps(List.filled_by(16_005, _ => rng.float()), [0.72, 0.36, -0.08], 9) == 9
+  expect check_leaps(List.filled_by(5_005, _ => rng.float()), [0.72, 0.36, -0.08], 9) == 9
 }
 
 test "leaps stop before a level stretch blows up" {

@@ -1,10 +1,15 @@
 // Divides a ring into pieces that can each take a leap by themselves.
 
 // A piece of this size stays in a core's cache for the whole leap.
-const largest_piece = 16_000
+const largest_piece = 5_000
 
 // How far apart the cells are at which the search for a level stretch starts.
 const stride = 32
+
+// A piece with a value this faint has to be settled in every step, at half the speed. So the tails
+// that fade to zero get pieces of their own. Missing one only costs time.
+const faint = 1e-110
+const faint_stride = 128
 
 pub type Piece =
   | level            // Its cells, and those that they can see, all have one value.
@@ -39,8 +44,27 @@ fn Plan.add(edit self, take piece: Piece, end: Size) {
   @bounds.push(end)
 }
 
-// Shares the cells that are left before `end` evenly among as few busy pieces as will hold them.
+// Makes busy pieces of the cells that are left before `end`, and keeps long stretches with no faint
+// value apart from the rest.
 fn Plan.add_busy(edit self, values: [F64], end: Size, sight: Size) {
+  var clear_from = @bounds[@pieces.size]
+  for at in clear_from..min(end + sight, values.size) by faint_stride {
+    if values[at].abs() >= faint { continue }
+    clear_to = at - faint_stride - sight
+    if clear_to - clear_from > 2 * sight {
+      @add_evenly(values, clear_from, sight)
+      @add_evenly(values, clear_to, sight)
+    }
+
+    clear_from = at + faint_stride
+  }
+
+  if end - clear_from > 2 * sight { @add_evenly(values, clear_from, sight) }
+  @add_evenly(values, end, sight)
+}
+
+// Shares the cells that are left before `end` evenly among as few busy pieces as will hold them.
+fn Plan.add_evenly(edit self, values: [F64], end: Size, sight: Size) {
   var start = @bounds[@pieces.size]
   for left in reverse 1..=(end - start).ceil_div(largest_piece) {
     size = (end - start) / left

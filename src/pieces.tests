@@ -40,6 +40,11 @@ test "only the cells that can see a spike are busy" {
 test "a large ring is shared evenly" {
   cells = largest_piece + 2
   half = cells / 2
-  expect plan(List.filled_by(cells, cell => F64(cell)), 1)
-    == Plan { bounds: [0, half, cells], pieces: [:busy([F64(half)]), :busy([0.0])] }
+  expect plan(List.filled_by(cells, cell => F64(cell + 1)), 1)
+    == Plan { bounds: [0, half, cells], pieces: [:busy([F64(half + 1)]), :busy([1.0])] }
+}
+
+test "faint tails get pieces of their own" {
+  values = List.filled_by(2000, cell => F64(cell) * (if 500 <= cell < 1500 { 1.0 } else { 1e-150 }))
+  expect plan(values, 100).bounds == [0, 512, 1308, 2000]
 }
