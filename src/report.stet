@@ -62,7 +62,12 @@ pub fn details(setup: Setup, diagnosis: Diagnosis) -> Text {
 // Lists the ranked schemes from the best, and then the others in the order that they were given.
 pub fn ranking(diagnoses: [Diagnosis]) -> Text {
   var rows: List<List<Text>> = [["rank", "scheme", "error", "verdict"]]
-  for diagnosis in diagnoses.sorted_by(entry => entry.rank(diagnoses) else Int.max_value()) {
+
+  // Sorting the diagnoses themselves would copy their rings.
+  var order = List.filled_by(diagnoses.size, at => at)
+  order.sort_by(at => diagnoses[at].rank(diagnoses) else Int.max_value())
+  for at in order {
+    diagnosis = diagnoses[at]
     rank = if diagnosis.rank(diagnoses) is some(place) { "{place}" } else { "-" }
     error = if diagnosis.outcome is :finished(findings) { percent(findings.error) } else { "-" }
     rows.push([rank, diagnosis.scheme.name, error, verdict(diagnosis)])
