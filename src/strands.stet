@@ -15,6 +15,9 @@ const margin = 8
 // The margin is filled from the first rows, so there have to be enough of those.
 pub const fewest_cells = 2 * lanes * margin
 
+// Room is made for this many rows at a time, so that pieces of any size reuse each other's memory.
+const rows_reserved = 640
+
 // While some value is nearly negligible, this many steps are taken before looking again.
 const settling_steps = 64
 
@@ -40,7 +43,9 @@ inline fn transposed(block: [Row; lanes]) -> [Row; lanes] {
 // If the cells don't divide evenly, the last strand goes on round the ring, and overlaps the first.
 simd fn cut(own: [F64], beyond: [F64]) -> List<Row> {
   length = (own.size + beyond.size).ceil_div(lanes)
-  var rows = List.filled(length + margin, [0.0; lanes])
+  var rows = List<Row>()
+  rows.reserve((length + margin).round_up(rows_reserved))
+  rows.grow_to(length + margin, [0.0; lanes])
   for top in 0..length by lanes {
     var block = [[0.0; lanes]; lanes]
     for lane in 0..lanes { block[lane] = cells_from(own, beyond, lane * length + top) }
