@@ -48,32 +48,59 @@ pub spec fn Run.is_fair(self, start: [F64], weights: [F64], steps: Int) -> Bool 
 fn Setup.run(self, compass: Compass, destination: F64?, weights: Weights) -> Run {
   tested claim result.is_fair(@shape.start(@cells), weights, @steps)
 
-  stencil = if @cells >= strands.fewest_cells { Stencil.of(weights) } else { none }
   between_looks = tracker.steps_between_looks(@cells, ring.reach(weights))
   var run = Run { steps_taken: 0, blew_up: false, values: @shape.start(@cells), lag: none }
   var position = compass.follow(run.values, @peak_after(0))
-  while run.steps_taken < @steps and not run.blew_up {
-    next_look = min(run.steps_taken + between_looks, @steps)
-    if stencil is some(found) {
-      run.steps_taken += leaps.advance(found, edit run.values, next_look - run.steps_taken)
+  if @cells >= strands.fewest_cells and Stencil.of(weights) is some(stencil) {
+    while run.steps_taken < @steps {
+      taken = leaps.advance(stencil, edit run.values, min(between_looks, @steps - run.steps_taken))
+      run.steps_taken += taken
+      if taken < between_looks { break }
+      position = follow(compass, run.values, position)
     }
-
-    if run.steps_taken < next_look { run.step_singly(weights, next_look) }
-    position = follow(compass, run.values, position)
   }
 
-  if not run.blew_up { run.lag = lag(destination, position) }
+  if run.steps_taken < @steps { run.step_singly(weights, @steps, compass, edit position) }
+  if not run.blew_up {
+    run.lag = lag(destination, follow(compass, run.values, position))
+  }
+
   run
 }
 
 // Goes on to `last_step`, or to the first step that blows up.
-fn Run.step_singly(edit self, weights: Weights, last_step: Size) {
-  var cells = Ring.new(@values, weights)
-  while @steps_taken < last_step and not @blew_up {
+fn Run.step_singly(
+  edit self,
+  weights: Weights,
+  last_step: Size,
+  compass: Compass,
+  edit position: F64?,
+) {
+  require @steps_taken <= last_step, not @blew_up
+
+  // The steps that it takes are a fair run by themselves.
+  claim Run { ..self, steps_taken: @steps_taken - (old self).steps_taken }.is_fair(
+    (old self).values,
+    weights,
+    last_step - (old self).steps_taken,
+  )
+
+  between_looks = tracker.steps_between_looks(@values.size, ring.reach(weights))
+  var cells = Ring.new(@values, weights), taken: Size = 0
+  var next_look: Int = between_looks - @steps_taken % between_looks
+  while taken < last_step - @steps_taken and not @blew_up {
+    invariant identical(cells.values(), after_steps(@values, weights, taken))
+    invariant @blew_up == (taken > 0 and not is_bounded(cells.values()))
+
     @blew_up = not cells.step()
-    @steps_taken += 1
+    taken += 1
+    if taken == next_look {
+      position = follow(compass, cells.values(), position)
+      next_look += between_looks
+    }
   }
 
+  @steps_taken += taken
   @values.copy_from(cells.values())
 }
 

@@ -61,6 +61,13 @@ test "lag counts whole laps, in either direction" (shape: Shape, cells: SmallRin
   }
 }
 
+test "so it does on a ring that leaps" {
+  (tap, steps) = (each(0..5), each(160, 171))
+  setup = Setup { shape: :triangle, cells: 131, time_step: 1.0, steps }
+  lag = run_with(setup, List.filled_by(5, at => if at == tap { 1.0 } else { 0.0 })).lag
+  expect lag is some(behind) and behind.is_near(F64((tap - 1) * steps), 1e-6)
+}
+
 expect steps_for_laps(1.0, 64, 0.8) == 80
 expect steps_for_laps(1.0, 64, 0.7) == 91
 expect steps_for_laps(0.001, 64, 0.8) == 1
