@@ -2,7 +2,6 @@
 //
 // The ring is cut into eight strands, which lie side by side, one in each lane. So a cell's
 // neighbors are in the same lane of the next rows, and each row is loaded once for several steps.
-import hint
 import ./ring { negligible }
 import ./stencil { Pattern, Stencil }
 
@@ -72,11 +71,14 @@ inline fn row_of(cells: [F64]) -> Row {
 }
 
 fn cells_across_seam(own: [F64], beyond: [F64], first: Size) -> Row {
-  hint.no_inline()
   var row = [0.0; lanes]
-  for lane in 0..lanes {
-    cell = (first + lane) % (own.size + beyond.size)
-    row[lane] = if cell < own.size { own[cell] } else { beyond[cell - own.size] }
+  var filled: Size = 0
+  while filled < lanes {
+    cell = (first + filled) % (own.size + beyond.size)
+    rest = if cell < own.size { own[cell..] } else { beyond[cell - own.size..] }
+    count = min(rest.size, lanes - filled)
+    row[filled..filled + count].copy_from(rest[..count])
+    filled += count
   }
 
   row
