@@ -47,24 +47,51 @@ what happens to each wavelength. [test/default.out](test/default.out) is a whole
 
 ## What's proved, and what's tested
 
+A run takes its steps singly, or many at a time in *leaps* (see Speed).
+
 Proved, for any weights, ring and number of steps:
-- The SIMD step gives, bit for bit, the numbers that the weights give cell by cell, where a result
-  nearer to zero than 1e-200 counts as zero.
-- Every scheme starts from the same values and takes the same number of steps, unless it blows up.
-  Then it stops at the first step that does.
+- A single SIMD step gives, bit for bit, the numbers that the weights give cell by cell, where a
+  result nearer to zero than 1e-200 counts as zero.
+- Once a run is taking single steps, it goes on to its last step, or stops at the first that blows
+  up.
 - A run that blew up gets no rank, and its verdict says that it blew up. A scheme that was found to
   be unstable gets no rank either, and isn't called accurate or exact. Finding that it's unstable is
   only tested.
-- Upwind at one cell per step doesn't blow up and gives exactly the shifted shape, if each starting
-  value is zero or between 1e-200 and 10 in size. That the six shapes are like this is only tested.
+- Upwind's weights at one cell per step, applied cell by cell, don't blow up and give exactly the
+  shifted shape, if each starting value is zero or between 1e-200 and 10 in size. That the six
+  shapes are like this is only tested.
 
-Only tested: the other classic weights, the shapes, reading the options and formulas, the errors and
-the order of the ranks, the smearing, ripple and lag diagnoses, which wavelengths grow, and printing
-the plots and the report. The predicted gains and speeds are compared with real steps, and the built
-program with a separate Python model.
+Leaps are only tested: that they give the cell-by-cell numbers bit for bit, and never pass over a
+blow-up. So it's also only tested that every scheme starts from the same values and takes the same
+number of steps, unless it stops at the first that blows up, and that a whole upwind run is exact.
+
+Also only tested: the other classic weights, the shapes, reading the options and formulas, the errors
+and the order of the ranks, the smearing, ripple and lag diagnoses, which wavelengths grow, and
+printing the plots and the report. The predicted gains and speeds are compared with real steps, and
+the built program with a separate Python model.
 
 ## Speed
 
-Schemes run side by side, one to a core, and each works on 32 cells at a time. On four cores, a lap
-with the default schemes takes 0.15 s on 10,000 cells, and 13 s on 100,000. Larger rings are limited
-by memory speed, and take about 160 bytes for each cell.
+Schemes run side by side, and idle cores help with a large ring. On 128 cells or more, a scheme with
+up to five weights, not counting zeros at the ends, takes up to a few hundred steps in each leap:
+- [stencil](src/stencil.stet) works out how many steps can't blow up or leave a negligible value, so
+  that they needn't be tested for that.
+- [pieces](src/pieces.stet) divides the ring into pieces that fit the cache. A level stretch, such
+  as the ground beside a square, is stepped as one cell.
+- [strands](src/strands.stet) is the vector code, which takes up to four steps for each load.
+
+Smaller rings, wider schemes and runs that may be about to blow up take single steps, in
+[ring](src/ring.stet).
+
+These are the times for a full report on upwind, lax-friedrichs, lax-wendroff, beam-warming, fromm,
+centered and a fourth-order scheme of five weights, at `-c 0.8`, on four cores with AVX-512.
+
+| Cells | Laps | Square | Bell |
+|-:|-:|-:|-:|
+| 1,000 | 1 | 1 ms | 1 ms |
+| 10,000 | 1 | 12 ms | 16 ms |
+| 60,000 | 1 | 0.13 s | 0.48 s |
+| 1,000 | 2,000 | | 0.31 s |
+
+The largest takes 7 MB. Each cell needs 8 bytes for each scheme, and about 35 more. A scheme that
+takes single steps needs another 16 while it does.
