@@ -89,6 +89,7 @@ fn Run.step_singly(
   var cells = Ring.new(@values, weights), taken: Size = 0
   var next_look: Int = between_looks - @steps_taken % between_looks
   while taken < last_step - @steps_taken and not @blew_up {
+    // The ring holds the textbook's values, and the alarm is about its latest step.
     invariant identical(cells.values(), after_steps(@values, weights, taken))
     invariant @blew_up == (taken > 0 and not is_bounded(cells.values()))
 
