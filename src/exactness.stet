@@ -2,30 +2,19 @@
 import ./experiment { Run, Setup }
 import ./schemes { Classic }
 import ./shapes
-import ./textbook { after_steps, is_bounded, ring_sum, stepped, wrapped }
-
-// No value has blown up, and none is so tiny that a step would make it zero. That the shapes are
-// like this rests on `exp` and `cos`, so it's tested in shapes.tests.
-spec fn is_ordinary(values: [F64]) -> Bool {
-  every value in values {
-    value.abs() <= 10.0 and (value == 0.0 or value.abs() >= 1e-200)
-  }
-}
+import ./textbook { after_steps, is_bounded, is_ordinary, ring_sum, stepped, wrapped }
 
 spec fn is_rotation(moved: [F64], start: [F64], distance: Int) -> Bool {
   moved.size == start.size
-    and every cell in 0..start.size { moved[cell] == start[wrapped(cell - distance, start.size)] }
+    and every cell in 0..start.size { identical(moved[cell], start[wrapped(cell - distance, start.size)]) }
 }
 
 spec fn takes_from_left(weights: [F64]) -> Bool {
-  weights.size == 3
-    and identical(weights[0], 1.0)
-    and identical(weights[1], 0.0)
-    and identical(weights[2], 0.0)
+  weights.size == 3 and weights[0] == 1.0 and weights[1] == 0.0 and weights[2] == 0.0
 }
 
 pub proof fn upwind_is_exact(setup: Setup, run: Run) {
-  require setup.time_step == 1.0, is_ordinary(setup.shape.start(setup.cells))
+  require setup.time_step == 1.0
   require run.is_fair(
     setup.shape.start(setup.cells),
     Classic.upwind.weights(setup.time_step),
@@ -35,12 +24,18 @@ pub proof fn upwind_is_exact(setup: Setup, run: Run) {
   claim not run.blew_up
   claim if setup.exact(setup.steps) returns exact { run.values == exact }
 
-  prove identical(setup.time_step, 1.0)
-
+  upwind_takes_from_left(setup.time_step)
   spec start = setup.shape.start(setup.cells)
   steps_rotate(start, Classic.upwind.weights(setup.time_step), run.steps_taken)
   distance_is_whole(setup.steps)
   prove if setup.exact(setup.steps) returns exact { is_rotation(exact, start, setup.steps) }
+}
+
+proof fn upwind_takes_from_left(time_step: F64) {
+  require time_step == 1.0
+  claim identical(time_step, 1.0) and takes_from_left(Classic.upwind.weights(time_step))
+
+  prove 1.0 - time_step == 0.0
 }
 
 proof fn steps_rotate(start: [F64], weights: [F64], steps: Int) {
@@ -77,12 +72,15 @@ proof fn one_cell_moves(values: [F64], weights: [F64], cell: Int) {
   spec left = values[wrapped(cell - 1, values.size)]
   spec own = values[wrapped(cell, values.size)]
   spec right = values[wrapped(cell + 1, values.size)]
-  sum_is_exact(left, own, right)
+  sum_is_exact(weights, left, own, right)
 }
 
-proof fn sum_is_exact(left: F64, own: F64, right: F64) {
-  require left.abs() <= 10.0, own.abs() <= 10.0, right.abs() <= 10.0
-  claim 0.0 + 1.0 * left + 0.0 * own + 0.0 * right == left
+proof fn sum_is_exact(weights: [F64], left: F64, own: F64, right: F64) {
+  require takes_from_left(weights), left.abs() <= 10.0, own.abs() <= 10.0, right.abs() <= 10.0
+  claim 0.0 + weights[0] * left + weights[1] * own + weights[2] * right == left
+
+  prove identical(weights[0], 1.0)
+  prove weights[1] * own == 0.0 and weights[2] * right == 0.0
 }
 
 proof fn distance_is_whole(steps: Size) {

@@ -1,7 +1,13 @@
 // The starting shapes, and the exact answer: the same shape, further round the ring.
 import math { tau }
+import ./ring { blow_up_limit, negligible }
+import ./textbook { is_ordinary }
 
 pub type Cells = Size where 8 <= it
+
+// Exactness and leaps both rely on this. The prover can't follow `exp` and `cos`, so it's checked
+// for each value that a shape gives.
+type Height = F64 where it.bits() == 0 or negligible <= it.abs() <= blow_up_limit
 
 // Every shape is 1 high, and starts with its peak in the middle cell.
 pub table Shape | description: Str {
@@ -40,7 +46,7 @@ fn bump(x: F64) -> F64 { (-x * x).exp() }
 // Returns each cell's value once the shape has moved `distance` cells to the right.
 pub fn Shape.shifted(self, cells: Cells, distance: F64) -> List<F64> {
   require 0.0 <= distance <= max_distance
-  claim result.size == cells
+  claim result.size == cells and is_ordinary(result)
   claim if distance.to_int() is some(moved) and F64(moved) == distance {
     every cell in 0..cells {
       identical(result[cell], @value_at(cells, (cell - moved).floor_mod(cells), 0.0))
@@ -54,7 +60,7 @@ pub fn Shape.shifted(self, cells: Cells, distance: F64) -> List<F64> {
 }
 
 // Returns a cell's value once the shape has moved by a `fraction` of a cell.
-pub fn Shape.value_at(self, cells: Cells, cell: Size, fraction: F64) -> F64 {
+pub fn Shape.value_at(self, cells: Cells, cell: Size, fraction: F64) -> Height {
   gap = (F64(cell - cells / 2) - fraction).abs()
   @height(cells, min(gap, F64(cells) - gap))
 }

@@ -29,12 +29,28 @@ test "a shape stays between its floor and 1" (shape: Shape, cells: SmallRing, di
   expect shape.shifted(cells, F64(distance) / 64.0).all(value => shape.floor() <= value <= 1.0)
 }
 
-// The proof that upwind is exact takes this as given.
+// A value like that would fail the check on `Height`, and end the program.
 test "no starting value is so tiny that a step would make it zero" (
   shape: Shape,
   cells: SmallRing,
 ) {
   for size in [cells, 16 * cells + 1] {
     expect shape.start(size).all(value => value == 0.0 or 1e-200 <= value.abs() <= 1.0)
+  }
+}
+
+test "every height passes its check, however large the ring" (
+  shape: Shape,
+  cells: Cells,
+  place: Size,
+  share: u8,
+) {
+  // The ends and the quarters are where the shapes come nearest to zero.
+  for near in [0, cells / 4, cells / 2 - cells / 32, place] {
+    for cell in near..near + 3 {
+      for fraction in [0.0, 1e-300, F64(share) / 256.0, 1.0 - F64.epsilon()] {
+        expect shape.value_at(cells, cell % cells, fraction).abs() <= 1.0
+      }
+    }
   }
 }

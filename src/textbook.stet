@@ -43,3 +43,8 @@ pub spec fn after_steps(start: [F64], weights: [F64], steps: Int) -> [F64] {
 pub spec fn is_bounded(values: [F64]) -> Bool {
   every value in values { value.abs() <= 10.0 }
 }
+
+// No value has blown up, and none is -0 or so tiny that a step would make it zero.
+pub spec fn is_ordinary(values: [F64]) -> Bool {
+  every value in values { value.abs() <= 10.0 and identical(settled(value), value) }
+}
