@@ -5,8 +5,9 @@ import ./shapes
 import ./textbook { after_steps, is_bounded, is_ordinary, ring_sum, stepped, wrapped }
 
 spec fn is_rotation(moved: [F64], start: [F64], distance: Int) -> Bool {
-  moved.size == start.size
-    and every cell in 0..start.size { identical(moved[cell], start[wrapped(cell - distance, start.size)]) }
+  moved.size == start.size and every cell in 0..start.size {
+    identical(moved[cell], start[wrapped(cell - distance, start.size)])
+  }
 }
 
 spec fn takes_from_left(weights: [F64]) -> Bool {

@@ -1,7 +1,11 @@
 // What can be known about a scheme's steps before they're taken: which weights matter, and for how
 // long no value can blow up or become negligible.
+part proofs/stencil
+
 import math
 import ./ring { Ring, Weights, blow_up_limit, negligible }
+import ./sliding { after_slides, is_trimmed, partial_sum, slid }
+import ./textbook { settled }
 
 // A leap is a run of steps with no test for a blow-up between them. After one, a cell depends on at
 // most this many others.
@@ -17,6 +21,18 @@ pub type Pattern =
   | four_like_ends  // The first equals the last, as in Fromm's scheme, so they share a product.
   | five
 
+pub spec fn Pattern.fits(self, taps: [F64]) -> Bool {
+  match self {
+    :one => taps.size == 1
+    :two => taps.size == 2
+    :two_apart => taps.size == 3 and taps[1] == 0.0
+    :three => taps.size == 3
+    :four => taps.size == 4
+    :four_like_ends => taps.size == 4 and taps[0] == taps[3]
+    :five => taps.size == 5
+  }
+}
+
 // A scheme's weights without the zeros at their ends. Its step gives a cell the sum that starts at
 // that cell, and so leaves the ring turned by `drift` cells to the right of the scheme's own step.
 pub type Stencil {
@@ -26,9 +42,12 @@ pub type Stencil {
   pub readonly fade: F64,  // the most that a step can shrink the least value that isn't zero
   swells: List<F64>,       // the most that 1, 2, 3 or more steps can multiply the peak by
 }
+  claim @pattern.fits(@taps)
 
 // Returns none if the weights have no pattern.
 pub fn Stencil.of(weights: Weights) -> Stencil? {
+  claim if result is some(found) { is_trimmed(found.taps, found.drift, weights) }
+
   first = try weights.find_where(weight => weight != 0.0)
   last = try weights.find_last_where(weight => weight != 0.0)
   taps = weights[first..last + 1]
@@ -89,14 +108,47 @@ pub fn Stencil.longest_leap(self, peak: F64) -> Size {
 
 // Returns what becomes of a cell whose neighbors all equal it, as far as the steps can see.
 pub fn Stencil.level_after(self, start: F64, steps: Size) -> F64 {
+  claim if @taps.all(tap => tap.is_finite()) {
+    identical(after_slides([start], @taps, steps), [result])
+  }
+
   var level = start
-  for _ in 0..steps {
-    var sum = 0.0
-    for tap in @taps { sum += tap * level }
-    if sum.abs() < negligible { return 0.0 }
-    if sum == level { break }
+  for step in 0..steps {
+    invariant identical(after_slides([start], @taps, step), [level])
+
+    sum = level_sum(@taps, level)
+    if sum.abs() < negligible {
+      proof if @taps.all(tap => tap.is_finite()) {
+        zero_stays(@taps, @taps.size)
+        level_slides(0.0, @taps)
+        stays_level(start, 0.0, @taps, step + 1, steps)
+      }
+
+      return 0.0
+    }
+
+    if sum == level {
+      proof stays_level(start, level, @taps, step, steps)
+      break
+    }
+
     level = sum
   }
 
   level
+}
+
+fn level_sum(taps: [F64], level: F64) -> F64 {
+  claim identical(slid([level], taps), [settled(result)])
+
+  var sum = 0.0
+  for at, tap in taps {
+    invariant identical(sum, partial_sum([level], taps, 0, at))
+
+    proof unfold sliding.around([level], at)
+    sum += tap * level
+  }
+
+  proof level_slides(level, taps)
+  sum
 }
