@@ -14,7 +14,7 @@ pub fn advance(stencil: Stencil, edit values: [F64], steps: Size) -> Size {
 
   var taken: Size = 0, turn = 0, peak = peak_of(values)
   while taken < steps {
-    longest = stencil.longest_leap(peak)
+    longest = stencil.swells.safe_steps(peak)
     if longest < shortest_leap { break }
     count = min(longest, steps - taken)
     peak = leap(stencil, edit values, count)

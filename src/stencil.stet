@@ -2,14 +2,10 @@
 // long no value can blow up or become negligible.
 part proofs/stencil
 
-import math
-import ./ring { Ring, Weights, blow_up_limit, negligible }
+import ./ring { Weights, negligible }
 import ./sliding { after_slides, is_trimmed, partial_sum, slid }
+import ./swell { Swells }
 import ./textbook { settled }
-
-// A leap is a run of steps with no test for a blow-up between them. After one, a cell depends on at
-// most this many others.
-pub const horizon = 384
 
 // The arrangements of weights that have vector code of their own.
 pub type Pattern =
@@ -40,9 +36,9 @@ pub type Stencil {
   pub readonly pattern: Pattern,
   pub readonly drift: Int,
   pub readonly fade: F64,  // the most that a step can shrink the least value that isn't zero
-  swells: List<F64>,       // the most that 1, 2, 3 or more steps can multiply the peak by
+  pub readonly swells: Swells,
 }
-  claim @pattern.fits(@taps)
+  claim @pattern.fits(@taps) and @swells.are_for(@taps)
 
 // Returns none if the weights have no pattern.
 pub fn Stencil.of(weights: Weights) -> Stencil? {
@@ -53,7 +49,7 @@ pub fn Stencil.of(weights: Weights) -> Stencil? {
   taps = weights[first..last + 1]
   pattern = try pattern_of(taps)
   drift = first - ring.reach(weights)
-  Stencil { taps, pattern, drift, fade: fade_of(taps), swells: swells_of(taps) }
+  Stencil { taps, pattern, drift, fade: fade_of(taps), swells: Swells.of(taps) }
 }
 
 fn pattern_of(taps: [F64]) -> Pattern? {
@@ -77,33 +73,6 @@ fn fade_of(taps: [F64]) -> F64 {
   }
 
   least * F64.epsilon() / 4.0
-}
-
-// Up to this swell, a leap's rounding errors come to under a millionth of the bound on its values.
-const max_swell = 1000.0
-const rounding_allowance = 1.001
-
-// Any values are a sum of spikes, so they can't swell by more than the total size of what one spike
-// becomes. For a stable scheme that stays near 1, even if some weights are negative.
-fn swells_of(taps: [F64]) -> List<F64> {
-  var weights = copy taps
-  if weights.size % 2 == 0 { weights.push(0.0) }
-  var spike = Ring.new(List.filled_by(horizon + 1, cell => F64(Int(cell == 0))), weights)
-  var swells = List<F64>(), most = 1.0
-  for _ in 0..horizon / max(taps.size - 1, 1) {
-    _ = spike.step()
-    swell = math.sum_of(spike.values(), value => value.abs())
-    if not (swell <= max_swell) { break }
-    most = max(most, swell)
-    swells.push(most * rounding_allowance)
-  }
-
-  swells
-}
-
-// Returns how many steps are sure not to blow up, if no value is further from zero than `peak`.
-pub fn Stencil.longest_leap(self, peak: F64) -> Size {
-  @swells.partition_point(swell => swell * peak <= blow_up_limit)
 }
 
 // Returns what becomes of a cell whose neighbors all equal it, as far as the steps can see.

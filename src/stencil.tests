@@ -1,6 +1,9 @@
+import math
 import random
 import ./ring { plain_step }
 import ./schemes { Classic }
+
+type FewSteps = Int where 1 <= it <= 20
 
 pub fn stencil_of(weights: Weights) -> Stencil {
   Stencil.of(weights) else panic("the weights have a pattern")
@@ -36,10 +39,10 @@ expect Stencil.of([0.0, 0.0, 0.0]) is none
 expect Stencil.of([0.5, 0.0, 0.0, 0.0, 0.0, 0.5, 0.0]) is none
 
 test "a leap stops short of a blow-up" {
-  expect stencil_of([2.0]).longest_leap(1.0) == 3
-  expect stencil_of([1e308, 1e308, -1e308]).longest_leap(each(0.0, 1.0)) == 0
-  expect stencil_of([1.0]).longest_leap(each(10.0, F64.nan())) == 0
-  expect stencil_of(Classic.lax_wendroff.weights(0.8)).longest_leap(1.3) == horizon / 2
+  expect stencil_of([2.0]).swells.safe_steps(1.0) == 3
+  expect stencil_of([1e308, 1e308, -1e308]).swells.safe_steps(each(0.0, 1.0)) == 0
+  expect stencil_of([1.0]).swells.safe_steps(each(10.0, F64.nan())) == 0
+  expect stencil_of(Classic.lax_wendroff.weights(0.8)).swells.safe_steps(1.3) == swell.horizon / 2
 }
 
 test "jagged values don't blow up within a leap" (pattern: Pattern, seed: u32) {
@@ -47,10 +50,21 @@ test "jagged values don't blow up within a leap" (pattern: Pattern, seed: u32) {
   weights = any_weights(edit rng, pattern).map(weight => 1.05 * weight)
   peak = 1.0 + 9.0 * rng.float()
   var values = List.filled_by(16, _ => if rng.below(4) == 0 { -peak } else { peak })
-  for _ in 0..stencil_of(weights).longest_leap(peak) {
+  for _ in 0..stencil_of(weights).swells.safe_steps(peak) {
     values = plain_step(values, weights)
     expect values.all(value => value.abs() <= 10.0)
   }
+}
+
+test "nor do the values that swell the most" (pattern: Pattern, steps: FewSteps, seed: u32) {
+  var rng = random.new(seed)
+  weights = any_weights(edit rng, pattern)
+  var spike = List.filled_by(6 * steps + 1, cell => F64(Int(cell == 0)))
+  for _ in 0..steps { spike = plain_step(spike, weights) }
+
+  // Values with the spike's signs would reach this, so they may not take all of the steps.
+  swell = math.sum_of(spike, part => part.abs())
+  expect stencil_of(weights).swells.safe_steps(10.0 / swell) < steps
 }
 
 test "the closest cancellation leaves no less than the fade says" (seed: u32) {
