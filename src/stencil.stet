@@ -2,6 +2,7 @@
 // long no value can blow up or become negligible.
 part proofs/stencil
 
+import ./fade
 import ./ring { Weights, negligible }
 import ./sliding { after_slides, is_trimmed, partial_sum, slid }
 import ./swell { Swells }
@@ -35,10 +36,11 @@ pub type Stencil {
   pub readonly taps: List<F64>,
   pub readonly pattern: Pattern,
   pub readonly drift: Int,
-  pub readonly fade: F64,  // the most that a step can shrink the least value that isn't zero
+  pub readonly least_tap: F64,
   pub readonly swells: Swells,
 }
   claim @pattern.fits(@taps) and @swells.are_for(@taps)
+  claim fade.has_floor(@taps, @least_tap) and @least_tap <= 1.0
 
 // Returns none if the weights have no pattern.
 pub fn Stencil.of(weights: Weights) -> Stencil? {
@@ -49,7 +51,7 @@ pub fn Stencil.of(weights: Weights) -> Stencil? {
   taps = weights[first..last + 1]
   pattern = try pattern_of(taps)
   drift = first - ring.reach(weights)
-  Stencil { taps, pattern, drift, fade: fade_of(taps), swells: Swells.of(taps) }
+  Stencil { taps, pattern, drift, least_tap: fade.least_tap(taps), swells: Swells.of(taps) }
 }
 
 fn pattern_of(taps: [F64]) -> Pattern? {
@@ -61,18 +63,6 @@ fn pattern_of(taps: [F64]) -> Pattern? {
     5 => :five
     else => none
   }
-}
-
-// Every product is a multiple of the smallest one's last bit, so a sum that isn't zero is at least
-// that bit. If no weight is positive, a sum can be -0, which has to be settled like a tiny value.
-fn fade_of(taps: [F64]) -> F64 {
-  if not taps.any(tap => tap > 0.0) { return 0.0 }
-  var least = 1.0
-  for tap in taps {
-    if tap != 0.0 { least = min(least, tap.abs()) }
-  }
-
-  least * F64.epsilon() / 4.0
 }
 
 // Returns what becomes of a cell whose neighbors all equal it, as far as the steps can see.

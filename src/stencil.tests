@@ -66,10 +66,3 @@ test "nor do the values that swell the most" (pattern: Pattern, steps: FewSteps,
   swell = math.sum_of(spike, part => part.abs())
   expect stencil_of(weights).swells.safe_steps(10.0 / swell) < steps
 }
-
-test "the closest cancellation leaves no less than the fade says" (seed: u32) {
-  var rng = random.new(seed)
-  (weight, value) = (0.01 + rng.float(), 0.01 + rng.float())
-  sum = weight * F64.from_bits(value.bits() + 1) - weight * value
-  expect sum == 0.0 or sum >= value * stencil_of([weight, -weight, 0.0]).fade
-}

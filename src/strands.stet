@@ -2,6 +2,7 @@
 //
 // The ring is cut into eight strands, which lie side by side, one in each lane. So a cell's
 // neighbors are in the same lane of the next rows, and each row is loaded once for several steps.
+import ./fade
 import ./ring { negligible }
 import ./stencil { Pattern, Stencil }
 
@@ -84,7 +85,8 @@ fn cells_across_seam(own: [F64], beyond: [F64], first: Size) -> Row {
   row
 }
 
-// Lays the strands end to end again, as far as `own` has room.
+// Lays the strands end to end again, as far as `own` has room. Adding zero turns a -0, which an
+// unsettled sum can be, into the textbook's 0.
 simd fn join(rows: [Row], edit own: [F64]) {
   length = rows.size - margin
   for top in 0..length by lanes {
@@ -96,9 +98,9 @@ simd fn join(rows: [Row], edit own: [F64]) {
       count = min(length - top, own.size - first)
       if count >= lanes {
         edit cells = own[first..first + lanes]
-        for row in 0..lanes { cells[row] = turned[lane][row] }
+        for row in 0..lanes { cells[row] = turned[lane][row] + 0.0 }
       } else {
-        for row in 0..count { own[first + row] = rows[top + row][lane] }
+        for row in 0..count { own[first + row] = rows[top + row][lane] + 0.0 }
       }
     }
   }
@@ -132,12 +134,11 @@ inline fn take_steps_as<width, depth>(
 ) {
   var taps = [[0.0; lanes]; width]
   for tap in 0..width { taps[tap] = [stencil.taps[tap]; lanes] }
-  fade = stencil.fade.powi(depth)
 
   // No value lies between zero and `floor`.
   var floor = least_size(rows[..rows.size - margin]), left: Size = steps
   while left > 0 {
-    floor *= fade
+    floor = fade.floor_after<depth>(floor, stencil.least_tap)
     if left < depth or floor < negligible {
       count = min(left, settling_steps)
       for _ in 0..count {
@@ -146,7 +147,7 @@ inline fn take_steps_as<width, depth>(
 
       left -= count
       if left > 0 { floor = least_size(rows[..rows.size - margin]) }
-    } else if floor * fade < negligible {
+    } else if fade.floor_after<depth>(floor, stencil.least_tap) < negligible {
       floor = sweep<width, depth>(pattern, :measure, taps, edit rows, overlap)
       left -= depth
     } else {

@@ -111,3 +111,10 @@ pub proof fn no_blow_up(
 
   bounded_so_far(taps, values, peak, allowed, swells.most[allowed], steps)
 }
+
+pub proof fn sum_is_small(values: [F64], taps: [F64], cell: Int, count: Int) {
+  require is_bounded(values), is_modest(taps), 0 <= count <= taps.size
+  claim partial_sum(values, taps, cell, count).abs() <= 1000.0
+
+  rounding_a_sum(values, taps, cell, count)
+}
