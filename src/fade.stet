@@ -108,3 +108,11 @@ pub proof fn floor_holds(start: [F64], taps: [F64], least_tap: F64, floor: F64, 
     )
   }
 }
+
+pub proof fn unsettled_slide(values: [F64], taps: [F64], cell: Int) {
+  require values.size > 0, needs_no_settling(values, taps)
+  claim around(slid(values, taps), cell) == partial_sum(values, taps, cell, taps.size)
+
+  sliding.one_slide(values, taps, cell)
+  unfold needs_no_settling(values, taps)
+}

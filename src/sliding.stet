@@ -63,7 +63,7 @@ proof fn sums_agree(a: [F64], a_cell: Int, b: [F64], b_cell: Int, taps: [F64], c
   if count > 0 { sums_agree(a, a_cell, b, b_cell, taps, count - 1) }
 }
 
-proof fn wrapping_first(values: [F64], cell: Int, offset: Int) {
+pub proof fn wrapping_first(values: [F64], cell: Int, offset: Int) {
   require values.size > 0
   claim identical(
     around(values, wrapped(cell, values.size) + offset),
@@ -80,6 +80,10 @@ pub proof fn one_slide(values: [F64], taps: [F64], cell: Int) {
   claim identical(
     around(slid(values, taps), cell),
     settled(partial_sum(values, taps, cell, taps.size)),
+  )
+  claim identical(
+    partial_sum(values, taps, cell, taps.size),
+    partial_sum(values, taps, wrapped(cell, values.size), taps.size),
   )
 
   spec home = wrapped(cell, values.size)
@@ -263,4 +267,15 @@ proof fn adding_a_product(sum: F64, weight: F64, value: F64) {
   claim if weight == 0.0 { identical(sum + weight * value, sum) }
 
   prove if weight == 0.0 { weight * value == 0.0 }
+}
+
+pub proof fn rest_stays_bounded(start: [F64], taps: [F64], steps: Int, done: Int, more: Int) {
+  require stays_bounded(start, taps, steps), done >= 0, more >= 0, done + more <= steps
+  claim stays_bounded(after_slides(start, taps, done), taps, more)
+
+  prove every step in 0..more + 1 {
+    is_bounded(after_slides(after_slides(start, taps, done), taps, step))
+  } by {
+    slides_add_up(start, taps, done, step)
+  }
 }
