@@ -20,6 +20,23 @@ pub proof fn around_the_ring(values: [F64], cell: Int) {
   unfold around(values, cell + values.size)
 }
 
+// `cells` are the ring's, from `first` on.
+pub spec fn is_run(cells: [F64], ring: [F64], first: Int) -> Bool {
+  every at, value in cells { identical(value, around(ring, first + at)) }
+}
+
+pub proof fn run_from(ring: [F64], first: Int, count: Int) {
+  require ring.size > 0, count >= 0, wrapped(first, ring.size) + count <= ring.size
+
+  spec home = wrapped(first, ring.size)
+  claim is_run(ring[home..home + count], ring, first)
+
+  prove every at in 0..count { identical(ring[home + at], around(ring, first + at)) } by {
+    wrapping_first(ring, first, at)
+    around_the_ring(ring, home + at)
+  }
+}
+
 // Adds up the first `count` taps, times the values that start at `cell`.
 pub spec fn partial_sum(values: [F64], taps: [F64], cell: Int, count: Int) -> F64 {
   require 0 <= count <= taps.size

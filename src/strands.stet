@@ -2,14 +2,14 @@
 //
 // The ring is cut into eight strands, which lie side by side, one in each lane. So a cell's
 // neighbors are in the same lane of the next rows, and each row is loaded once for several steps.
-part proofs/sweep, proofs/steps
+part proofs/sweep, proofs/steps, proofs/layout
 
 import ./fade { cancels_cleanly, faded, has_floor, need_no_settling }
 import ./ring { negligible }
-import ./sliding { after_slides, around, partial_sum, stays_bounded }
+import ./sliding { after_slides, around, is_run, partial_sum, stays_bounded }
 import ./stencil { Pattern, Stencil }
 import ./swell { is_modest }
-import ./textbook { is_bounded, settled }
+import ./textbook { is_bounded, is_ordinary, settled, wrapped }
 
 pub const lanes = 8
 type Row = [F64; lanes]
@@ -53,14 +53,27 @@ pub spec fn can_leap(ring: [F64], taps: [F64], steps: Int) -> Bool {
 // Takes the stencil's steps on the ring that `own` and then `beyond` make, and keeps `own`'s part.
 pub fn advance(stencil: Stencil, edit own: [F64], beyond: [F64], steps: Size) {
   require own.size + beyond.size >= fewest_cells
+  spec ring = old own + beyond
+  claim if can_leap(ring, stencil.taps, steps) and is_ordinary(ring) {
+    identical(own, after_slides(ring, stencil.taps, steps)[..own.size])
+  }
 
+  spec start = own + beyond
+  spec is_sound = can_leap(start, stencil.taps, steps) and is_ordinary(start)
+  spec end = after_slides(start, stencil.taps, steps)
   var rows = cut(own, beyond)
+  proof if is_sound { cut_rows_hold(rows, start) }
   overlap = (rows.size - margin) * lanes - own.size - beyond.size
-  take_steps(stencil, edit rows, overlap, steps, proof_only(own + beyond))
-  join(rows, edit own)
+  take_steps(stencil, edit rows, overlap, steps, proof_only(start))
+  join(rows, edit own, proof_only(end))
+  proof if is_sound { joined_cells(own, start, stencil.taps, steps) }
 }
 
 inline fn transposed(block: [Row; lanes]) -> [Row; lanes] {
+  claim every row in 0..lanes {
+    every lane in 0..lanes { identical(result[row][lane], block[lane][row]) }
+  }
+
   var turned = [[0.0; lanes]; lanes]
   for row in 0..lanes {
     for lane in 0..lanes { turned[row][lane] = block[lane][row] }
@@ -71,23 +84,47 @@ inline fn transposed(block: [Row; lanes]) -> [Row; lanes] {
 
 // If the cells don't divide evenly, the last strand goes on round the ring, and overlaps the first.
 simd fn cut(own: [F64], beyond: [F64]) -> List<Row> {
+  require own.size + beyond.size > 0
   claim result.size == (own.size + beyond.size).ceil_div(lanes) + margin
+  claim every at in 0..result.size - margin {
+    is_row(result[at], own + beyond, result.size - margin, at)
+  }
 
   length = (own.size + beyond.size).ceil_div(lanes)
   var rows = List<Row>()
   rows.reserve((length + margin).round_up(rows_reserved))
   rows.grow_to(length + margin, [0.0; lanes])
   for top in 0..length by lanes {
-    var block = [[0.0; lanes]; lanes]
-    for lane in 0..lanes { block[lane] = cells_from(own, beyond, lane * length + top) }
-    turned = transposed(block)
+    invariant every at in 0..top { is_row(rows[at], own + beyond, length, at) }
+
+    turned = transposed(block_at(own, beyond, length, top))
+    prove every row in 0..lanes { is_row(turned[row], own + beyond, length, top + row) }
     for row in 0..lanes { rows[top + row] = turned[row] }
   }
 
   rows
 }
 
+// Returns the next few cells of each strand, from `top` on.
+inline fn block_at(own: [F64], beyond: [F64], length: Size, top: Size) -> [Row; lanes] {
+  proved require own.size + beyond.size > 0
+  claim every lane in 0..lanes { is_run(result[lane], own + beyond, lane * length + top) }
+
+  var block = [[0.0; lanes]; lanes]
+  for lane in 0..lanes {
+    invariant every done in 0..lane { is_run(block[done], own + beyond, done * length + top) }
+
+    block[lane] = cells_from(own, beyond, lane * length + top)
+  }
+
+  block
+}
+
 inline fn cells_from(own: [F64], beyond: [F64], first: Size) -> Row {
+  proved require own.size + beyond.size > 0
+  claim is_run(result, own + beyond, first)
+
+  proof if first + lanes <= own.size + beyond.size { sliding.run_from(own + beyond, first, lanes) }
   if first + lanes <= own.size { return row_of(own[first..first + lanes]) }
   past = first - own.size
   if 0 <= past <= beyond.size - lanes { return row_of(beyond[past..past + lanes]) }
@@ -96,6 +133,7 @@ inline fn cells_from(own: [F64], beyond: [F64], first: Size) -> Row {
 
 inline fn row_of(cells: [F64]) -> Row {
   require cells.size == lanes
+  claim every lane in 0..lanes { identical(result[lane], cells[lane]) }
 
   var row = [0.0; lanes]
   for lane in 0..lanes { row[lane] = cells[lane] }
@@ -103,12 +141,19 @@ inline fn row_of(cells: [F64]) -> Row {
 }
 
 fn cells_across_seam(own: [F64], beyond: [F64], first: Size) -> Row {
+  proved require own.size + beyond.size > 0
+  claim is_run(result, own + beyond, first)
+
   var row = [0.0; lanes]
   var filled: Size = 0
   while filled < lanes {
+    invariant filled <= lanes and is_run(row[..filled], own + beyond, first)
+
     cell = (first + filled) % (own.size + beyond.size)
     rest = if cell < own.size { own[cell..] } else { beyond[cell - own.size..] }
     count = min(rest.size, lanes - filled)
+    proof sliding.run_from(own + beyond, first + filled, count)
+    prove is_run(rest[..count], own + beyond, first + filled)
     row[filled..filled + count].copy_from(rest[..count])
     filled += count
   }
@@ -118,22 +163,48 @@ fn cells_across_seam(own: [F64], beyond: [F64], first: Size) -> Row {
 
 // Lays the strands end to end again, as far as `own` has room. Adding zero turns a -0, which an
 // unsettled sum can be, into the textbook's 0.
-simd fn join(rows: [Row], edit own: [F64]) {
+simd fn join(rows: [Row], edit own: [F64], ring: ProofOnly<List<F64>>) {
+  proved require own.size <= (rows.size - margin) * lanes
+  claim if holds(rows, ring) {
+    every cell in 0..own.size { is_joined(own, ring, cell) }
+  }
+
   length = rows.size - margin
   for top in 0..length by lanes {
+    invariant if holds(rows, ring) { are_joined(own, ring, length, min(top, length), 0) }
+
     var block = [[0.0; lanes]; lanes]
     for row in 0..lanes { block[row] = rows[top + row] }
+    prove every row in 0..lanes { identical(block[row], rows[top + row]) }
     turned = transposed(block)
     for lane in 0..lanes {
-      first = lane * length + top
-      count = min(length - top, own.size - first)
-      if count >= lanes {
-        edit cells = own[first..first + lanes]
-        for row in 0..lanes { cells[row] = turned[lane][row] + 0.0 }
-      } else {
-        for row in 0..count { own[first + row] = rows[top + row][lane] + 0.0 }
-      }
+      invariant if holds(rows, ring) { are_joined(own, ring, length, top, lane) }
+
+      spec before = own
+      put_back(rows, turned[lane], edit own, lane, top)
+      proof if holds(rows, ring) { one_more_strand(before, own, rows, ring, lane, top) }
     }
+
+    proof if holds(rows, ring) { next_block(own, ring, length, top) }
+  }
+
+  proof if holds(rows, ring) { all_joined(own, ring, length) }
+}
+
+// `cells` are one strand's, from the row `top` on.
+inline fn put_back(rows: [Row], cells: Row, edit own: [F64], lane: Size, top: Size) {
+  proved require lane < lanes, top < rows.size - margin
+  proved require every row in 0..lanes { identical(cells[row], rows[top + row][lane]) }
+  claim is_put_back(old own, own, rows, lane, top)
+
+  length = rows.size - margin
+  first = lane * length + top
+  count = min(length - top, own.size - first)
+  if count >= lanes {
+    edit part = own[first..first + lanes]
+    for row in 0..lanes { part[row] = cells[row] + 0.0 }
+  } else {
+    for row in 0..count { own[first + row] = rows[top + row][lane] + 0.0 }
   }
 }
 
