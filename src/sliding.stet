@@ -296,3 +296,13 @@ pub proof fn rest_stays_bounded(start: [F64], taps: [F64], steps: Int, done: Int
     slides_add_up(start, taps, done, step)
   }
 }
+
+pub proof fn both_stay_bounded(start: [F64], taps: [F64], done: Int, more: Int) {
+  require done >= 0, more >= 0, stays_bounded(start, taps, done)
+  require stays_bounded(after_slides(start, taps, done), taps, more)
+  claim stays_bounded(start, taps, done + more)
+
+  prove every step in done..done + more + 1 { is_bounded(after_slides(start, taps, step)) } by {
+    slides_add_up(start, taps, done, step - done)
+  }
+}

@@ -33,25 +33,43 @@ pub spec fn Pattern.fits(self, taps: [F64]) -> Bool {
 // A scheme's weights without the zeros at their ends. Its step gives a cell the sum that starts at
 // that cell, and so leaves the ring turned by `drift` cells to the right of the scheme's own step.
 pub type Stencil {
+  pub readonly weights: ProofOnly<List<F64>>,
   pub readonly taps: List<F64>,
   pub readonly pattern: Pattern,
   pub readonly drift: Int,
   pub readonly least_tap: F64,
   pub readonly swells: Swells,
 }
+  claim is_trimmed(@taps, @drift, @weights)
   claim @pattern.fits(@taps) and @swells.are_for(@taps)
   claim fade.has_floor(@taps, @least_tap) and @least_tap <= 1.0
 
+// At most one weight isn't zero.
+pub spec fn is_lone(weights: [F64]) -> Bool {
+  every later in 0..weights.size {
+    every earlier in 0..later { weights[earlier] == 0.0 or weights[later] == 0.0 }
+  }
+}
+
 // Returns none if the weights have no pattern.
 pub fn Stencil.of(weights: Weights) -> Stencil? {
-  claim if result is some(found) { is_trimmed(found.taps, found.drift, weights) }
+  claim if result is some(found) {
+    identical(found.weights, weights) and (found.taps.size == 1 or not is_lone(weights))
+  }
 
   first = try weights.find_where(weight => weight != 0.0)
   last = try weights.find_last_where(weight => weight != 0.0)
   taps = weights[first..last + 1]
   pattern = try pattern_of(taps)
   drift = first - ring.reach(weights)
-  Stencil { taps, pattern, drift, least_tap: fade.least_tap(taps), swells: Swells.of(taps) }
+  Stencil {
+    weights: proof_only(weights),
+    taps,
+    pattern,
+    drift,
+    least_tap: fade.least_tap(taps),
+    swells: Swells.of(taps),
+  }
 }
 
 fn pattern_of(taps: [F64]) -> Pattern? {

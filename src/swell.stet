@@ -80,11 +80,13 @@ fn spread(spike: [Int], shares: [Int]) -> List<Int> {
 
 // Returns how many steps are sure not to blow up, if no value is further from zero than `peak`.
 pub fn Swells.safe_steps(self, peak: F64) -> Size {
-  claim if result > 0 { @allow(peak, result) }
+  claim every steps in 1..result + 1 { @allow(peak, steps) }
 
   if not (0.0 <= peak <= 10.0) { return 0 }
   allowed = highest * one / (Int(peak * F64(one)) + slack)
-  max(@most.partition_point(swell => swell <= allowed) - 1, 0)
+  longest = max(@most.partition_point(swell => swell <= allowed) - 1, 0)
+  prove if longest > 0 { @keep_within(peak, longest) }
+  longest
 }
 
 // Converting two values to units can't change their order by more than this.
@@ -92,24 +94,24 @@ const slack = 4
 
 pub spec fn Swells.allow(self, peak: F64, steps: Int) -> Bool {
   0.0 <= peak <= 10.0
-    and 0 < steps < @most.size
-    and @most[steps] * (in_units(peak) + slack) <= highest * one
+    and steps > 0
+    and any longest in steps..@most.size { @keep_within(peak, longest) }
+}
+
+spec fn Swells.keep_within(self, peak: F64, steps: Int) -> Bool {
+  0 <= steps < @most.size and @most[steps] * (in_units(peak) + slack) <= highest * one
 }
 
 // The steps that are allowed don't blow up, whatever the values are.
-pub proof fn no_blow_up(
-  swells: Swells,
-  taps: [F64],
-  values: [F64],
-  peak: F64,
-  allowed: Int,
-  steps: Int,
-) {
-  require swells.are_for(taps), swells.allow(peak, allowed), 0 <= steps <= allowed
-  require values.size > 0, is_within(values, peak)
+pub proof fn no_blow_up(swells: Swells, taps: [F64], values: [F64], peak: F64, steps: Int) {
+  require swells.are_for(taps), swells.allow(peak, steps), values.size > 0, is_within(values, peak)
   claim is_modest(taps) and stays_bounded(values, taps, steps)
 
-  bounded_so_far(taps, values, peak, allowed, swells.most[allowed], steps)
+  prove every longest in steps..swells.most.size {
+    if swells.keep_within(peak, longest) { stays_bounded(values, taps, steps) }
+  } by {
+    bounded_so_far(taps, values, peak, longest, swells.most[longest], steps)
+  }
 }
 
 pub proof fn sum_is_small(values: [F64], taps: [F64], cell: Int, count: Int) {

@@ -48,3 +48,9 @@ pub spec fn is_bounded(values: [F64]) -> Bool {
 pub spec fn is_ordinary(values: [F64]) -> Bool {
   every value in values { value.abs() <= 10.0 and identical(settled(value), value) }
 }
+
+// `end` is the ring after `steps` steps from `start`, and none of them blew up.
+pub spec fn is_calm_run(start: [F64], weights: [F64], steps: Int, end: [F64]) -> Bool {
+  identical(end, after_steps(start, weights, steps))
+    and every step in 1..steps + 1 { is_bounded(after_steps(start, weights, step)) }
+}
