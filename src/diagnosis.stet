@@ -159,9 +159,15 @@ pub fn Diagnosis.rank(self, rivals: [Diagnosis]) -> Int? {
 // Runs every scheme, and returns what became of each, in order.
 pub fn compare(setup: Setup, entrants: [Scheme]) -> List<Diagnosis> {
   claim result.size == entrants.size
-  tested claim every at, entry in result {
-    identical(entry.scheme, entrants[at])
-      and entry.run.is_fair(setup.shape.start(setup.cells), entrants[at].weights, setup.steps)
+  claim every at, entry in result {
+    identical(entry.scheme, entrants[at]) and entry.run.is_complete(setup.steps)
+  }
+
+  // Every scheme starts from the same values and takes the same steps, unless it blows up first.
+  claim every entry in result {
+    if setup.is_provable(entry.scheme.weights) {
+      entry.run.is_fair(setup.shape.start(setup.cells), entry.scheme.weights, setup.steps)
+    }
   }
 
   // A run that blew up is never ranked, and no verdict hides it.

@@ -1,12 +1,13 @@
 // Runs schemes under the same conditions.
-import parallel
+import ./fade { floats_have_gaps }
 import ./leaps
+import ./ordering
 import ./ring { Ring, Weights }
 import ./schemes { Scheme }
 import ./shapes { Cells, Shape, max_distance }
-import ./stencil { Stencil }
+import ./stencil { Stencil, is_lone }
 import ./strands
-import ./textbook { after_steps, is_bounded }
+import ./textbook { after_steps, is_bounded, is_calm_run, is_ordinary }
 import ./tracker { Compass }
 
 pub type TimeStep = F64 where it > 0.0 and it.is_finite(), "has to be a number above 0"
@@ -45,27 +46,81 @@ pub spec fn Run.is_fair(self, start: [F64], weights: [F64], steps: Int) -> Bool 
     and every step in 1..@steps_taken { is_bounded(after_steps(start, weights, step)) }
 }
 
+// The first two cases are proved outright. A leap that adds up several weights also needs a fact
+// that's true of all floats, but which the prover doesn't know.
+pub spec fn Setup.is_provable(self, weights: [F64]) -> Bool {
+  @cells < 128 or is_lone(weights) or floats_have_gaps()
+}
+
+// The run took all of its steps, unless it blew up. This needs no fact about floats.
+pub spec fn Run.is_complete(self, steps: Int) -> Bool {
+  if @blew_up {
+    1 <= @steps_taken <= steps and not is_bounded(@values)
+  } else {
+    @steps_taken == steps
+  }
+}
+
 fn Setup.run(self, compass: Compass, destination: F64?, weights: Weights) -> Run {
-  tested claim result.is_fair(@shape.start(@cells), weights, @steps)
+  claim result.is_complete(@steps)
+  claim if @is_provable(weights) { result.is_fair(@shape.start(@cells), weights, @steps) }
 
   between_looks = tracker.steps_between_looks(@cells, ring.reach(weights))
   var run = Run { steps_taken: 0, blew_up: false, values: @shape.start(@cells), lag: none }
+  spec start = run.values
   var position = compass.follow(run.values, @peak_after(0))
   if @cells >= strands.fewest_cells and Stencil.of(weights) is some(stencil) {
     while run.steps_taken < @steps {
+      invariant run.steps_taken <= @steps and not run.blew_up
+      invariant if @is_provable(weights) {
+        is_calm_run(start, weights, run.steps_taken, run.values) and is_ordinary(run.values)
+      }
+
+      spec before = run.values
       taken = leaps.advance(stencil, edit run.values, min(between_looks, @steps - run.steps_taken))
+      proof if @is_provable(weights) {
+        textbook.runs_join(start, weights, run.steps_taken, before, taken, run.values)
+      }
+
       run.steps_taken += taken
       if taken < between_looks { break }
       position = follow(compass, run.values, position)
     }
   }
 
-  if run.steps_taken < @steps { run.step_singly(weights, @steps, compass, edit position) }
+  spec leapt = run
+  if run.steps_taken < @steps {
+    run.step_singly(weights, @steps, compass, edit position)
+    proof if @is_provable(weights) { single_steps_finish(start, weights, @steps, leapt, run) }
+  }
+
   if not run.blew_up {
     run.lag = lag(destination, follow(compass, run.values, position))
   }
 
   run
+}
+
+proof fn single_steps_finish(start: [F64], weights: [F64], steps: Size, leapt: Run, run: Run) {
+  require is_calm_run(start, weights, leapt.steps_taken, leapt.values), leapt.steps_taken < steps
+  require leapt.steps_taken <= run.steps_taken
+
+  spec singles = run.steps_taken - leapt.steps_taken
+
+  require Run { ..run, steps_taken: singles }.is_fair(
+    leapt.values,
+    weights,
+    steps - leapt.steps_taken,
+  )
+
+  claim run.is_fair(start, weights, steps)
+
+  textbook.steps_add_up(start, weights, leapt.steps_taken, singles)
+  prove every step in leapt.steps_taken + 1..run.steps_taken {
+    is_bounded(after_steps(start, weights, step))
+  } by {
+    textbook.steps_add_up(start, weights, leapt.steps_taken, step - leapt.steps_taken)
+  }
 }
 
 // Goes on to `last_step`, or to the first step that blows up.
@@ -118,8 +173,11 @@ fn lag(destination: F64?, position: F64?) -> F64? { (try destination) - (try pos
 // Returns a run for each scheme, in order.
 pub fn Setup.run_all(self, entrants: [Scheme]) -> List<Run> {
   claim result.size == entrants.size
-  tested claim every at, run in result {
-    run.is_fair(@shape.start(@cells), entrants[at].weights, @steps)
+  claim every run in result { run.is_complete(@steps) }
+  claim every at, run in result {
+    if @is_provable(entrants[at].weights) {
+      run.is_fair(@shape.start(@cells), entrants[at].weights, @steps)
+    }
   }
 
   // The exact shape's center is measured in the same way as a run's, since it can be a little off
@@ -128,11 +186,9 @@ pub fn Setup.run_all(self, entrants: [Scheme]) -> List<Run> {
   destination = compass.follow(@exact(@steps), @peak_after(@steps))
 
   // The schemes with the most weights go first, so that the cores finish at about the same time.
-  var order = List.filled_by(entrants.size, at => at)
-  order.sort_by(at => -entrants[at].weights.count(weight => weight != 0.0))
-  var numbered = parallel.map(order, at => (at, @run(compass, destination, entrants[at].weights)))
-  numbered.sort_by(((at, _)) => at)
-  var runs = List<Run>()
-  for (_, run) in take numbered { runs.push(run) }
-  runs
+  order = ordering.sorted_places(
+    entrants.size,
+    at => -entrants[at].weights.count(weight => weight != 0.0),
+  )
+  ordering.map_in(order, at => @run(compass, destination, entrants[at].weights))
 }

@@ -54,3 +54,34 @@ pub spec fn is_calm_run(start: [F64], weights: [F64], steps: Int, end: [F64]) ->
   identical(end, after_steps(start, weights, steps))
     and every step in 1..steps + 1 { is_bounded(after_steps(start, weights, step)) }
 }
+
+pub proof fn steps_add_up(start: [F64], weights: [F64], first: Int, more: Int) {
+  require first >= 0, more >= 0
+  claim identical(
+    after_steps(after_steps(start, weights, first), weights, more),
+    after_steps(start, weights, first + more),
+  )
+  decreases more
+
+  if more > 0 { steps_add_up(start, weights, first, more - 1) }
+}
+
+pub proof fn runs_join(
+  start: [F64],
+  weights: [F64],
+  first: Int,
+  middle: [F64],
+  more: Int,
+  end: [F64],
+) {
+  require first >= 0, is_calm_run(start, weights, first, middle)
+  require more >= 0, is_calm_run(middle, weights, more, end)
+  claim is_calm_run(start, weights, first + more, end)
+
+  steps_add_up(start, weights, first, more)
+  prove every step in first + 1..first + more + 1 {
+    is_bounded(after_steps(start, weights, step))
+  } by {
+    steps_add_up(start, weights, first, step - first)
+  }
+}
