@@ -1,5 +1,6 @@
 // Judges each run, and ranks those that can be trusted.
 import parallel
+import ./exactness { is_upwind_at_one, takes_from_left }
 import ./experiment { Run, Setup }
 import ./measures { highest, lowest }
 import ./schemes { Scheme }
@@ -76,6 +77,8 @@ pub data Diagnosis {
 data Truth { exact: Frozen<List<F64>>, crests: Int }
 
 fn Truth.new(setup: Setup) -> Truth {
+  claim identical(result.exact.value, setup.exact(setup.steps))
+
   // True crests are counted more generously, so that one on the borderline is never called false.
   at_start = measures.count_crests(setup.shape.start(setup.cells), ripple_depth / 2.0)
   exact = setup.exact(setup.steps)
@@ -92,22 +95,39 @@ fn diagnose(
 ) -> Diagnosis {
   claim identical(result.scheme, scheme) and identical(result.run, old run)
   claim (result.outcome is :blew_up) == result.run.blew_up
+  claim (result.growth is none) == (growth is none)
+  claim if result.outcome is :finished(found) {
+    identical(result.exact.value, truth.exact.value)
+      and found.is_exact == (result.run.values == truth.exact.value)
+      and not (found.is_lapped and scheme.is_exact_shift(setup.time_step))
+  }
 
   exact = if run.blew_up { Frozen.of(setup.exact(run.steps_taken)) } else { truth.exact }
   outcome: Outcome = if run.blew_up {
     :blew_up
   } else {
-    :finished(examine(setup, run, truth, is_stable: growth is none))
+    :finished(examine(setup, scheme, run, truth, is_stable: growth is none))
   }
 
   Diagnosis { scheme, run, exact, growth, outcome }
 }
 
-fn examine(setup: Setup, run: Run, truth: Truth, is_stable: Bool) -> Findings {
+fn examine(setup: Setup, scheme: Scheme, run: Run, truth: Truth, is_stable: Bool) -> Findings {
+  claim result.is_exact == (run.values == truth.exact.value)
+  claim not (result.is_lapped and scheme.is_exact_shift(setup.time_step))
+
   exact = truth.exact.value
   overshoot = max(highest(run.values) - 1.0, setup.shape.floor() - lowest(run.values))
   energy_kept = measures.energy(run.values) / measures.energy(exact)
-  lag = if energy_kept < faintest_energy { none } else { run.lag }
+
+  // An exact shift keeps pace with the wave, so its verdict needn't rest on the tracker's angles.
+  lag: F64? = if scheme.is_exact_shift(setup.time_step) {
+    0.0
+  } else if energy_kept < faintest_energy {
+    none
+  } else {
+    run.lag
+  }
 
   Findings {
     is_exact: run.values == exact,
@@ -124,19 +144,16 @@ fn examine(setup: Setup, run: Run, truth: Truth, is_stable: Bool) -> Findings {
 pub fn Diagnosis.verdict(self) -> Verdict {
   claim (result is :blew_up) == (@outcome is :blew_up)
   claim if result is :accurate | :exact { @growth is none }
+  claim (result is :exact)
+    == (@outcome is :finished(found) and found.is_exact and not found.is_lapped and @growth is none)
 
   :finished(findings) = @outcome else return :blew_up
   if @growth is not none { return :unstable }
   if findings.is_lapped { return :lapped }
+  if findings.is_exact { return :exact }
   faults = findings.faults()
   if not faults.is_empty() { return :faulty(faults) }
-  if findings.is_exact {
-    :exact
-  } else if findings.error < accurate_error {
-    :accurate
-  } else {
-    :distorted
-  }
+  if findings.error < accurate_error { :accurate } else { :distorted }
 }
 
 // Returns the error that a scheme is ranked by, or none if it may not be ranked. An unstable
@@ -175,13 +192,32 @@ pub fn compare(setup: Setup, entrants: [Scheme]) -> List<Diagnosis> {
     if entry.run.blew_up { entry.rank(result) is none and entry.verdict() is :blew_up }
   }
 
+  // Upwind at one cell per step is called exact, and nothing is unless it equals the shifted shape.
+  claim every entry in result {
+    if is_upwind_at_one(setup, entry.scheme.weights) { entry.verdict() is :exact }
+  }
+
+  claim every entry in result {
+    if entry.verdict() is :exact { entry.run.values == setup.exact(setup.steps) }
+  }
+
   runs = setup.run_all(entrants)
   growths = parallel.map(entrants, scheme => spectrum.growth(scheme.weights, setup.cells))
   truth = Truth(setup)
   var diagnoses = List<Diagnosis>()
   for at, run in take runs {
+    proof if is_upwind_at_one(setup, entrants[at].weights) {
+      exactness.upwind_is_exact(setup, entrants[at].weights, run)
+      upwind_keeps_pace(entrants[at], setup.time_step)
+    }
+
     diagnoses.push(diagnose(setup, truth, entrants[at], growths[at], run))
   }
 
   diagnoses
+}
+
+proof fn upwind_keeps_pace(scheme: Scheme, time_step: F64) {
+  require takes_from_left(scheme.weights), time_step == 1.0
+  claim scheme.is_exact_shift(time_step) and spectrum.only_averages(scheme.weights)
 }

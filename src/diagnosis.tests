@@ -109,4 +109,5 @@ test "upwind at one cell per step is always called exact, and comes first" (
   diagnoses = compare(setup, Classic.all.map(classic => classic.scheme(1.0)))
   expect diagnoses[0].verdict() == :exact
   expect diagnoses[0].rank(diagnoses) == 1
+  expect diagnoses[0].outcome is :finished(findings) and findings.faults().is_empty()
 }

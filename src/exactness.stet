@@ -10,24 +10,26 @@ spec fn is_rotation(moved: [F64], start: [F64], distance: Int) -> Bool {
   }
 }
 
-spec fn takes_from_left(weights: [F64]) -> Bool {
+pub spec fn takes_from_left(weights: [F64]) -> Bool {
   weights.size == 3 and weights[0] == 1.0 and weights[1] == 0.0 and weights[2] == 0.0
 }
 
-pub proof fn upwind_is_exact(setup: Setup, run: Run) {
-  require setup.time_step == 1.0
-  require run.is_fair(
-    setup.shape.start(setup.cells),
-    Classic.upwind.weights(setup.time_step),
-    setup.steps,
-  )
+pub spec fn is_upwind_at_one(setup: Setup, weights: [F64]) -> Bool {
+  setup.time_step == 1.0 and identical(weights, Classic.upwind.weights(setup.time_step))
+}
 
-  claim not run.blew_up
+pub proof fn upwind_is_exact(setup: Setup, weights: [F64], run: Run) {
+  require is_upwind_at_one(setup, weights)
+  require if setup.is_provable(weights) {
+    run.is_fair(setup.shape.start(setup.cells), weights, setup.steps)
+  }
+
+  claim takes_from_left(weights) and not run.blew_up
   claim if setup.exact(setup.steps) returns exact { run.values == exact }
 
   upwind_takes_from_left(setup.time_step)
   spec start = setup.shape.start(setup.cells)
-  steps_rotate(start, Classic.upwind.weights(setup.time_step), run.steps_taken)
+  steps_rotate(start, weights, run.steps_taken)
   distance_is_whole(setup.steps)
   prove if setup.exact(setup.steps) returns exact { is_rotation(exact, start, setup.steps) }
 }

@@ -45,3 +45,11 @@ pub data Scheme { name: Text, weights: Weights, classic: Classic? = none }
 pub fn Classic.scheme(self, time_step: F64) -> Scheme {
   Scheme { name: @title, weights: @weights(time_step), classic: self }
 }
+
+// Whether each step just copies every cell from as far to its left as the wave moves.
+pub fn Scheme.is_exact_shift(self, time_step: F64) -> Bool {
+  source = @weights.find_where(weight => weight != 0.0) else return false
+  F64(ring.reach(@weights) - source) == time_step
+    and @weights[source] == 1.0
+    and @weights[source + 1..].all(weight => weight == 0.0)
+}

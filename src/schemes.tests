@@ -41,3 +41,18 @@ test "the listed formulas give the weights that are used" (classic: Classic, ste
   expect typed.size == classic.weights(c).size
   for tap, weight in classic.weights(c) { expect typed[tap].is_near(weight, 1e-14) }
 }
+
+fn is_shift(weights: Weights, time_step: F64) -> Bool {
+  Scheme { name: "own", weights }.is_exact_shift(time_step)
+}
+
+test is_shift {
+  [1.0, 0.0, 0.0], 1.0           => true
+  [1.0, 0.0, 0.0, 0.0, 0.0], 2.0 => true
+  [1.0, 0.0, 0.0], 2.0           => false
+  [0.0, 0.0, 1.0], 1.0           => false
+  [0.9, 0.0, 0.0], 1.0           => false
+  [1.0, 0.0, 0.1], 1.0           => false
+  [0.0, 0.0, 0.0], 1.0           => false
+  [1.0], 0.5                     => false
+}

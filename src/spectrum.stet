@@ -48,8 +48,19 @@ pub data Band { fewest: Size, most: Size }
 // `fastest` is the number of waves that has the greatest gain, which is `gain`.
 pub data Growth { bands: List<Band>, fastest: Size, gain: F64 }
 
+// If the weights' sizes add up to 1 or less, no new value is larger than the old ones.
+pub fn only_averages(weights: [F64]) -> Bool {
+  var total = 0.0
+  for weight in weights { total += weight.abs() }
+  total <= 1.0
+}
+
 // Returns the waves that grow, or none if the scheme is stable on this ring.
 pub fn growth(weights: Weights, cells: Size) -> Growth? {
+  claim if only_averages(weights) { result is none }
+
+  if only_averages(weights) { return none }
+
   // Rounding alone can lift a gain of exactly 1 by a little for each weight.
   threshold = 1.0 + 1e-14 * F64(weights.size)
   var found = Growth { bands: [], fastest: 0, gain: threshold }

@@ -74,3 +74,13 @@ test "speeds match the textbook's" {
 }
 
 expect speed(Classic.upwind.weights(1e-17), 64, 4, 1e-17) is none
+
+test "weights that only average have no gain above 1, so they needn't be examined" (seed: u32) {
+  var rng = random.new(seed)
+  parts = List.filled_by(1 + 2 * rng.below(4), _ => rng.float() - 0.3)
+  weights = parts.map(part => part / math.sum_of(parts, other => other.abs()))
+  expect not only_averages(weights.map(weight => 1.000001 * weight))
+  if only_averages(weights) {
+    for waves in 0..=12 { expect response(weights, 24, waves).gain <= 1.0 + 1e-14 }
+  }
+}
