@@ -1,4 +1,6 @@
 // Judges each run, and ranks those that can be trusted.
+part proofs/diagnosis
+
 import parallel
 import ./exactness { is_upwind_at_one, takes_from_left }
 import ./experiment { Run, Setup }
@@ -22,7 +24,7 @@ pub type Outcome = blew_up | finished(Findings)
 
 pub data Findings {
   is_exact: Bool,
-  error: F64,
+  error: F64 where it >= 0.0,
   energy_kept: F64,  // as a share of the exact shape's
   false_crests: Int,
   overshoots: Bool,  // A single false dip makes no crest, but is a ripple too.
@@ -159,8 +161,25 @@ pub fn Diagnosis.verdict(self) -> Verdict {
 // Returns the error that a scheme is ranked by, or none if it may not be ranked. An unstable
 // scheme can have a tiny error just before it blows up, and so can one that's a whole lap out.
 fn Diagnosis.score(self) -> F64? {
+  claim identical(result, @ranked_error())
+
   :finished(findings) = @outcome else return none
   if @growth is none and not findings.is_lapped { findings.error } else { none }
+}
+
+pub spec fn Diagnosis.ranked_error(self) -> F64? {
+  if @outcome is :finished(found) and @growth is none and not found.is_lapped {
+    found.error
+  } else {
+    none
+  }
+}
+
+// Errors that differ by less than a billionth only differ by rounding.
+pub spec fn Diagnosis.beats(self, other: Diagnosis) -> Bool {
+  @ranked_error() is some(own)
+    and other.ranked_error() is some(theirs)
+    and own < theirs * (1.0 - 1e-9)
 }
 
 // Returns this scheme's place among `rivals`, from 1. Errors that only differ by rounding share a
@@ -168,9 +187,41 @@ fn Diagnosis.score(self) -> F64? {
 pub fn Diagnosis.rank(self, rivals: [Diagnosis]) -> Int? {
   claim (result is not none)
     == (@outcome is :finished(found) and @growth is none and not found.is_lapped)
+  claim if result is some(place) { place == 1 + rivals.count(rival => rival.beats(self)) }
 
   own = try @score()
   1 + rivals.count(rival => rival.score() is some(other) and other < own * (1.0 - 1e-9))
+}
+
+spec fn Diagnosis.has_least_error(self, all: [Diagnosis]) -> Bool {
+  @ranked_error() is some(own) and every rival in all {
+    if rival.ranked_error() is some(other) { own <= other } else { true }
+  }
+}
+
+// No scheme is ranked above one with a smaller error, or level with one that's clearly better. The
+// least error comes first.
+pub proof fn ranks_follow_errors(all: [Diagnosis], better_at: Size, worse_at: Size) {
+  require better_at < all.size, worse_at < all.size
+
+  spec better = all[better_at]
+  spec worse = all[worse_at]
+
+  require better.ranked_error() is some(less)
+    and worse.ranked_error() is some(more)
+    and less <= more
+
+  claim better.rank(all) is some(high)
+    and worse.rank(all) is some(low)
+    and 1 <= high <= low <= all.size
+    and (high < low or not better.beats(worse))
+  claim if better.has_least_error(all) { better.rank(all) == 1 }
+
+  prove every rival in all { not rival.beats(better) or rival.beats(worse) } by {
+    beats_both(rival, better, worse)
+  }
+
+  beats_both(better, better, worse)
 }
 
 // Runs every scheme, and returns what became of each, in order.
@@ -215,9 +266,4 @@ pub fn compare(setup: Setup, entrants: [Scheme]) -> List<Diagnosis> {
   }
 
   diagnoses
-}
-
-proof fn upwind_keeps_pace(scheme: Scheme, time_step: F64) {
-  require takes_from_left(scheme.weights), time_step == 1.0
-  claim scheme.is_exact_shift(time_step) and spectrum.only_averages(scheme.weights)
 }
