@@ -186,9 +186,7 @@ pub fn Setup.run_all(self, entrants: [Scheme]) -> List<Run> {
   destination = compass.follow(@exact(@steps), @peak_after(@steps))
 
   // The schemes with the most weights go first, so that the cores finish at about the same time.
-  order = ordering.sorted_places(
-    entrants.size,
-    at => -entrants[at].weights.count(weight => weight != 0.0),
-  )
+  costs = entrants.map(scheme => scheme.weights.count(weight => weight != 0.0))
+  order = ordering.sorted_places(costs.map(cost => -cost))
   ordering.map_in(order, at => @run(compass, destination, entrants[at].weights))
 }

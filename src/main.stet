@@ -46,6 +46,16 @@ fn Options.setup(self) -> Setup {
 }
 
 fn Options.report(self) -> Text {
+  // The ranking is that of the one comparison, and the report has it whole.
+  claim diagnosis.compare.calls.size <= 1
+  claim before report.ranking(shown) {
+    last diagnosis.compare returned found and identical(found, shown)
+  }
+
+  claim if succeeds and not @list {
+    any report.ranking(_) returned table { result.contains(table) }
+  }
+
   if @list { return report.catalog() }
   setup = @setup()
   diagnoses = diagnosis.compare(setup, choices.read_all(@schemes, setup))

@@ -1,5 +1,6 @@
 // These tests run the real main on a simulated machine.
 import server/scenarios { CommandResult, run_command }
+import ./schemes { Classic }
 
 const default_report: [u8] = embed "../test/default.out"
 
@@ -47,6 +48,33 @@ test "a student's copy of a classic scheme does just as well" with scenarios {
       "   1  mine    40.0%  smears",
       "   -  still      0%  LOST, half a lap or more out of place",
     ]
+  })
+}
+
+// Returns the words of each line of the ranking.
+fn ranking_for(arguments: Str) -> List<List<Text>> {
+  output = run_command("--brief --cells 16 {arguments}").stdout
+  table = output.cut_text("verdict\n").1 else panic("there's a ranking")
+  table.lines().map(line => line.words().map(word => "{word}"))
+}
+
+test "a scheme's error and verdict don't depend on its rivals, or on their order" (
+  shape: Shape,
+  picks: [Classic; 4],
+  tenths: u8,
+) with scenarios {
+  var names = List<Text>()
+  for classic in picks { names.push_unique(classic.title) }
+  conditions = "--shape {shape.name} -c {F64(3 + tenths % 12) / 10.0}"
+  with_tool(() => {
+    rows = ranking_for("{conditions} {names.join(" ")}")
+    expect rows.map(row => row[1]).sorted() == names.sorted()
+    expect rows.map(row => row[0].to_int() else Int.max_value()).is_sorted()
+    for row in rows {
+      alone = ranking_for("{conditions} {row[1]}")[0]
+      expect alone[1..] == row[1..]
+      expect alone[0] == if row[0] == "-" { "-" } else { "1" }
+    }
   })
 }
 

@@ -10,12 +10,18 @@ pub spec fn has_each_once(order: [Int]) -> Bool {
     }
 }
 
-// Returns the numbers below `count`, sorted by their keys. Those that tie stay in order.
-pub fn sorted_places(count: Size, key: fn(Int) -> Int) -> List<Int> {
-  claim result.size == count and has_each_once(result)
+// Returns the keys' places, from that of the least. Those that tie stay in order.
+pub fn sorted_places(keys: [Int]) -> List<Int> {
+  claim result.size == keys.size and has_each_once(result)
+  claim every later in 0..result.size {
+    every earlier in 0..later {
+      (first, second) = (result[earlier], result[later])
+      keys[first] < keys[second] or (keys[first] == keys[second] and first < second)
+    }
+  }
 
-  var order = List.filled_by(count, at => at)
-  order.sort_by(key)
+  var order = List.filled_by(keys.size, at => at)
+  order.sort_by(at => keys[at])
   order
 }
 

@@ -3,6 +3,7 @@ import unicode
 import ./diagnosis { Diagnosis, Findings }
 import ./experiment { Setup }
 import ./measures { highest, lowest }
+import ./ordering { has_each_once }
 import ./plot
 import ./ring { blow_up_limit }
 import ./schemes { Classic }
@@ -39,6 +40,8 @@ pub fn introduction(setup: Setup) -> Text {
 
 // Shows what became of one scheme.
 pub fn details(setup: Setup, diagnosis: Diagnosis) -> Text {
+  claim result.starts_with("== {diagnosis.scheme.name}: {verdict(diagnosis)} ==\n")
+
   Diagnosis { scheme, run, exact, growth, outcome } = diagnosis
   steps = run.steps_taken.with_noun("step")
   findings = match outcome {
@@ -61,19 +64,64 @@ pub fn details(setup: Setup, diagnosis: Diagnosis) -> Text {
 
 // Lists the ranked schemes from the best, and then the others in the order that they were given.
 pub fn ranking(diagnoses: [Diagnosis]) -> Text {
-  var rows: List<List<Text>> = [["rank", "scheme", "error", "verdict"]]
+  claim before unicode.format_table(rows, _) { is_ranking(rows, diagnoses) }
+  claim unicode.format_table returned result
 
-  // Sorting the diagnoses themselves would copy their rings.
-  var order = List.filled_by(diagnoses.size, at => at)
-  order.sort_by(at => diagnoses[at].rank(diagnoses) else Int.max_value())
-  for at in order {
-    diagnosis = diagnoses[at]
-    rank = if diagnosis.rank(diagnoses) is some(place) { "{place}" } else { "-" }
-    error = if diagnosis.outcome is :finished(findings) { percent(findings.error) } else { "-" }
-    rows.push([rank, diagnosis.scheme.name, error, verdict(diagnosis)])
+  var rows: List<List<Text>> = [["rank", "scheme", "error", "verdict"]]
+  for at in listing_order(diagnoses) { rows.push(ranking_row(diagnoses[at], diagnoses)) }
+  unicode.format_table(rows, [:right, :left, :right, :left])
+}
+
+// Below the headings, each scheme is shown once, beside its own rank, error and verdict.
+spec fn is_ranking(rows: [List<Text>], all: [Diagnosis]) -> Bool {
+  rows.size == all.size + 1
+    and every line, at in listing_order(all) { shows(rows[line + 1], all[at], all) }
+}
+
+// Sorting the diagnoses themselves would copy their rings.
+fn listing_order(diagnoses: [Diagnosis]) -> List<Int> {
+  claim result.size == diagnoses.size and has_each_once(result)
+  claim every later in 0..result.size {
+    every earlier in 0..later { is_listed_before(diagnoses, result[earlier], result[later]) }
   }
 
-  unicode.format_table(rows, [:right, :left, :right, :left])
+  ranks = diagnoses.map(entry => entry.rank(diagnoses))
+  ordering.sorted_places(ranks.map(rank => rank else diagnoses.size + 2))
+}
+
+spec fn is_listed_before(all: [Diagnosis], upper: Int, lower: Int) -> Bool {
+  require 0 <= upper < all.size, 0 <= lower < all.size
+
+  match (all[upper].rank(all), all[lower].rank(all)) {
+    (some(high), some(low)) => high < low or (high == low and upper < lower)
+    (some(_), none) => true
+    (none, some(_)) => false
+    (none, none) => upper < lower
+  }
+}
+
+spec fn shows(row: [Text], entry: Diagnosis, all: [Diagnosis]) -> Bool {
+  row.size == 4
+    and (if entry.rank(all) is some(place) {
+      row[0] == signed_decimal(place)
+    } else {
+      row[0] == "-"
+    })
+    and row[1] == entry.scheme.name
+    and (if entry.outcome is :finished(found) {
+      row[2] == percent(found.error)
+    } else {
+      row[2] == "-"
+    })
+    and row[3] == verdict(entry)
+}
+
+fn ranking_row(entry: Diagnosis, all: [Diagnosis]) -> List<Text> {
+  claim shows(result, entry, all)
+
+  rank = if entry.rank(all) is some(place) { "{place}" } else { "-" }
+  error = if entry.outcome is :finished(findings) { percent(findings.error) } else { "-" }
+  [rank, entry.scheme.name, error, verdict(entry)]
 }
 
 pub fn ranking_key() -> Text {
@@ -85,6 +133,13 @@ pub fn ranking_key() -> Text {
 }
 
 fn verdict(diagnosis: Diagnosis) -> Text {
+  claim (result == "exact") == (diagnosis.verdict() is :exact)
+  claim (result == "accurate") == (diagnosis.verdict() is :accurate)
+  claim if diagnosis.verdict() is :unstable { result.starts_with("UNSTABLE") }
+  claim if diagnosis.verdict() is :blew_up {
+    result == "BLEW UP, stopped at step {diagnosis.run.steps_taken.with_commas()}"
+  }
+
   match diagnosis.verdict() {
     :blew_up => "BLEW UP, stopped at step {diagnosis.run.steps_taken.with_commas()}"
     :unstable => "UNSTABLE, but hasn't blown up yet"
