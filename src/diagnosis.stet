@@ -97,7 +97,7 @@ fn diagnose(
 ) -> Diagnosis {
   claim identical(result.scheme, scheme) and identical(result.run, old run)
   claim (result.outcome is :blew_up) == result.run.blew_up
-  claim (result.growth is none) == (growth is none)
+  claim identical(result.growth, growth)
   claim if result.outcome is :finished(found) {
     identical(result.exact.value, truth.exact.value)
       and found.is_exact == (result.run.values == truth.exact.value)
@@ -148,6 +148,25 @@ pub fn Diagnosis.verdict(self) -> Verdict {
   claim if result is :accurate | :exact { @growth is none }
   claim (result is :exact)
     == (@outcome is :finished(found) and found.is_exact and not found.is_lapped and @growth is none)
+
+  // A scheme is blamed for just the faults that were measured, and is only accurate without any.
+  claim if result is :faulty(faults) {
+    @outcome is :finished(found)
+      and faults.has(:smears) == found.smears()
+      and faults.has(:ripples) == found.ripples()
+      and faults.has(:lags) == found.lags()
+      and faults.has(:leads) == found.leads()
+  }
+
+  claim if result is :accurate {
+    @outcome is :finished(found)
+      and found.error < 0.05
+      and not (found.smears()
+        or found.ripples()
+        or found.lags()
+        or found.leads()
+        or found.is_lapped)
+  }
 
   :finished(findings) = @outcome else return :blew_up
   if @growth is not none { return :unstable }
@@ -236,6 +255,11 @@ pub fn compare(setup: Setup, entrants: [Scheme]) -> List<Diagnosis> {
     if setup.is_provable(entry.scheme.weights) {
       entry.run.is_fair(setup.shape.start(setup.cells), entry.scheme.weights, setup.steps)
     }
+  }
+
+  // Each scheme is judged by its own weights' growth.
+  claim every entry in result {
+    identical(entry.growth, spectrum.growth(entry.scheme.weights, setup.cells))
   }
 
   // A run that blew up is never ranked, and no verdict hides it.

@@ -111,3 +111,45 @@ test "upwind at one cell per step is always called exact, and comes first" (
   expect diagnoses[0].rank(diagnoses) == 1
   expect diagnoses[0].outcome is :finished(findings) and findings.faults().is_empty()
 }
+
+const faultless = Findings {
+  is_exact: false,
+  error: 0.049,
+  energy_kept: 0.951,
+  false_crests: 0,
+  overshoots: false,
+  lag: 0.24,
+  is_lapped: false,
+}
+
+fn verdict_for(findings: Findings) -> Verdict {
+  setup = Setup { shape: :square, cells: 8, time_step: 0.5, steps: 0 }
+  Diagnosis { ..diagnosed(setup, :upwind), outcome: :finished(findings) }.verdict()
+}
+
+test "each fault starts where the README says" {
+  expect verdict_for(faultless) == :accurate
+  expect verdict_for(Findings { ..faultless, energy_kept: 0.949 }) == :faulty([:smears])
+  expect verdict_for(Findings { ..faultless, error: 0.05 }) == :faulty([:smears])
+  expect verdict_for(Findings { ..faultless, error: 0.05, energy_kept: 0.999 }) == :distorted
+  expect verdict_for(Findings { ..faultless, lag: 0.25 }) == :faulty([:lags])
+  expect verdict_for(Findings { ..faultless, lag: -0.24 }) == :accurate
+  expect verdict_for(Findings { ..faultless, lag: -0.25 }) == :faulty([:leads])
+}
+
+test "a false crest or an overshoot is a ripple from 1% of the height" {
+  setup = Setup { shape: :square, cells: 64, time_step: 0.5, steps: 0 }
+  (cell, direction) = each((3, 1.0), (3, -1.0), (32, 1.0), (32, -1.0))
+  depth = each(0.009, 0.011)
+  var values = setup.exact(0)
+  values[cell] += direction * depth
+  run = Run { steps_taken: 0, blew_up: false, values, lag: 0.0 }
+  findings = examine(setup, Classic.upwind.scheme(0.5), run, Truth(setup), is_stable: true)
+  expect findings.ripples() == (depth > 0.01)
+}
+
+test "a wave is lost from half a lap out of place" {
+  setup = Setup { shape: :bell, cells: 64, time_step: 0.5, steps: each(62, 66) }
+  still = compare(setup, [Scheme { name: "still", weights: [1.0] }])[0]
+  expect still.verdict() == if setup.steps < 64 { :faulty([:lags]) } else { :lapped }
+}

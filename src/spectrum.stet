@@ -55,16 +55,34 @@ pub fn only_averages(weights: [F64]) -> Bool {
   total <= 1.0
 }
 
+spec fn is_named(bands: [Band], waves: Int) -> Bool {
+  any band in bands { band.fewest <= waves <= band.most }
+}
+
+// Rounding alone can lift a gain of exactly 1 by a little for each weight.
+spec fn grows(weights: Weights, cells: Size, waves: Size) -> Bool {
+  not (response(weights, cells, waves).gain <= 1.0 + 1e-14 * F64(weights.size))
+}
+
 // Returns the waves that grow, or none if the scheme is stable on this ring.
 pub fn growth(weights: Weights, cells: Size) -> Growth? {
   claim if only_averages(weights) { result is none }
 
+  // The bands have each wave whose gain is too large, and no other.
+  claim if not only_averages(weights) {
+    every waves in 0..=cells / 2 {
+      (result is some(found) and is_named(found.bands, waves)) == grows(weights, cells, waves)
+    }
+  }
+
   if only_averages(weights) { return none }
 
-  // Rounding alone can lift a gain of exactly 1 by a little for each weight.
   threshold = 1.0 + 1e-14 * F64(weights.size)
   var found = Growth { bands: [], fastest: 0, gain: threshold }
-  for waves in 0..=cells / 2 {
+  for waves in 0..cells / 2 + 1 {
+    invariant every band in found.bands { band.fewest <= band.most < waves }
+    invariant every done in 0..waves { is_named(found.bands, done) == grows(weights, cells, done) }
+
     gain = response(weights, cells, waves).gain
     if gain <= threshold { continue }
     if gain > found.gain { (found.fastest, found.gain) = (waves, gain) }
