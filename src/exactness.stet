@@ -37,8 +37,6 @@ pub proof fn upwind_is_exact(setup: Setup, weights: [F64], run: Run) {
 proof fn upwind_takes_from_left(time_step: F64) {
   require time_step == 1.0
   claim identical(time_step, 1.0) and takes_from_left(Classic.upwind.weights(time_step))
-
-  prove 1.0 - time_step == 0.0
 }
 
 proof fn steps_rotate(start: [F64], weights: [F64], steps: Int) {
@@ -50,10 +48,6 @@ proof fn steps_rotate(start: [F64], weights: [F64], steps: Int) {
   if steps > 0 {
     steps_rotate(start, weights, steps - 1)
     one_step_rotates(after_steps(start, weights, steps - 1), weights)
-    prove every cell in 0..start.size {
-      wrapped(wrapped(cell - 1, start.size) - (steps - 1), start.size)
-        == wrapped(cell - steps, start.size)
-    }
   }
 }
 

@@ -71,7 +71,6 @@ fn Setup.run(self, compass: Compass, destination: F64?, weights: Weights) -> Run
   var position = compass.follow(run.values, @peak_after(0))
   if @cells >= strands.fewest_cells and Stencil.of(weights) is some(stencil) {
     while run.steps_taken < @steps {
-      invariant run.steps_taken <= @steps and not run.blew_up
       invariant if @is_provable(weights) {
         is_calm_run(start, weights, run.steps_taken, run.values) and is_ordinary(run.values)
       }
@@ -144,8 +143,10 @@ fn Run.step_singly(
   var cells = Ring.new(@values, weights), taken: Size = 0
   var next_look: Int = between_looks - @steps_taken % between_looks
   while taken < last_step - @steps_taken and not @blew_up {
-    // The ring holds the textbook's values, and the alarm is about its latest step.
+    // The ring holds the textbook's values.
     invariant identical(cells.values(), after_steps(@values, weights, taken))
+
+    // The alarm is about the latest step.
     invariant @blew_up == (taken > 0 and not is_bounded(cells.values()))
 
     @blew_up = not cells.step()

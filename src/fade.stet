@@ -57,9 +57,7 @@ pub fn least_tap(taps: [F64]) -> F64 {
   claim has_floor(taps, result) and result <= 1.0
 
   var least = 1.0
-  for at, tap in taps {
-    invariant has_floor(taps[..at], least) and least <= 1.0
-
+  for tap in taps {
     if tap != 0.0 and tap.abs() < least { least = tap.abs() }
   }
 
@@ -114,5 +112,4 @@ pub proof fn unsettled_slide(values: [F64], taps: [F64], cell: Int) {
   claim around(slid(values, taps), cell) == partial_sum(values, taps, cell, taps.size)
 
   sliding.one_slide(values, taps, cell)
-  unfold needs_no_settling(values, taps)
 }

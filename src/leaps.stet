@@ -27,7 +27,10 @@ pub fn advance(stencil: Stencil, edit values: [F64], steps: Size) -> Size {
   spec is_sound = cancels_cleanly(stencil.taps) and is_ordinary(start)
   var taken: Size = 0, turn = 0, peak = peak_of(values)
   while taken < steps {
+    // The slides so far have left the ring turned by this much.
     invariant taken <= steps and turn == wrapped(stencil.drift * taken, values.size)
+
+    // Apart from that, it holds the textbook's values, and the next leap is chosen by a true peak.
     invariant if is_sound {
       has_slid(start, stencil.taps, taken, values) and is_within(values, peak)
     }
@@ -42,7 +45,6 @@ pub fn advance(stencil: Stencil, edit values: [F64], steps: Size) -> Size {
       one_more_leap(start, stencil, taken, before, peak_before, count)
     }
 
-    proof textbook.wrapping_early(stencil.drift * taken, stencil.drift * count, values.size)
     taken += count
     turn = (turn + stencil.drift * count).floor_mod(values.size)
   }
@@ -117,8 +119,6 @@ simd fn peak_of(values: [F64]) -> F64 {
   }
 
   for cell in at..values.size {
-    invariant is_peak(peak, values[..cell])
-
     peak = if values[cell].abs() > peak { values[cell].abs() } else { peak }
   }
 

@@ -38,7 +38,6 @@ pub inline fn map_in<T: Owned>(order: [Int], work: pure fn(Int) -> T) -> List<T>
     numbered[numbered.size - 1 - back].0 <= numbered.size - 1 - back
   }
 
-  prove every at in 0..numbered.size { numbered[at].0 == at }
   var items = List<T>()
   for (_, item) in take numbered { items.push(item) }
   items

@@ -51,6 +51,7 @@ pub fn plan(values: [F64], sight: Size) -> Plan {
 
   // A level stretch costs the busy piece before it a copy of `sight` cells, so it has to save more.
   while at + 2 * sight < values.size {
+    // The pieces so far fit their cells, and end where the search has got to, or before.
     invariant found.is_sound(values, min(at, values.size), sight)
 
     level = values[at]
@@ -107,7 +108,6 @@ fn Plan.add_evenly(edit self, values: [F64], end: Size, sight: Size) {
   spec last = max(end, start)
   for left in reverse 1..(end - start).ceil_div(largest_piece) + 1 {
     invariant @covers(values, start, sight) and 0 <= start <= last
-    invariant if left <= 1 { start == last }
 
     size = (end - start) / left
     start += size
@@ -121,18 +121,6 @@ fn cells_from(values: [F64], first: Size, count: Size) -> List<F64> {
   claim result.size == count and is_run(result, values, first)
 
   before_seam = values[first..].first_items(count)
-  prove every cell in first..first + count {
-    if cell < 2 * values.size {
-      identical(
-        around(values, cell),
-        values[if cell < values.size { cell } else { cell - values.size }],
-      )
-    }
-  } by {
-    sliding.around_the_ring(values, cell)
-    sliding.around_the_ring(values, cell - values.size)
-  }
-
   before_seam + values[..count - before_seam.size]
 }
 
@@ -153,9 +141,5 @@ proof fn level_stretch(values: [F64], at: Int, count: Int, past_seam: Int) {
   require past_seam == 0 or at + count == values.size
   require every value in values[at..][..count] { value == values[at] }
   require every value in values[..past_seam] { value == values[at] }
-  claim every cell in at..at + count + past_seam { around(values, cell) == around(values, at) } by {
-    sliding.around_the_ring(values, at)
-    sliding.around_the_ring(values, cell)
-    sliding.around_the_ring(values, cell - values.size)
-  }
+  claim every cell in at..at + count + past_seam { around(values, cell) == around(values, at) }
 }

@@ -15,9 +15,6 @@ pub proof fn around_the_ring(values: [F64], cell: Int) {
   claim if 0 <= cell < values.size { identical(around(values, cell), values[cell]) }
   claim identical(around(values, cell + values.size), around(values, cell))
   claim if is_bounded(values) { around(values, cell).abs() <= 10.0 }
-
-  unfold around(values, cell)
-  unfold around(values, cell + values.size)
 }
 
 // `cells` are the ring's, from `first` on.
@@ -30,11 +27,6 @@ pub proof fn run_from(ring: [F64], first: Int, count: Int) {
 
   spec home = wrapped(first, ring.size)
   claim is_run(ring[home..home + count], ring, first)
-
-  prove every at in 0..count { identical(ring[home + at], around(ring, first + at)) } by {
-    wrapping_first(ring, first, at)
-    around_the_ring(ring, home + at)
-  }
 }
 
 // Adds up the first `count` taps, times the values that start at `cell`.
@@ -88,8 +80,6 @@ pub proof fn wrapping_first(values: [F64], cell: Int, offset: Int) {
   )
 
   textbook.wrapping_early(cell, offset, values.size)
-  unfold around(values, wrapped(cell, values.size) + offset)
-  unfold around(values, cell + offset)
 }
 
 pub proof fn one_slide(values: [F64], taps: [F64], cell: Int) {
@@ -113,8 +103,6 @@ pub proof fn one_slide(values: [F64], taps: [F64], cell: Int) {
   }
 
   sums_agree(values, cell, values, home, taps, taps.size)
-  unfold around(slid(values, taps), cell)
-  unfold slid(values, taps)
 }
 
 // A cell's value after some slides depends on no cell that's beyond their sight.
@@ -163,10 +151,6 @@ pub proof fn slides_add_up(start: [F64], taps: [F64], first: Int, more: Int) {
 pub proof fn slides_settle(start: [F64], taps: [F64], steps: Int) {
   require is_ordinary(start), steps >= 0, stays_bounded(start, taps, steps)
   claim is_ordinary(after_slides(start, taps, steps))
-
-  prove is_bounded(after_slides(start, taps, steps))
-
-  if steps > 0 { unfold slid(after_slides(start, taps, steps - 1), taps) }
 }
 
 // The taps are the weights from `drift` cells to the right of the middle, and the others are zero.
@@ -199,12 +183,7 @@ pub proof fn slides_are_steps(start: [F64], taps: [F64], drift: Int, weights: [F
   claim is_bounded(after_steps(start, weights, steps))
   decreases steps
 
-  spec after = after_slides(start, taps, steps)
-  if steps == 0 {
-    prove every cell in 0..start.size { identical(start[cell], around(start, cell)) } by {
-      around_the_ring(start, cell)
-    }
-  } else {
+  if steps > 0 {
     slides_are_steps(start, taps, drift, weights, steps - 1)
     slide_is_step(
       after_steps(start, weights, steps - 1),
@@ -214,11 +193,6 @@ pub proof fn slides_are_steps(start: [F64], taps: [F64], drift: Int, weights: [F
       drift,
       weights,
     )
-  }
-
-  prove is_turned(after_steps(start, weights, steps), after, drift * steps)
-  prove every cell in 0..start.size { after_steps(start, weights, steps)[cell].abs() <= 10.0 } by {
-    around_the_ring(after, cell + drift * steps)
   }
 }
 
@@ -268,8 +242,6 @@ proof fn zeros_add_nothing(
     zeros_add_nothing(turned, values, turn, taps, drift, weights, cell, count - 1)
     spec neighbor = cell + count - 1 - weights.size / 2
     wrapping_first(values, neighbor, turn)
-    around_the_ring(values, neighbor + turn)
-    prove identical(turned[wrapped(neighbor, values.size)], around(values, neighbor + turn))
     adding_a_product(
       ring_sum(turned, weights, cell, count - 1),
       weights[count - 1],
@@ -282,8 +254,6 @@ proof fn adding_a_product(sum: F64, weight: F64, value: F64) {
   require not identical(sum, -0.0), value.abs() <= 10.0
   claim not identical(sum + weight * value, -0.0)
   claim if weight == 0.0 { identical(sum + weight * value, sum) }
-
-  prove if weight == 0.0 { weight * value == 0.0 }
 }
 
 pub proof fn rest_stays_bounded(start: [F64], taps: [F64], steps: Int, done: Int, more: Int) {

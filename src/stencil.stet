@@ -97,7 +97,6 @@ pub fn Stencil.level_after(self, start: F64, steps: Size) -> F64 {
     if sum.abs() < negligible {
       proof if @taps.all(tap => tap.is_finite()) {
         zero_stays(@taps, @taps.size)
-        level_slides(0.0, @taps)
         stays_level(start, 0.0, @taps, step + 1, steps)
       }
 
@@ -122,10 +121,8 @@ fn level_sum(taps: [F64], level: F64) -> F64 {
   for at, tap in taps {
     invariant identical(sum, partial_sum([level], taps, 0, at))
 
-    proof unfold sliding.around([level], at)
     sum += tap * level
   }
 
-  proof level_slides(level, taps)
   sum
 }

@@ -95,8 +95,6 @@ simd fn cut(own: [F64], beyond: [F64]) -> List<Row> {
   rows.reserve((length + margin).round_up(rows_reserved))
   rows.grow_to(length + margin, [0.0; lanes])
   for top in 0..length by lanes {
-    invariant every at in 0..top { is_row(rows[at], own + beyond, length, at) }
-
     turned = transposed(block_at(own, beyond, length, top))
     prove every row in 0..lanes { is_row(turned[row], own + beyond, length, top + row) }
     for row in 0..lanes { rows[top + row] = turned[row] }
@@ -111,12 +109,7 @@ inline fn block_at(own: [F64], beyond: [F64], length: Size, top: Size) -> [Row; 
   claim every lane in 0..lanes { is_run(result[lane], own + beyond, lane * length + top) }
 
   var block = [[0.0; lanes]; lanes]
-  for lane in 0..lanes {
-    invariant every done in 0..lane { is_run(block[done], own + beyond, done * length + top) }
-
-    block[lane] = cells_from(own, beyond, lane * length + top)
-  }
-
+  for lane in 0..lanes { block[lane] = cells_from(own, beyond, lane * length + top) }
   block
 }
 
@@ -124,7 +117,6 @@ inline fn cells_from(own: [F64], beyond: [F64], first: Size) -> Row {
   proved require own.size + beyond.size > 0
   claim is_run(result, own + beyond, first)
 
-  proof if first + lanes <= own.size + beyond.size { sliding.run_from(own + beyond, first, lanes) }
   if first + lanes <= own.size { return row_of(own[first..first + lanes]) }
   past = first - own.size
   if 0 <= past <= beyond.size - lanes { return row_of(beyond[past..past + lanes]) }
@@ -152,8 +144,6 @@ fn cells_across_seam(own: [F64], beyond: [F64], first: Size) -> Row {
     cell = (first + filled) % (own.size + beyond.size)
     rest = if cell < own.size { own[cell..] } else { beyond[cell - own.size..] }
     count = min(rest.size, lanes - filled)
-    proof sliding.run_from(own + beyond, first + filled, count)
-    prove is_run(rest[..count], own + beyond, first + filled)
     row[filled..filled + count].copy_from(rest[..count])
     filled += count
   }
@@ -171,11 +161,8 @@ simd fn join(rows: [Row], edit own: [F64], ring: ProofOnly<List<F64>>) {
 
   length = rows.size - margin
   for top in 0..length by lanes {
-    invariant if holds(rows, ring) { are_joined(own, ring, length, min(top, length), 0) }
-
     var block = [[0.0; lanes]; lanes]
     for row in 0..lanes { block[row] = rows[top + row] }
-    prove every row in 0..lanes { identical(block[row], rows[top + row]) }
     turned = transposed(block)
     for lane in 0..lanes {
       invariant if holds(rows, ring) { are_joined(own, ring, length, top, lane) }
@@ -184,8 +171,6 @@ simd fn join(rows: [Row], edit own: [F64], ring: ProofOnly<List<F64>>) {
       put_back(rows, turned[lane], edit own, lane, top)
       proof if holds(rows, ring) { one_more_strand(before, own, rows, ring, lane, top) }
     }
-
-    proof if holds(rows, ring) { next_block(own, ring, length, top) }
   }
 
   proof if holds(rows, ring) { all_joined(own, ring, length) }
@@ -266,6 +251,8 @@ inline fn take_steps_as<width, depth>(
 
   while left > 0 {
     invariant left <= steps
+
+    // The rows hold the ring after the steps so far.
     invariant if is_sound { holds(rows, after_slides(ring, stencil.taps, steps - left)) }
     invariant if is_sound and left > 0 {
       has_floor(after_slides(ring, stencil.taps, steps - left), floor)
@@ -341,24 +328,16 @@ inline fn sweep<width, depth>(
   lead = (width - 1) * depth
   spec input = Input { pattern, taps, rows, overlap }
   var sums = [[[0.0; lanes]; width]; depth]
-  proof nothing_fed(input)
+
+  // The first rows start the sums off, and are copied past the end for the last sums to read.
   for at in 0..lead {
-    invariant identical(rows[..length], input.rows[..length])
     invariant every done in length..length + at {
       identical(rows[done], row_at(input.rows, overlap, done))
     }
 
-    invariant every step in 0..depth { has_sums(sums[step], input, at, step) }
-
     row = rows[at]
     rows[length + at] = moved_down(row, rows[at + overlap][0])
-    proof unfold row_at(input.rows, overlap, at)
-    proof unfold row_at(input.rows, overlap, length + at)
     _ = feed<width, depth>(pattern, taps, edit sums, row, proof_only(Progress { input, fed: at }))
-  }
-
-  prove every at in 0..length + lead { identical(rows[at], row_at(input.rows, overlap, at)) } by {
-    unfold row_at(input.rows, overlap, at)
   }
 
   var least = [F64.max_value(); lanes]
@@ -367,6 +346,7 @@ inline fn sweep<width, depth>(
       identical(rows[ahead], row_at(input.rows, overlap, ahead))
     }
 
+    // The sums are `lead` rows ahead of the stores, so no row is overwritten before it's fed.
     invariant every step in 0..depth { has_sums(sums[step], input, at + lead, step) }
     invariant every done in 0..at { is_swept_row(rows[done], input, chore, depth, done) }
     invariant if chore is :measure { are_floors(least, rows[..at]) }
@@ -386,7 +366,7 @@ inline fn sweep<width, depth>(
   if chore is :measure { least_lane(least) } else { 0.0 }
 }
 
-// Each strand goes on with the start of the next, and the last with `last`.
+// Each strand goes on with the start of the next, and the last one with `last`.
 inline fn moved_down(row: Row, last: F64) -> Row {
   claim identical(result, [row[1], row[2], row[3], row[4], row[5], row[6], row[7], last])
 
@@ -429,14 +409,8 @@ inline fn feed<width, depth>(
   var row = next
   for step in 0..depth {
     invariant identical(row, row_after(progress.input, progress.fed + 1, step))
-    invariant every done in 0..step { has_sums(sums[done], progress.input, progress.fed + 1, done) }
-    invariant every later in step..depth {
-      has_sums(sums[later], progress.input, progress.fed, later)
-    }
 
-    spec before = sums[step]
     feed_step<width>(pattern, taps, edit sums[step], row)
-    proof feeding_a_step(progress.input, progress.fed, step, before, row, sums[step])
     row = sums[step][width - 1]
   }
 

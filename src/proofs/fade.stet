@@ -4,9 +4,6 @@ part of fade
 proof fn floor_only_sinks(floor: F64, least_tap: F64) {
   require 0.0 <= floor <= 10.0, 0.0 <= least_tap <= 1.0
   claim 0.0 <= least_tap * floor * last_bit <= least_tap * floor <= floor
-
-  prove least_tap * floor <= 1.0 * floor
-  prove least_tap * floor * last_bit <= least_tap * floor * 1.0
 }
 
 proof fn one_slide_fades(values: [F64], taps: [F64], least_tap: F64, floor: F64) {
@@ -17,15 +14,11 @@ proof fn one_slide_fades(values: [F64], taps: [F64], least_tap: F64, floor: F64)
   claim has_floor(slid(values, taps), lower)
   claim if lower >= negligible { needs_no_settling(values, taps) }
 
-  floor_only_sinks(floor, least_tap)
   prove every cell in 0..values.size {
     is_clear(partial_sum(values, taps, cell, taps.size), lower)
   } by {
     sum_is_clear(values, taps, least_tap, floor, cell, taps.size)
   }
-
-  unfold slid(values, taps)
-  unfold needs_no_settling(values, taps)
 }
 
 spec fn is_clear(value: F64, floor: F64) -> Bool { value == 0.0 or value.abs() >= floor }
@@ -48,12 +41,8 @@ proof fn sum_is_clear(
     spec value = around(values, cell + count - 1)
     sum_is_clear(values, taps, least_tap, floor, cell, count - 1)
     swell.sum_is_small(values, taps, cell, count - 1)
-    prove value.abs() <= 10.0 and is_clear(value, floor) by {
-      unfold around(values, cell + count - 1)
-    }
 
     product_is_clear(taps[count - 1], least_tap, value, floor)
-    floor_only_sinks(floor, least_tap)
     addition_is_clear(sum, taps[count - 1] * value, least_tap * floor)
   }
 }
@@ -63,23 +52,14 @@ proof fn product_is_clear(tap: F64, least_tap: F64, value: F64, floor: F64) {
   require 0.0 <= floor, value.abs() <= 10.0, is_clear(value, floor)
   claim (tap * value).abs() <= 1000.0 and is_clear(tap * value, least_tap * floor)
 
-  prove (tap * value).abs() <= 1000.0
-
+  // Rounding keeps products in order, and a sign doesn't change how one rounds.
   if tap > 0.0 and value > 0.0 { product_grows(least_tap, tap, floor, value) }
   if tap > 0.0 and value < 0.0 {
     product_grows(least_tap, tap, floor, -value)
     prove tap * -value == -(tap * value)
   }
 
-  if tap < 0.0 and value > 0.0 {
-    product_grows(least_tap, -tap, floor, value)
-    prove -tap * value == -(tap * value)
-  }
-
-  if tap < 0.0 and value < 0.0 {
-    product_grows(least_tap, -tap, floor, -value)
-    prove -tap * -value == tap * value
-  }
+  if tap < 0.0 and value > 0.0 { prove -tap * value == -(tap * value) }
 }
 
 proof fn product_grows(a: F64, larger_a: F64, b: F64, larger_b: F64) {
@@ -92,13 +72,4 @@ proof fn addition_is_clear(sum: F64, product: F64, floor: F64) {
   require sum.abs() <= 1000.0, is_clear(sum, floor * last_bit), 0.0 <= floor
   require product.abs() <= 1000.0, is_clear(product, floor)
   claim is_clear(sum + product, floor * last_bit)
-
-  if sum == 0.0 {
-    prove sum + product == product
-  } else if product == 0.0 {
-    prove sum + product == sum
-  } else {
-    prove keeps_a_bit(sum, product) by { unfold floats_have_gaps() }
-    product_grows(floor, product.abs(), last_bit, last_bit)
-  }
 }

@@ -11,14 +11,6 @@ proof fn cut_rows_hold(rows: [Row], ring: [F64]) {
   require is_ordinary(ring), every at in 0..length { is_row(rows[at], ring, length, at) }
 
   claim holds(rows, ring)
-
-  prove every at in 0..length {
-    every lane in 0..lanes { rows[at][lane] == around(ring, lane * length + at) }
-  } by {
-    sliding.around_the_ring(ring, lane * length + at)
-  }
-
-  unfold holds(rows, ring)
 }
 
 spec fn is_joined(own: [F64], ring: [F64], cell: Int) -> Bool {
@@ -57,26 +49,12 @@ proof fn one_more_strand(before: [F64], own: [F64], rows: [Row], ring: [F64], la
 
   prove every at in top..min(top + lanes, length) {
     identical(rows[at][lane] + 0.0, around(ring, lane * length + at) + 0.0)
-  } by {
-    held(rows, ring, at, lane)
   }
-
-  prove every cell in 0..own.size {
-    if is_joined(before, ring, cell) { is_joined(own, ring, cell) }
-  }
-}
-
-proof fn next_block(own: [F64], ring: [F64], length: Int, top: Int) {
-  require are_joined(own, ring, length, top, lanes)
-  claim are_joined(own, ring, length, min(top + lanes, length), 0)
 }
 
 proof fn all_joined(own: [F64], ring: [F64], length: Int) {
   require own.size <= length * lanes, are_joined(own, ring, length, length, 0)
-  claim every cell in 0..own.size { is_joined(own, ring, cell) } by {
-    cell_is_in_a_strand(cell, length)
-    prove is_joined(own, ring, cell / length * length + cell % length)
-  }
+  claim every cell in 0..own.size { is_joined(own, ring, cell) }
 }
 
 // The textbook's values are never -0, so adding zero leaves them as they are.
@@ -88,10 +66,7 @@ proof fn joined_cells(own: [F64], start: [F64], taps: [F64], steps: Int) {
 
   claim identical(own, end[..own.size])
 
-  unfold can_leap(start, taps, steps)
-  sliding.slides_settle(start, taps, steps)
   prove every cell in 0..own.size { identical(own[cell], end[cell]) } by {
-    sliding.around_the_ring(end, cell)
     prove identical(end[cell] + 0.0, end[cell])
   }
 }

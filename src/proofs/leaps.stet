@@ -68,13 +68,6 @@ spec fn are_leapt(
     }
 }
 
-proof fn cell_is_safe(stencil: Stencil, values: [F64], peak: F64, steps: Int, cell: Int) {
-  require is_safe(stencil, values, peak, steps)
-  claim is_ordinary([around(values, cell)]) and around(values, cell).abs() <= peak
-
-  unfold around(values, cell)
-}
-
 proof fn level_piece(
   stencil: Stencil,
   values: [F64],
@@ -95,25 +88,7 @@ proof fn level_piece(
       and identical(after_slides(values, taps, steps)[cell], after_slides([level], taps, steps)[0])
   }
 
-  prove steps * (taps.size - 1) >= 0
-  prove every cell in start..end + sight {
-    identical(around(values, cell), around([level], cell - start))
-  } by {
-    cell_is_safe(stencil, values, peak, steps, cell)
-    cell_is_safe(stencil, values, peak, steps, start)
-    unfold around([level], cell - start)
-  }
-
   sliding.slides_agree(values, start, [level], 0, end - start, taps, steps)
-  prove every cell in start..end {
-    identical(values[cell], level)
-      and identical(after_slides(values, taps, steps)[cell], after_slides([level], taps, steps)[0])
-  } by {
-    sliding.around_the_ring(values, cell)
-    sliding.around_the_ring(after_slides(values, taps, steps), cell)
-    unfold around([level], cell - start)
-    unfold around(after_slides([level], taps, steps), cell - start)
-  }
 }
 
 proof fn busy_piece(
@@ -139,25 +114,8 @@ proof fn busy_piece(
     after_slides(values, taps, steps)[start..end],
   )
 
-  prove every cell in 0..ring.size { identical(ring[cell], around(values, start + cell)) } by {
-    sliding.around_the_ring(values, start + cell)
-  }
-
-  prove every cell in 0..ring.size { is_ordinary([ring[cell]]) and ring[cell].abs() <= peak } by {
-    cell_is_safe(stencil, values, peak, steps, start + cell)
-  }
-
   swell.no_blow_up(stencil.swells, taps, ring, peak, steps)
-  unfold can_leap(ring, taps, steps)
-  if end - start == values.size {
-    prove identical(ring, values)
-  } else {
-    prove every cell in 0..ring.size {
-      identical(around(ring, cell), around(values, start + cell))
-    } by {
-      sliding.around_the_ring(ring, cell)
-    }
-
+  if end - start < values.size {
     sliding.slides_agree(ring, 0, values, start, end - start, taps, steps)
     prove every cell in 0..end - start {
       identical(
@@ -193,8 +151,6 @@ proof fn one_piece(
   claim identical(after, goal[start..end]) and is_within(after, new_peak)
 
   swell.no_blow_up(stencil.swells, stencil.taps, values, peak, steps)
-  prove is_bounded(goal)
-  unfold is_leapt(stencil, piece, values[start..end], steps, after, new_peak)
   if piece is :busy(beyond) {
     busy_piece(stencil, values, peak, steps, sight, start, end, piece, beyond)
   } else {
@@ -268,8 +224,6 @@ proof fn one_more_leap(
   claim has_slid(start, taps, done + steps, after_slides(values, taps, steps))
 
   swell.no_blow_up(stencil.swells, taps, values, peak, steps)
-  sliding.slides_add_up(start, taps, done, steps)
-  sliding.both_stay_bounded(start, taps, done, steps)
   sliding.slides_settle(values, taps, steps)
 }
 
@@ -291,7 +245,6 @@ proof fn turning_back(start: [F64], stencil: Stencil, steps: Int, values: [F64],
     identical(turned[cell], after_steps(start, weights, steps)[cell])
   } by {
     sliding.wrapping_first(values, stencil.drift * steps, cell)
-    sliding.around_the_ring(values, turn + cell)
     sliding.around_the_ring(values, turn + cell - start.size)
   }
 }

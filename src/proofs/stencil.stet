@@ -1,22 +1,12 @@
 // The lemmas for a level stretch, which is modeled as a ring of one cell.
 part of stencil
 
-proof fn level_slides(level: F64, taps: [F64]) {
-  claim identical(slid([level], taps), [settled(partial_sum([level], taps, 0, taps.size))])
-
-  unfold slid([level], taps)
-}
-
 proof fn zero_stays(taps: [F64], count: Int) {
   require 0 <= count <= taps.size, taps.all(tap => tap.is_finite())
   claim partial_sum([0.0], taps, 0, count) == 0.0
   decreases count
 
-  if count > 0 {
-    zero_stays(taps, count - 1)
-    unfold sliding.around([0.0], count - 1)
-    prove taps[count - 1] * 0.0 == 0.0
-  }
+  if count > 0 { zero_stays(taps, count - 1) }
 }
 
 proof fn stays_level(start: F64, level: F64, taps: [F64], from: Int, to: Int) {

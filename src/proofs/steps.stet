@@ -14,10 +14,8 @@ proof fn settling_sweep(
   require holds(input.rows, after_slides(ring, taps, done)), is_swept(rows, input, :settle, 1)
   claim holds(rows, after_slides(ring, taps, done + 1))
 
-  unfold can_leap(ring, taps, steps)
   sliding.rest_stays_bounded(ring, taps, steps, done, 1)
   sweep_slides(rows, input, :settle, 1, after_slides(ring, taps, done), taps)
-  sliding.slides_add_up(ring, taps, done, 1)
 }
 
 // A sweep needn't settle its sums if the floor stays above what's negligible.
@@ -44,8 +42,6 @@ proof fn quick_sweep(
   claim holds(rows, after_slides(ring, taps, done + depth))
   claim has_floor(after_slides(ring, taps, done + depth), lower)
 
-  unfold can_leap(ring, taps, steps)
-  sliding.rest_stays_bounded(ring, taps, steps, done, depth)
   fade.floor_holds(after_slides(ring, taps, done), taps, stencil.least_tap, floor, depth)
   sweep_slides(rows, input, chore, depth, after_slides(ring, taps, done), taps)
   sliding.slides_add_up(ring, taps, done, depth)
@@ -69,19 +65,7 @@ proof fn floor_of_rows(
 
   claim has_floor(values, floor)
 
-  unfold can_leap(ring, taps, steps)
-  prove is_bounded(values)
   prove every cell in 0..values.size { values[cell].abs() >= floor } by {
-    cell_is_in_a_strand(cell, length)
     held(rows, values, cell % length, cell / length)
-    sliding.around_the_ring(values, cell)
   }
-
-  prove values[0].abs() >= floor
-}
-
-proof fn cell_is_in_a_strand(cell: Int, length: Int) {
-  require 0 <= cell < lanes * length
-  claim 0 <= cell / length < lanes and 0 <= cell % length < length
-  claim cell / length * length + cell % length == cell
 }

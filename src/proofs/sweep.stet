@@ -52,31 +52,10 @@ spec fn has_sums(sums: [Row], input: Input, fed: Int, step: Int) -> Bool {
   every tap, sum in sums { identical(sum, fed_sum(input, fed, step, tap)) }
 }
 
-proof fn nothing_fed(input: Input) {
-  claim every step in 0..margin {
-    every tap in 0..margin { identical(fed_sum(input, 0, step, tap), [0.0; lanes]) }
-  } by {
-    unfold fed_sum(input, 0, step, tap)
-  }
-}
-
 // `after` is one step's sums once `row` has been fed to them.
 spec fn is_fed(pattern: Pattern, taps: [Row], before: [Row], row: Row, after: [Row]) -> Bool {
   before.size == taps.size and after.size == taps.size and every tap, sum in after {
     identical(sum, next_sum(pattern, taps, tap, before[max(tap - 1, 0)], row))
-  }
-}
-
-proof fn feeding_a_step(input: Input, fed: Int, step: Int, before: [Row], row: Row, after: [Row]) {
-  require fed >= 0, step >= 0, has_sums(before, input, fed, step)
-  require is_fed(input.pattern, input.taps, before, row, after)
-  require identical(row, row_after(input, fed + 1, step))
-  claim has_sums(after, input, fed + 1, step)
-
-  prove every tap in 0..after.size {
-    identical(after[tap], fed_sum(input, fed + 1, step, tap))
-  } by {
-    unfold fed_sum(input, fed + 1, step, tap)
   }
 }
 
@@ -125,23 +104,13 @@ proof fn strands_go_on(input: Input, ring: [F64], taps: [F64], at: Int, lane: In
   spec length = input.rows.size - margin
   claim row_at(input.rows, input.overlap, at)[lane] == around(ring, lane * length + at)
 
-  unfold row_at(input.rows, input.overlap, at)
-  if at < length {
-    held(input.rows, ring, at, lane)
-  } else if lane < lanes - 1 {
-    held(input.rows, ring, at - length, lane + 1)
-    cases lane
-  } else {
-    held(input.rows, ring, at - length + input.overlap, 0)
-    sliding.around_the_ring(ring, at - length + input.overlap)
-  }
+  // The last strand goes on round the ring, into the first.
+  if at >= length and lane == lanes - 1 { held(input.rows, ring, at - length + input.overlap, 0) }
 }
 
 proof fn held(rows: [Row], ring: [F64], at: Int, lane: Int) {
   require holds(rows, ring), 0 <= at < rows.size - margin, 0 <= lane < lanes
   claim rows[at][lane] == around(ring, lane * (rows.size - margin) + at)
-
-  unfold holds(rows, ring)
 }
 
 // The code's sums can only differ from a slide's in the sign of a zero.
@@ -149,10 +118,6 @@ proof fn adding_equals(a: F64, b: F64, tap: F64, same_tap: F64, x: F64, y: F64) 
   require a == b, b.abs() <= 1000.0, tap == same_tap, tap.abs() <= 2.0, x == y, y.abs() <= 10.0
   claim a + same_tap * x == b + tap * y and tap * x == 0.0 + tap * y
   claim if tap == 0.0 { a == b + tap * y }
-
-  prove same_tap * x == tap * y and tap * x == tap * y
-  prove (tap * y).abs() <= 1000.0
-  prove if tap == 0.0 { tap * y == 0.0 }
 }
 
 proof fn next_sum_is_right(
@@ -175,8 +140,6 @@ proof fn next_sum_is_right(
   spec before = partial_sum(values, taps, cell, tap)
   spec value = around(values, cell + tap)
   swell.sum_is_small(values, taps, cell, tap)
-  sliding.around_the_ring(values, cell + tap)
-  prove identical(partial_sum(values, taps, cell, tap + 1), before + taps[tap] * value)
   if tap == 0 {
     adding_equals(before, before, taps[0], taps[0], row[lane], value)
   } else if input.pattern is :four_like_ends and tap == 3 {
@@ -234,7 +197,6 @@ proof fn fed_sum_is_right(
     row,
     lane,
   )
-  unfold fed_sum(input, fed, step, tap)
 }
 
 // A sweep takes `depth` slides, if it settles each sum that needs it.
@@ -259,8 +221,6 @@ proof fn sweep_slides(
   } by {
     swept_row_is_right(rows[at], input, chore, depth, ring, taps, at, lane)
   }
-
-  unfold holds(rows, after_slides(ring, taps, depth))
 }
 
 proof fn swept_row_is_right(
@@ -286,12 +246,9 @@ proof fn swept_row_is_right(
 
   spec values = after_slides(ring, taps, depth - 1)
   spec fed = at + (taps.size - 1) * depth + 1
-  spec sum = fed_sum(input, fed, depth - 1, taps.size - 1)[lane]
   fed_sum_is_right(input, ring, taps, fed, depth - 1, taps.size - 1, lane)
-  prove sum == partial_sum(values, taps, lane * length + at, taps.size)
   if chore is :settle {
     sliding.one_slide(values, taps, lane * length + at)
-    prove settled(sum) == settled(partial_sum(values, taps, lane * length + at, taps.size))
   } else {
     fade.unsettled_slide(values, taps, lane * length + at)
   }

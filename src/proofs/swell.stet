@@ -65,7 +65,7 @@ proof fn one_more_swell(taps: [F64], steps: Int, before: Int, most: Int) {
   claim is_swell(taps, steps + 1, most)
 
   spike_size(taps, steps + 1)
-  prove (steps + 1) * (taps.size - 1) <= horizon and steps < horizon by { cases taps.size }
+  prove (steps + 1) * (taps.size - 1) <= horizon and steps < horizon
 }
 
 // Adds up the first `count` parts of a spike, times the values that start at `first`.
@@ -168,7 +168,6 @@ proof fn either_can_step(spike: [Int], shares: [Int], taps: Int, values: [F64], 
   decreases taps
 
   if taps == 0 {
-    no_taps(spike, shares, values, first, spike.size)
     no_taps(spike, shares, values, first, count)
   } else {
     either_can_step(spike, shares, taps - 1, values, first)
@@ -225,11 +224,8 @@ proof fn rounding_a_sum(values: [F64], taps: [F64], cell: Int, count: Int) {
 
   decreases count
 
-  if count == 0 {
-    unfold in_units(sum)
-  } else {
+  if count > 0 {
     rounding_a_sum(values, taps, cell, count - 1)
-    sliding.around_the_ring(values, cell + count - 1)
     growing_by_a_tap(
       partial_sum(values, taps, cell, count - 1),
       taps[count - 1],
@@ -252,12 +248,7 @@ proof fn growing_by_a_tap(sum: F64, tap: F64, value: F64, count: Int) {
   claim sum.abs() <= 200.0 and (sum + tap * value).abs() <= 21.0 * F64(count)
 }
 
-proof fn rounding_by_settling(sum: F64) {
-  claim -2 <= in_units(settled(sum)) - in_units(sum) <= 2
-
-  unfold in_units(settled(sum))
-  unfold in_units(sum)
-}
+proof fn rounding_by_settling(sum: F64) { claim -2 <= in_units(settled(sum)) - in_units(sum) <= 2 }
 
 proof fn rounding_a_slide(values: [F64], taps: [F64], cell: Int) {
   require values.size > 0, is_bounded(values), is_modest(taps)
@@ -291,7 +282,6 @@ proof fn rounding_on_ring(spike: [Int], taps: [F64], values: [F64], first: Int, 
     spec cell = first + count - 1
     rounding_on_ring(spike, taps, values, first, count - 1)
     rounding_a_slide(values, taps, cell)
-    prove total_size(spike[..count]) == total_size(spike[..count - 1]) + spike[count - 1].abs()
     product_within(
       spike[count - 1],
       in_units(around(slid(values, taps), cell)) * one
@@ -305,9 +295,6 @@ proof fn units_within(value: F64, peak: F64) {
   require value.abs() <= peak <= 10.0
   claim -in_units(peak) - slack <= in_units(value) <= in_units(peak) + slack
   claim -11 * one <= in_units(value) <= 11 * one
-
-  unfold in_units(value)
-  unfold in_units(peak)
 }
 
 proof fn rounding_on_spike(spike: [Int], shares: [Int], values: [F64], first: Int, count: Int) {
@@ -323,10 +310,6 @@ proof fn rounding_on_spike(spike: [Int], shares: [Int], values: [F64], first: In
     spec value = around(values, first + count - 1)
     spec sum = arriving(spike, shares, count - 1, shares.size)
     rounding_on_spike(spike, shares, values, first, count - 1)
-    sliding.around_the_ring(values, first + count - 1)
-    units_within(value, 10.0)
-    prove part_at(spread_out(spike, shares), count - 1) == sum / one
-    prove (sum / one * one - sum).abs() <= one
     product_within(sum / one * one - sum, in_units(value), 11 * one)
   }
 }
@@ -345,7 +328,6 @@ proof fn moving_one_step(spike: [Int], taps: [F64], values: [F64], first: Int) {
     weighed(spike, slid(values, taps), first, spike.size) - weighed(next, values, first, next.size)
   claim -step_error <= error <= step_error
 
-  prove next.size == spike.size + taps.size - 1
   rounding_on_ring(spike, taps, values, first, spike.size)
   either_can_step(spike, all_in_units(taps), taps.size, values, first)
   rounding_on_spike(spike, all_in_units(taps), values, first, next.size)
@@ -371,8 +353,6 @@ proof fn moving_steps(taps: [F64], start: [F64], steps: Int, most: Int, cell: In
       after_slides(start, taps, steps - moved),
       cell,
     )
-  } else {
-    unfold weighed(spike, after_slides(start, taps, steps), cell, 1) 2
   }
 }
 
@@ -387,18 +367,13 @@ proof fn weighed_within(spike: [Int], values: [F64], peak: F64, first: Int, coun
   if count > 0 {
     spec value = around(values, first + count - 1)
     weighed_within(spike, values, peak, first, count - 1)
-    unfold around(values, first + count - 1)
     units_within(value, peak)
-    prove total_size(spike[..count]) == total_size(spike[..count - 1]) + spike[count - 1].abs()
-    product_within(spike[count - 1], in_units(value), in_units(peak) + slack)
   }
 }
 
 proof fn back_from_units(value: F64) {
   require value.abs() <= 1000.0, in_units(value).abs() <= 10 * one - slack
   claim value.abs() <= 10.0
-
-  unfold in_units(value)
 }
 
 proof fn cell_is_bounded(taps: [F64], start: [F64], peak: F64, steps: Int, most: Int, cell: Int) {
@@ -411,9 +386,6 @@ proof fn cell_is_bounded(taps: [F64], start: [F64], peak: F64, steps: Int, most:
   moving_steps(taps, start, steps, most, cell, steps)
   weighed_within(spike, start, peak, cell, spike.size)
   units_within(0.0, peak)
-  prove in_units(0.0) == 0 by { unfold in_units(0.0) }
-  prove total_size(spike) <= most
-  prove total_size(spike) * (in_units(peak) + slack) <= most * (in_units(peak) + slack)
   rounding_a_slide(after_slides(start, taps, steps - 1), taps, cell)
   back_from_units(around(after_slides(start, taps, steps), cell))
 }
@@ -430,9 +402,6 @@ proof fn bounded_so_far(taps: [F64], start: [F64], peak: F64, allowed: Int, most
     spec after = after_slides(start, taps, steps)
     prove every cell in 0..start.size { after[cell].abs() <= 10.0 } by {
       cell_is_bounded(taps, start, peak, steps, most, cell)
-      sliding.around_the_ring(after, cell)
     }
   }
-
-  prove is_bounded(after_slides(start, taps, steps))
 }
