@@ -7,6 +7,8 @@ import /src/shapes { Shape }
 fn check(setup: Setup) {
   var entrants = Classic.all.map(classic => classic.scheme(setup.time_step))
   entrants.push(Scheme { name: "five", weights: [-0.0336, 0.8064, 0.3024, -0.0896, 0.0144] })
+  entrants.push(Scheme { name: "fading", weights: [-0.45, 0.0, -0.45] })
+  entrants.push(Scheme { name: "creeping", weights: [0.8, 0.2001, 0.0] })
   for at, run in setup.run_all(entrants) {
     var expected = Ring.new(setup.shape.start(setup.cells), entrants[at].weights)
     var taken = 0, blew_up = false
@@ -30,4 +32,11 @@ fn main() {
   }
 
   check(Setup { shape: :square, cells: 60_000, time_step: 0.8, steps: 1000 })
+
+  // Long runs, in which some schemes fade to nothing, and others blow up after many leaps.
+  for shape in Shape.all {
+    for time_step in [0.03, 0.5, 1.0, 1.0004, 2.0] {
+      check(Setup { shape, cells: 131, time_step, steps: 50_000 })
+    }
+  }
 }
