@@ -9,11 +9,14 @@
 ## Rules that must always hold
 1. Every scheme starts from the same values, and takes the same whole number of steps, unless it
    blows up first.
-2. Upwind, moving one cell per step, gives exactly the shifted shape, with no rounding error.
+2. Upwind, moving one cell per step, gives exactly the shifted shape, with no rounding error, and is
+   called exact.
 3. A run that blows up is stopped at that step, and is never ranked or called accurate.
 4. The fast vector code gives the numbers that I'd get by applying the weights cell by cell.
 5. The wavelengths that I'm told will grow are the ones that do grow.
 6. A scheme is blamed for smearing, ripples or lag only if its result shows them.
+7. No scheme is ranked above one with a smaller error, and each is shown beside its own rank and
+   verdict.
 
 ## Other rules that a user would notice
 - The wave always moves to the right, so the time step has to be above 0.
@@ -25,8 +28,9 @@
   size, and running out exits with 102.
 - Only wavelengths that fit the ring a whole number of times are examined. A gain within 1e-14 for
   each weight of 1 is taken for rounding, and not growth.
-- Errors within a billionth of each other, relatively, share a rank. Unranked schemes come last, in
-  the order given.
+- A scheme's rank is 1, plus the number of ranked schemes whose error is less by more than a
+  billionth, relatively. So errors that only differ by rounding share a rank. Ties keep the order
+  given, and so do the unranked schemes, which come last.
 - Lag isn't judged if under 1% of the wave's energy is left, or if it ever spread evenly round the
   ring.
 - An unstable scheme isn't blamed for ripples just because it grew past the shape's height.

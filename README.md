@@ -49,33 +49,61 @@ what happens to each wavelength. [test/default.out](test/default.out) is a whole
 
 A run takes its steps singly, or many at a time in *leaps* (see Speed).
 
-Proved, for any weights, ring and number of steps:
-- A single SIMD step gives, bit for bit, the numbers that the weights give cell by cell, where a
-  result nearer to zero than 1e-200 counts as zero.
-- Once a run is taking single steps, it goes on to its last step, or stops at the first that blows
-  up.
-- A run that blew up gets no rank, and its verdict says that it blew up. A scheme that was found to
-  be unstable gets no rank either, and isn't called accurate or exact. Finding that it's unstable is
-  only tested.
-- Upwind's weights at one cell per step, applied cell by cell, don't blow up and give exactly the
-  shifted shape, if each starting value is zero or between 1e-200 and 10 in size. That the six
-  shapes are like this is only tested.
+### Proved
+For any weights, ring and number of steps:
+- Every run takes all of the steps, unless it's stopped with a value that has blown up.
+- \* Each scheme gets its own run back. That starts from the shape's values, and ends with the
+  numbers that its weights give cell by cell, bit for bit. A result nearer to zero than 1e-200
+  counts as zero.
+- \* A run stops at the first step that blows up, and at no other. No leap passes over one.
+- Upwind at one cell per step gives exactly the shifted shape, and its verdict is "exact". No run
+  gets that verdict unless every cell equals the shifted shape's.
+- A run that was stopped gets no rank, and its verdict says that it blew up, and at which step. A
+  scheme that was found to be unstable gets no rank either, and isn't called accurate or exact.
+- No scheme is ranked above one with a smaller error. The least error comes first, and two schemes
+  don't share a rank if their errors differ by more than a billionth.
+- The ranking has one row for each scheme, with its own rank, error and verdict. The rows go by
+  rank, with the unranked last, and ties in the order given. The report has that table whole.
+- A verdict that lists faults lists just those that were measured. "Accurate" means that there were
+  none, and that the error is under 5%.
+- The wavelengths that are found to grow are those whose calculated gain is above 1, allowing for
+  rounding. That's unless the weights' sizes add up to 1 or less, when none is examined.
 
-Leaps are only tested: that they give the cell-by-cell numbers bit for bit, and never pass over a
-blow-up. So it's also only tested that every scheme starts from the same values and takes the same
-number of steps, unless it stops at the first that blows up, and that a whole upwind run is exact.
+\* On 128 cells or more, with two or more weights that aren't zero, these two are proved **given one
+fact about floats**: if two don't cancel to zero, their sum is at least 2^-54 of either in size.
+That's true of IEEE arithmetic, and no change to this program's steps can make it false. But Stet's
+prover doesn't know it, so it's tested at every exponent that a run can reach. It's
+`floats_have_gaps` in [fade](src/fade.stet).
 
-Also only tested: the other classic weights, the shapes, reading the options and formulas, the errors
-and the order of the ranks, the smearing, ripple and lag diagnoses, which wavelengths grow, and
-printing the plots and the report. The predicted gains and speeds are compared with real steps, and
-the built program with a separate Python model.
+The proofs are about runs that finish, and they take Stet's parallel loops to give a plain loop's
+results. The rules are the claims on `compare`, `ranks_follow_errors` and `verdict` in
+[diagnosis](src/diagnosis.stet), and on `ranking` in [report](src/report.stet).
+[textbook](src/textbook.stet) says what a step means, and src/proofs has the longer lemmas.
+
+### Checked on every run
+The program would stop if one of these were false. That they never are is only tested.
+- Each value of a shape is 0, or from 1e-200 to 10 in size. Exactness and leaps rest on this.
+- No error is negative, or not a number. The order of the ranks rests on this.
+
+### Only tested
+- Reading the options, the schemes' names and the formulas, and the classic weights other than
+  upwind's at one cell per step.
+- The shapes themselves, and the exact shape after a distance that isn't whole.
+- Measuring the error, the smearing, the ripples and the lag, and where each becomes a fault.
+- The gains and speeds, and so whether a scheme is unstable. They're compared with real steps.
+- Writing numbers, the other verdicts' words, the plots and the rest of the report, and laying out
+  and printing the table.
+- That leaps are taken at all, and that no run panics.
+
+The built program is also compared with a separate Python model, and its leaps with single steps, on
+up to 60,000 cells and up to 50,000 steps.
 
 ## Speed
 
 Schemes run side by side, and idle cores help with a large ring. On 128 cells or more, a scheme with
 up to five weights, not counting zeros at the ends, takes up to a few hundred steps in each leap:
-- [stencil](src/stencil.stet) works out how many steps can't blow up or leave a negligible value, so
-  that they needn't be tested for that.
+- [swell](src/swell.stet) works out how many steps can't blow up, and [fade](src/fade.stet) how many
+  can't leave a negligible value, so that they needn't be tested for that.
 - [pieces](src/pieces.stet) divides the ring into pieces that fit the cache. A level stretch, such
   as the ground beside a square, is stepped as one cell.
 - [strands](src/strands.stet) is the vector code, which takes up to four steps for each load.
