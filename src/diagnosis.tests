@@ -81,6 +81,13 @@ test "a sine lags by as much as its speed predicts" (step: Hundredths) {
     and lag.is_near((1.0 - speed) * setup.distance(60), 1e-9)
 }
 
+test "a wave that outruns its scheme's reach isn't a lap behind" {
+  setup = Setup { shape: :sine, cells: 64, time_step: 2.5, steps: 20 }
+  expect diagnosed(setup, :upwind).outcome is :finished(findings)
+    and findings.lag is some(lag)
+    and lag.is_near(0.47, 0.01)
+}
+
 test "a wave that stands still for a lap has no error, and no rank" {
   diagnoses = compare(one_lap(:square, 0.5), [Scheme { name: "still", weights: [1.0] }])
   expect diagnoses[0].outcome is :finished(findings) and findings.error == 0.0
