@@ -1,9 +1,12 @@
+import math { tau }
+import ./measures
 import ./ring { plain_step }
 import ./schemes { Classic }
 
 type SmallRing = Int where 8 <= it <= 80
 type FewSteps = Int where 0 <= it <= 100
 type Tenths = Int where 1 <= it <= 25
+type AnyRing = Int where 8 <= it <= 200
 
 test "upwind at one cell per step is exact" (shape: Shape, cells: SmallRing, steps: u8) {
   setup = Setup { shape, cells, time_step: 1.0, steps }
@@ -66,6 +69,35 @@ test "so it does on a ring that leaps" {
   setup = Setup { shape: :triangle, cells: 131, time_step: 1.0, steps }
   lag = run_with(setup, List.filled_by(5, at => if at == tap { 1.0 } else { 0.0 })).lag
   expect lag is some(behind) and behind.is_near(F64((tap - 1) * steps), 1e-6)
+}
+
+// Returns how many cells one real step moves a sine to the right.
+fn move_of_sine(weights: Weights, cells: Size) -> F64 {
+  angles = List.filled_by(cells, cell => tau * F64(cell) / F64(cells))
+  sine = plain_step(angles.map(angle => angle.sin()), weights)[0]
+  cosine = plain_step(angles.map(angle => angle.cos()), weights)[0]
+  -sine.atan2(cosine) / tau * F64(cells)
+}
+
+test "a sine goes as far as its single steps add up to, however fast it is, or fading" (
+  classic: Classic,
+  cells: AnyRing,
+  tenths: Tenths,
+) {
+  time_step = 0.23 * F64(tenths)
+  share = each(1.0, 0.3)
+  weights = classic.weights(time_step).map(weight => share * weight)
+
+  // An unstable run has to end before its rounding errors have grown large enough to see.
+  swelling = math.sum_of(classic.weights(time_step), weight => weight.abs())
+  steps = (1e9.ln() / swelling.ln()).to_int_clamped(1, 60)
+  setup = Setup { shape: :sine, cells, time_step, steps }
+  run = run_with(setup, weights)
+  if run.lag is some(lag) {
+    expect lag.is_near(F64(steps) * (time_step - move_of_sine(weights, cells)), 1e-3)
+  } else if share == 1.0 {
+    expect run.blew_up or measures.highest(run.values) < 0.55
+  }
 }
 
 expect steps_for_laps(1.0, 64, 0.8) == 80
