@@ -65,7 +65,7 @@ fn Setup.run(self, compass: Compass, destination: F64?, weights: Weights) -> Run
   claim result.is_complete(@steps)
   claim if @is_provable(weights) { result.is_fair(@shape.start(@cells), weights, @steps) }
 
-  between_looks = tracker.steps_between_looks(@cells, ring.reach(weights))
+  between_looks = tracker.steps_between_looks(@cells, weights)
   var run = Run { steps_taken: 0, blew_up: false, values: @shape.start(@cells), lag: none }
   spec start = run.values
   var position = compass.follow(run.values, @peak_after(0))
@@ -139,7 +139,7 @@ fn Run.step_singly(
     last_step - (old self).steps_taken,
   )
 
-  between_looks = tracker.steps_between_looks(@values.size, ring.reach(weights))
+  between_looks = tracker.steps_between_looks(@values.size, weights)
   var cells = Ring.new(@values, weights), taken: Size = 0
   var next_look: Int = between_looks - @steps_taken % between_looks
   while taken < last_step - @steps_taken and not @blew_up {

@@ -4,6 +4,7 @@
 // lap, a wave that never moved is just where it should be.
 import math { tau }
 import parallel
+import ./ring { Weights }
 
 // If the energy is spread more evenly than this, the wave has no center. It's 1 when all of it is
 // in one cell, and 0 when it's the same all round.
@@ -35,6 +36,20 @@ pub fn Compass.follow(self, values: [F64], earlier: F64) -> F64? {
   center + lap * ((earlier - center) / lap).round()
 }
 
-// Returns how many steps may pass between looks. A step carries nothing further than `reach` cells,
-// so this is a quarter of a lap at most, unless one step is more.
-pub fn steps_between_looks(cells: Size, reach: Size) -> Size { max(cells / (4 * max(reach, 1)), 1) }
+// Returns how many steps may pass between looks: enough for about a quarter of a lap, or else one.
+pub fn steps_between_looks(cells: Size, weights: Weights) -> Size {
+  (F64(cells) / (4.0 * top_speed(weights))).to_int_clamped(1, max(cells, 1))
+}
+
+// Returns about the most cells that a step can move a wave. That can be more than the weights
+// reach, as with `2.5, -1.5, 0`, which carries a slope on for 2.5 cells.
+fn top_speed(weights: Weights) -> F64 {
+  reach = ring.reach(weights)
+  var pull = 0.0
+  for at, weight in weights { pull += (F64(at - reach) * weight).abs() }
+
+  // The same pull moves a fading wave further. One that keeps under a tenth of its height in a step
+  // is too faint to be judged.
+  kept = math.sum(weights).abs().clamp(0.1, 1.0)
+  max(F64(max(reach, 1)), pull / kept)
+}

@@ -10,3 +10,7 @@ test "a shape is followed for several laps" (shape: Shape) {
 }
 
 test "a flat ring has no center" { expect Compass(8).center([each(0.0, 0.3); 8]) is none }
+
+expect steps_between_looks(64, each([1.0], [0.5, 0.5, 0.0])) == 16
+expect steps_between_looks(64, [2.5, -1.5, 0.0]) == 6
+expect steps_between_looks(64, [1e308, 1e308, 1e308, -1e308, -1e308]) == 1
