@@ -155,6 +155,11 @@ test "a false crest or an overshoot is a ripple from 1% of the height" {
   expect findings.ripples() == (depth > 0.01)
 }
 
+test "a packet that dips far below its true troughs ripples, on a small ring too" {
+  setup = Setup { shape: :packet, cells: 16, time_step: 0.1, steps: 16 }
+  expect diagnosed(setup, :lax_wendroff).verdict() == :faulty([:smears, :ripples, :lags])
+}
+
 test "a wave is lost from half a lap out of place" {
   setup = Setup { shape: :bell, cells: 64, time_step: 0.5, steps: each(62, 66) }
   still = compare(setup, [Scheme { name: "still", weights: [1.0] }])[0]
