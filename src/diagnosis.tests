@@ -155,6 +155,21 @@ test "a false crest or an overshoot is a ripple from 1% of the height" {
   expect findings.ripples() == (depth > 0.01)
 }
 
+test "any shape ripples from 1% beyond the range of its true values" (
+  shape: Shape,
+  cells: SmallRing,
+) {
+  // The true shape is seen at a hundred places between each cell and the next.
+  seen = List.filled_by(100, part => shape.shifted(cells, F64(part) / 100.0)).flat_map(row => row)
+  setup = Setup { shape, cells, time_step: 0.5, steps: 0 }
+  beyond = each(0.009, 0.011)
+  var values = setup.exact(0)
+  values[0] = each(lowest(seen) - beyond, highest(seen) + beyond)
+  run = Run { steps_taken: 0, blew_up: false, values, lag: 0.0 }
+  findings = examine(setup, Classic.upwind.scheme(0.5), run, Truth(setup), is_stable: true)
+  expect findings.overshoots == (beyond > 0.01)
+}
+
 test "a packet that dips far below its true troughs ripples, on a small ring too" {
   setup = Setup { shape: :packet, cells: 16, time_step: 0.1, steps: 16 }
   expect diagnosed(setup, :lax_wendroff).verdict() == :faulty([:smears, :ripples, :lags])
