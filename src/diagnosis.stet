@@ -119,7 +119,7 @@ fn examine(setup: Setup, scheme: Scheme, run: Run, truth: Truth, is_stable: Bool
   claim not (result.is_lapped and scheme.is_exact_shift(setup.time_step))
 
   exact = truth.exact.value
-  overshoot = max(highest(run.values) - 1.0, setup.shape.floor() - lowest(run.values))
+  overshoot = max(highest(run.values) - 1.0, setup.shape.floor(setup.cells) - lowest(run.values))
   energy_kept = measures.energy(run.values) / measures.energy(exact)
 
   // An exact shift keeps pace with the wave, so its verdict needn't rest on the tracker's angles.

@@ -19,9 +19,22 @@ pub table Shape | description: Str {
   packet        | "a burst of short waves"
 }
 
-// Returns a level that the shape never dips below, even between cells.
-pub fn Shape.floor(self) -> F64 {
-  if self is :packet { -0.79 } else { 0.0 }
+// Returns the shape's lowest level, even between cells. A small ring's packet has shallow troughs.
+pub fn Shape.floor(self, cells: Cells) -> F64 {
+  if self is not :packet { return 0.0 }
+
+  // The deepest trough is the first. Each round drops a third of the stretch that holds it.
+  var near = 0.0, far = packet_wavelength(cells) / 2.0
+  for _ in 0..60 {
+    third = (far - near) / 3.0
+    if @height(cells, near + third) < @height(cells, far - third) {
+      far -= third
+    } else {
+      near += third
+    }
+  }
+
+  @height(cells, near)
 }
 
 // Beyond this many cells, a float can't tell one cell from the next.
@@ -37,9 +50,11 @@ fn Shape.height(self, cells: Cells, gap: F64) -> F64 {
     :triangle => max(1.0 - gap / (ring / 4.0), 0.0)
     :sine => (1.0 + (tau * gap / ring).cos()) / 2.0
     :spike => max(1.0 - gap, 0.0)
-    :packet => bump(gap / (ring / 8.0)) * (tau * gap / max(ring / 8.0, 4.0)).cos()
+    :packet => bump(gap / (ring / 8.0)) * (tau * gap / packet_wavelength(cells)).cos()
   }
 }
+
+fn packet_wavelength(cells: Cells) -> F64 { max(F64(cells) / 8.0, 4.0) }
 
 fn bump(x: F64) -> F64 { (-x * x).exp() }
 

@@ -26,7 +26,7 @@ test "a distance that's rounded down gives nearly the same shape" (shape: Shape,
 }
 
 test "a shape stays between its floor and 1" (shape: Shape, cells: SmallRing, distance: u8) {
-  expect shape.shifted(cells, F64(distance) / 64.0).all(value => shape.floor() <= value <= 1.0)
+  expect shape.shifted(cells, F64(distance) / 64.0).all(value => shape.floor(cells) <= value <= 1.0)
 }
 
 // A value like that would fail the check on `Height`, and end the program.
