@@ -24,6 +24,11 @@ test "mirror images tie, though they round differently" {
   expect ranks(one_lap(:square, 0.5), [:upwind, :lax_wendroff, :beam_warming]) == [3, 1, 1]
 }
 
+test "they tie on a fine ring too, where the errors are tiny but real ones still count" {
+  setup = Setup { shape: :sine, cells: 10_000, time_step: 0.5, steps: 400 }
+  expect ranks(setup, [:upwind, :lax_wendroff, :beam_warming, :fromm]) == [4, 2, 2, 1]
+}
+
 test "a run that blew up doesn't win even when it's alone" {
   expect ranks(one_lap(:square, 1.5), [:upwind]) == [none]
 }
