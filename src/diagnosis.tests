@@ -70,6 +70,22 @@ test "upwind, which only averages, is never blamed for ripples" (
   expect diagnosed(setup, :upwind).outcome is :finished(findings) and not findings.ripples()
 }
 
+test "a scheme ties with a copy whose weights are rounded the other way" (
+  classic: Classic,
+  shape: Shape,
+  small: SmallRing,
+  step: Hundredths,
+  steps: u8,
+) {
+  setup = Setup { shape, cells: 3 * small, time_step: F64(step) / 100.0, steps }
+  original = classic.scheme(setup.time_step)
+  toward = each(-9.0, 9.0)
+  weights =
+    original.weights.map(weight => if weight == 0.0 { 0.0 } else { weight.nextafter(toward) })
+  diagnoses = compare(setup, [original, Scheme { name: "copy", weights }])
+  expect diagnoses[0].rank(diagnoses) == diagnoses[1].rank(diagnoses)
+}
+
 test "a sine keeps the energy that its gain predicts" (step: Hundredths, steps: u8) {
   setup = Setup { shape: :sine, cells: 16, time_step: F64(step) / 100.0, steps }
   gain = spectrum.response(Classic.upwind.weights(setup.time_step), 16, 1).gain
