@@ -28,9 +28,9 @@
   size, and running out exits with 102.
 - Only wavelengths that fit the ring a whole number of times are examined. A gain within 1e-14 for
   each weight of 1 is taken for rounding, and not growth.
-- A scheme's rank is 1, plus the number of ranked schemes whose error is less by more than a
-  billionth, relatively. So errors that only differ by rounding share a rank. Ties keep the order
-  given, and so do the unranked schemes, which come last.
+- A scheme's rank is 1, plus the number of ranked schemes whose error is less by more than rounding
+  explains. That's a billionth of the larger error, plus 1e-15 (1e-13%) for each step. Ties keep the
+  order given, and so do the unranked schemes, which come last.
 - Lag isn't judged if under 1% of the wave's energy is left, or if it ever spread evenly round the
   ring.
 - An unstable scheme isn't blamed for ripples just because it grew past the shape's height.

@@ -61,7 +61,8 @@ For any weights, ring and number of steps:
 - A run that was stopped gets no rank, and its verdict says that it blew up, and at which step. A
   scheme that was found to be unstable gets no rank either, and isn't called accurate or exact.
 - No scheme is ranked above one with a smaller error. The least error comes first, and two schemes
-  don't share a rank if their errors differ by more than a billionth.
+  only share a rank if their errors are within rounding: a billionth of the larger, plus 1e-15 for
+  each step.
 - The ranking has one row for each scheme, with its own rank, error and verdict. The rows go by
   rank, with the unranked last, and ties in the order given. The report has that table whole.
 - A verdict that lists faults lists just those that were measured. "Accurate" means that there were

@@ -194,11 +194,11 @@ pub spec fn Diagnosis.ranked_error(self) -> F64? {
   }
 }
 
-// Errors that differ by less than a billionth only differ by rounding.
+// Rounding can account for a billionth of an error, and for 1e-15 more in each step.
 pub spec fn Diagnosis.beats(self, other: Diagnosis) -> Bool {
   @ranked_error() is some(own)
     and other.ranked_error() is some(theirs)
-    and own < theirs * (1.0 - 1e-9)
+    and own + 1e-15 * F64(@run.steps_taken) < theirs * (1.0 - 1e-9)
 }
 
 // Returns this scheme's place among `rivals`, from 1. Errors that only differ by rounding share a
@@ -209,7 +209,10 @@ pub fn Diagnosis.rank(self, rivals: [Diagnosis]) -> Int? {
   claim if result is some(place) { place == 1 + rivals.count(rival => rival.beats(self)) }
 
   own = try @score()
-  1 + rivals.count(rival => rival.score() is some(other) and other < own * (1.0 - 1e-9))
+  1 + rivals.count(rival => {
+    rounding = 1e-15 * F64(rival.run.steps_taken)
+    rival.score() is some(other) and other + rounding < own * (1.0 - 1e-9)
+  })
 }
 
 spec fn Diagnosis.has_least_error(self, all: [Diagnosis]) -> Bool {
@@ -241,6 +244,11 @@ pub proof fn ranks_follow_errors(all: [Diagnosis], better_at: Size, worse_at: Si
   }
 
   beats_both(better, better, worse)
+  prove if better.has_least_error(all) {
+    every rival in all { not rival.beats(better) }
+  } by {
+    prove every rival in all { not rival.beats(better) } by { beats_only_worse(rival, better) }
+  }
 }
 
 // Runs every scheme, and returns what became of each, in order.

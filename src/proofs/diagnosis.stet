@@ -13,6 +13,12 @@ proof fn beats_both(rival: Diagnosis, better: Diagnosis, worse: Diagnosis) {
   }
 }
 
+proof fn beats_only_worse(winner: Diagnosis, loser: Diagnosis) {
+  claim if winner.beats(loser) {
+    winner.ranked_error() is some(less) and loser.ranked_error() is some(more) and less < more
+  }
+}
+
 proof fn margins_keep_order(less: F64, more: F64) {
   require 0.0 <= less <= more
   claim less * (1.0 - 1e-9) <= more * (1.0 - 1e-9)
