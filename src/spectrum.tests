@@ -73,6 +73,11 @@ test "speeds match the textbook's" {
   expect speed(Classic.upwind.weights(0.8), 64, each(0, 32), 0.8) is none
 }
 
+test "a wave that stands still, or goes backward, isn't said to outrun the true one" {
+  expect speed([1.0], 64, 16, 3.0) is some(still) and still.is_near(0.0, 1e-12)
+  expect speed([0.0, 0.0, 1.0], 64, 16, 1.0) is some(backward) and backward.is_near(-1.0, 1e-12)
+}
+
 expect speed(Classic.upwind.weights(1e-17), 64, 4, 1e-17) is none
 
 test "weights that only average have no gain above 1, so they needn't be examined" (seed: u32) {
