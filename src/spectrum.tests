@@ -73,6 +73,33 @@ test "speeds match the textbook's" {
   expect speed(Classic.upwind.weights(0.8), 64, each(0, 32), 0.8) is none
 }
 
+// Follows the phase up from the longest wave in small stages, as a textbook's curve does, and
+// returns how many cells a step moves the wave.
+fn followed_move(weights: Weights, cells: Size, waves: Size) -> F64 {
+  var phase = 0.0
+  for stage in 1..=20 * waves {
+    next = response(weights, 20 * cells, stage).phase
+    phase = next + tau * ((phase - next) / tau).round()
+  }
+
+  -phase / tau * F64(cells) / F64(waves)
+}
+
+test "each wave's speed is on the textbook's curve, whatever the true speed is" (
+  classic: Classic,
+  cells: SmallRing,
+  own: Hundredths,
+  truth: Hundredths,
+) {
+  forward = classic.weights(F64(own) / 100.0)
+  weights = each(forward, forward.reversed())
+  time_step = F64(truth) / 50.0
+  for waves in 1..(cells + 1) / 2 {
+    expect speed(weights, cells, waves, time_step) is some(share)
+      and (share * time_step).is_near(followed_move(weights, cells, waves), 1e-9)
+  }
+}
+
 test "a wave that stands still, or goes backward, isn't said to outrun the true one" {
   expect speed([1.0], 64, 16, 3.0) is some(still) and still.is_near(0.0, 1e-12)
   expect speed([0.0, 0.0, 1.0], 64, 16, 1.0) is some(backward) and backward.is_near(-1.0, 1e-12)
