@@ -31,6 +31,8 @@
 - A scheme's rank is 1, plus the number of ranked schemes whose error is less by more than rounding
   explains. That's a billionth of the larger error, plus 1e-15 (1e-13%) for each step. Ties keep the
   order given, and so do the unranked schemes, which come last.
+- On the cells, a move looks the same as one that's a whole wavelength longer. The table's speed is
+  for the move that's nearest to how far one step carries a spike's energy.
 - Lag isn't judged if under 1% of the wave's energy is left, or if it ever spread evenly round the
   ring.
 - An unstable scheme isn't blamed for ripples just because it grew past the shape's height.

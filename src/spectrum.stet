@@ -34,12 +34,26 @@ pub inline fn response(weights: Weights, cells: Size, waves: Size) -> Response {
 pub fn speed(weights: Weights, cells: Size, waves: Size, time_step: F64) -> F64? {
   Response { gain, phase } = response(weights, cells, waves)
   if waves == 0 or 2 * waves == cells or gain < 1e-9 { return none }
-  true_turn = time_step * tau * F64(waves) / F64(cells)
+  angle = tau * F64(waves) / F64(cells)
+  true_turn = time_step * angle
   if true_turn < 1e-11 { return none }
 
-  // A phase is only known up to whole turns, so this takes the one that's nearest to the truth.
-  behind = phase + true_turn
-  1.0 - (behind - tau * (behind / tau).round()) / true_turn
+  // A phase is only known up to whole turns, so this takes the one nearest to the scheme's pace.
+  turns = ((phase + pace(weights) * angle) / tau).round()
+  (tau * turns - phase) / true_turn
+}
+
+// Returns how many cells to the right one step moves the center of a spike's energy.
+fn pace(weights: Weights) -> F64 {
+  var largest = 0.0, energy = 0.0, moment = 0.0
+  for weight in weights { largest = max(largest, weight.abs()) }
+  for at, weight in weights {
+    share = (weight / largest).powi(2)
+    energy += share
+    moment += share * F64(ring.reach(weights) - at)
+  }
+
+  moment / energy
 }
 
 // An unbroken range of growing waves, as numbers of waves round the ring. It includes both ends.
