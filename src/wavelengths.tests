@@ -29,6 +29,11 @@ test "a classic scheme comes with advice" {
       + "every 3.1 steps. No time step makes this scheme stable."
 }
 
+test "the zigzag isn't said to grow on a large ring, when only its neighbor does" {
+  found = spectrum.growth(Classic.centered.weights(0.5), 1000) else panic("it's unstable")
+  expect what_grows(1000, found.bands) == "Wavelengths of 2.004 to 1000 cells grow."
+}
+
 test "weights that don't add up to 1 are pointed out" {
   expect stability_of(Scheme { name: "own", weights: [0.6, 0.1, 0.6] })
     == "UNSTABLE. Wavelengths of 2 to 2.29 and 9.14 to 64 cells grow, and so does the average "
