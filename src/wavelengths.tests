@@ -29,6 +29,13 @@ test "a classic scheme comes with advice" {
       + "every 3.1 steps. No time step makes this scheme stable."
 }
 
+test "a written wavelength is nearer to its own wave than to any other" (extra: u32, pick: u32) {
+  cells = 8 + Int(extra)
+  waves = each(1 + pick % (cells / 2), cells / 2 - 1, cells / 2)
+  written = wavelength(cells, waves).to_float() else panic("it's a number")
+  expect (F64(cells) / written).round() == F64(waves)
+}
+
 test "the zigzag isn't said to grow on a large ring, when only its neighbor does" {
   found = spectrum.growth(Classic.centered.weights(0.5), 1000) else panic("it's unstable")
   expect what_grows(1000, found.bands) == "Wavelengths of 2.004 to 1000 cells grow."
