@@ -19,7 +19,12 @@ fn samples(cells: Size) -> List<Size> {
   waves
 }
 
-fn wavelength(cells: Size, waves: Size) -> Text { number(F64(cells) / F64(waves), 2) }
+// Keeps two decimals, or as many as tell it from the next wavelength that fits the ring.
+fn wavelength(cells: Size, waves: Size) -> Text {
+  length = F64(cells) / F64(waves)
+  gap_to_next = length / F64(waves + 1)
+  number(length, (-gap_to_next.log10()).ceil().to_int_clamped(2, 15))
+}
 
 // Writes how many times a height is multiplied, without the digits of one that's gone or huge.
 fn factor(gain: F64, places: Int) -> Text {
