@@ -40,6 +40,13 @@ test "a run that makes no sense is refused" with scenarios {
   })
 }
 
+test "a time step that's out of reach is refused, even if no step is taken" with scenarios {
+  with_tool(() => {
+    expect run_command("--steps 0 -c 1e300 lax-wendroff")
+      == refused("the wave would travel too far to say which cell it's in")
+  })
+}
+
 test "a student's copy of a classic scheme does just as well" with scenarios {
   with_tool(() => {
     expect run_command("upwind mine=c,1-c,0 still=1 --brief").stdout.lines()[3..] == [
