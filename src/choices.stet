@@ -10,6 +10,11 @@ pub data Refusal { message: Text }
 const defaults: List<Classic> = [:upwind, :lax_friedrichs, :lax_wendroff, :beam_warming, :centered]
 
 pub fn read_all(words: [Text], setup: Setup) -> List<Scheme> {
+  // No weight has overflowed, whether it's a student's or a classic one.
+  claim if succeeds {
+    every scheme in result { scheme.weights.all(weight => weight.is_finite()) }
+  }
+
   if words.is_empty() {
     return defaults.map(classic => classic.scheme(setup.time_step))
   }
