@@ -19,7 +19,8 @@
    verdict.
 
 ## Other rules that a user would notice
-- The wave always moves to the right, so the time step has to be above 0.
+- The wave always moves to the right, so the time step has to be above 0. Neither one step nor the
+  whole run may move it more than 9e15 cells.
 - `--laps` is rounded to the nearest whole number of steps, and at least one. The exact shape moves
   by the steps that were taken, so it may end a little short of the lap, or past it.
 - A run that blew up is plotted against the exact shape at the step where it stopped.

@@ -16,8 +16,9 @@ pub type TimeStep = F64 where it > 0.0 and it.is_finite(), "has to be a number a
 pub data Setup { shape: Shape, cells: Cells, time_step: TimeStep, steps: Size }
   where is_within_reach(time_step, steps)
 
+// The report says what one step does, so that has to be within reach even if none is taken.
 pub fn is_within_reach(time_step: F64, steps: Int) -> Bool {
-  time_step * F64(steps) <= max_distance
+  time_step <= max_distance and time_step * F64(steps) <= max_distance
 }
 
 // Returns the whole number of steps that comes nearest to `laps` trips round the ring, and at least
