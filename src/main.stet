@@ -64,9 +64,16 @@ fn Options.report(self) -> Text {
     parts.append(parallel.map(diagnoses, entry => report.details(setup, entry)))
   }
 
+  spec table_at = parts.size
   parts.push(report.ranking(diagnoses))
   if not @brief { parts.push(report.ranking_key()) }
+  proof joining_keeps(parts, table_at)
   parts.join("\n")
+}
+
+proof fn joining_keeps(parts: [Text], at: Size) {
+  require at < parts.size
+  claim parts.join("\n").contains(parts[at])
 }
 
 fn main() -> u8 {
