@@ -165,6 +165,7 @@ simd fn join(rows: [Row], edit own: [F64], ring: ProofOnly<List<F64>>) {
     for row in 0..lanes { block[row] = rows[top + row] }
     turned = transposed(block)
     for lane in 0..lanes {
+      // The strands before this one have their cells back, as far as this block goes.
       invariant if holds(rows, ring) { are_joined(own, ring, length, top, lane) }
 
       spec before = own
@@ -342,6 +343,7 @@ inline fn sweep<width, depth>(
 
   var least = [F64.max_value(); lanes]
   for at in 0..length {
+    // The rows from here on still hold the old values.
     invariant every ahead in at..length + lead {
       identical(rows[ahead], row_at(input.rows, overlap, ahead))
     }
