@@ -5,6 +5,17 @@
   bars runs that blow up. It gets none here, since a longer run would blow up.
 - When has a run blown up? Here, at the first step that leaves any cell more than 10 times the
   shape's height from zero, or not a number.
+- Should a wave that's too faint to follow have a rank? It has one here, even if it went the wrong
+  way: `--shape spike --cells 4000 upwind back=0,1-c,c` puts both first, with "smears". The
+  alternative is to leave it unranked, which would also unrank upwind there.
+- Should a scheme count as stable if it grows by less than rounding can show? It does here, so
+  `-c 1e-7 --steps 100 centered` is "accurate", though `--list` says that it's never stable. The
+  alternative is to judge the classic schemes by their textbook limits.
+- Should a cliff or a spike between two cells be shared between them in the exact shape? It is here,
+  so `--shape spike --steps 1 upwind` is "exact" with a peak of 0.5. The alternative is to allow
+  only whole distances for those shapes.
+- Is an unstable scheme's overshoot a ripple? Not here, unless it makes a false crest, since it may
+  be mere growth. So `-c 1.5 --steps 1 upwind` reaches 1.5, with "Ripples: no".
 
 ## Rules that must always hold
 1. Every scheme starts from the same values, and takes the same whole number of steps, unless it
@@ -24,7 +35,6 @@
 - `--laps` is rounded to the nearest whole number of steps, and at least one. The exact shape moves
   by the steps that were taken, so it may end a little short of the lap, or past it.
 - A run that blew up is plotted against the exact shape at the step where it stopped.
-- A cliff or a spike that lies between two cells is shared between them in the exact shape.
 - A ring has at least 8 cells, and at least as many as a scheme has weights. Only memory limits its
   size, and running out exits with 102.
 - Only wavelengths that fit the ring a whole number of times are examined. A gain within 1e-14 for
@@ -36,7 +46,9 @@
   for the move that's nearest to how far one step carries a spike's energy.
 - Lag isn't judged if under 1% of the wave's energy is left, or if it ever spread evenly round the
   ring.
-- An unstable scheme isn't blamed for ripples just because it grew past the shape's height.
+- An overshoot is measured from the true shape's highest and lowest levels, between cells too.
+- Faults are judged before a number is rounded for the report, so a lag of 0.246 is "only 0.25".
+- A wavelength has two decimals, or as many as tell it from the next one that fits the ring.
 - Two schemes can't share a name, and a student's can't take a classic one's.
-- A formula needs its `*`, so `2c` is refused. It can nest 200 deep.
+- A formula needs its `*`, so `2c` is refused. It can nest 199 deep.
 - A refused command line exits with 2. A report exits with 0, even if schemes blew up.

@@ -45,12 +45,15 @@ what happens to each wavelength. [test/default.out](test/default.out) is a whole
 | UNSTABLE | Some wavelength grows, though it hasn't blown up yet. It has no rank. |
 | BLEW UP | A value passed 10 times the shape's height, so it was stopped. It has no rank. |
 
+A wave that's too faint or too spread out to follow is never said to lag, lead or be lost.
+
 ## What's proved, and what's tested
 
 A run takes its steps singly, or many at a time in *leaps* (see Speed).
 
 ### Proved
 For any weights, ring and number of steps:
+- No scheme is accepted with a weight that's infinite, or not a number.
 - Every run takes all of the steps, unless it's stopped with a value that has blown up.
 - \* Each scheme gets its own run back. That starts from the shape's values, and ends with the
   numbers that its weights give cell by cell, bit for bit. A result nearer to zero than 1e-200
@@ -78,7 +81,8 @@ prover doesn't know it, so it's tested at every exponent that a run can reach. I
 
 The proofs are about runs that finish, and they take Stet's parallel loops to give a plain loop's
 results. The rules are the claims on `compare`, `ranks_follow_errors` and `verdict` in
-[diagnosis](src/diagnosis.stet), and on `ranking` in [report](src/report.stet).
+[diagnosis](src/diagnosis.stet), on `ranking` in [report](src/report.stet), and on `read_all` in
+[choices](src/choices.stet).
 [textbook](src/textbook.stet) says what a step means, and src/proofs has the longer lemmas.
 
 ### Checked on every run
@@ -91,6 +95,7 @@ The program would stop if one of these were false. That they never are is only t
   upwind's at one cell per step.
 - The shapes themselves, and the exact shape after a distance that isn't whole.
 - Measuring the error, the smearing, the ripples and the lag, and where each becomes a fault.
+- That errors which only differ by rounding are near enough to share a rank.
 - The gains and speeds, and so whether a scheme is unstable. They're compared with real steps.
 - Writing numbers, the other verdicts' words, the plots and the rest of the report, and laying out
   and printing the table.
