@@ -3,11 +3,19 @@ import server/scenarios { CommandResult, run_command }
 import ./schemes { Classic }
 
 const default_report: [u8] = embed "../test/default.out"
+const faint_behind_report: [u8] = embed "../test/faint_behind.out"
+const faint_ahead_report: [u8] = embed "../test/faint_ahead.out"
 
 fn with_tool(scene: fn()) { scenarios.run(main, autostart: false, scene) }
 
 fn refused(message: Str) -> CommandResult {
   CommandResult { exit_code: 2, stderr: "wavelab: {message}\n" }
+}
+
+fn expect_report(arguments: Str, expected: [u8]) {
+  with_tool(() => {
+    expect run_command(arguments) == CommandResult { stdout: expected.utf8_lossy() }
+  })
 }
 
 test "upwind at one cell per step is exact, and a blow-up goes unranked" with scenarios {
@@ -108,4 +116,69 @@ test "the whole report, with no arguments" with scenarios {
   with_tool(() => {
     expect run_command("") == CommandResult { stdout: default_report.utf8_lossy() }
   })
+}
+
+test "a scheme that's written backward is lost, though its wave is faint" with scenarios {
+  expected = """
+    A packet on a ring of 64 cells moves 0.5 cells to the right in each step. In
+    128 steps it should travel 64 cells, or 1 lap.
+
+    rank  scheme         error  verdict
+       1  upwind         99.9%  smears
+       2  lax-wendroff  122.4%  smears, lags
+       -  back           99.9%  LOST, half a lap or more out of place
+
+    """
+  expect_report("--brief --shape packet upwind back=0,1-c,c lax-wendroff", expected)
+}
+
+test "a spike that went backward is lost on a large ring" with scenarios {
+  expected = """
+    A spike on a ring of 4,000 cells moves 0.5 cells to the right in each step. In
+    8,000 steps it should travel 4000 cells, or 1 lap.
+
+    rank  scheme  error  verdict
+       1  upwind  99.4%  smears
+       -  back    99.4%  LOST, half a lap or more out of place
+
+    """
+  expect_report("--brief --shape spike --cells 4000 upwind back=0,1-c,c", expected)
+}
+
+test "a faint wave is ranked if its weights put it under half a lap out" with scenarios {
+  expected = """
+    A packet on a ring of 64 cells moves 0.5 cells to the right in each step. In
+    63 steps it should travel 31.5 cells, or 0.49 laps.
+
+    rank  scheme   error  verdict
+       1  fast    100.0%  smears
+       2  blur    100.0%  smears
+
+    """
+  expect_report("--brief --shape packet --steps 63 blur=0.25,0.5,0.25 fast=0.9,0,0", expected)
+}
+
+test "a faint wave is lost at half a lap, but not for fading or vanishing" with scenarios {
+  expected = """
+    A packet on a ring of 64 cells moves 0.5 cells to the right in each step. In
+    64 steps it should travel 32 cells, or 0.5 laps.
+
+    rank  scheme    error  verdict
+       1  faded    100.0%  smears
+       2  nothing  100.0%  smears
+       -  blur     100.0%  LOST, half a lap or more out of place
+
+    """
+  expect_report(
+    "--brief --shape packet --steps 64 blur=0.25,0.5,0.25 faded=0.9*c,0.9*(1-c),0 nothing=0",
+    expected,
+  )
+}
+
+test "a lost wave's Lag line says where its weights would put it" with scenarios {
+  (arguments, expected) = each(
+    ("--shape packet back=0,1-c,c", faint_behind_report),
+    ("--steps 64 fast=0.9,0,0", faint_ahead_report),
+  )
+  expect_report(arguments, expected)
 }
