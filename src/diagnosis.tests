@@ -201,3 +201,66 @@ test "a wave is lost from half a lap out of place" {
   still = compare(setup, [Scheme { name: "still", weights: [1.0] }])[0]
   expect still.verdict() == if setup.steps < 64 { :faulty([:lags]) } else { :lapped }
 }
+
+test "after a lap, a scheme that only averages has a rank, and its mirror image has none" (
+  shape: Shape,
+  cells: SmallRing,
+  step: Hundredths,
+) {
+  setup = Setup { shape, cells, time_step: F64(step) / 100.0, steps: 100 * cells / step }
+  forward = each(Classic.upwind, :lax_friedrichs).scheme(setup.time_step)
+  backward = Scheme { name: "back", weights: forward.weights.reversed() }
+  diagnoses = compare(setup, [forward, backward])
+  expect diagnoses.map(entry => entry.rank(diagnoses)) == [1, none]
+}
+
+// Judges a scheme as if its run had left a wave that's too faint, or too spread out, to follow.
+fn unfollowed(setup: Setup, scheme: Scheme) -> Diagnosis {
+  is_faint = each(true, false)
+  run = Run {
+    steps_taken: setup.steps,
+    blew_up: false,
+    values: setup.exact(setup.steps).map(value => value * if is_faint { 0.05 } else { 0.5 }),
+    lag: if is_faint { 0.0 } else { none },
+  }
+
+  diagnose(setup, Truth(setup), scheme, spectrum.growth(scheme.weights, setup.cells), run)
+}
+
+type Tenths = Int where -2 <= it <= 4
+
+test "a wave that can't be followed is lost from the step when its weights put it half a lap out" (
+  tenths: [Tenths; 5],
+  cells: SmallRing,
+  step: Hundredths,
+) {
+  // Whole numbers make this exact. Each step puts the wave `slip / half_lap` half laps out.
+  [far_left, left, _, right, far_right] = tenths
+  slip = (step * tenths.sum() - 100 * (2 * far_left + left - right - 2 * far_right)).abs()
+  half_lap = 50 * cells * tenths.sum().abs()
+  steps = max(half_lap.ceil_div(max(slip, 1)), 1) + each(-1, 0, 1000)
+  is_lost = tenths.sum() != 0 and steps * slip >= half_lap
+
+  setup = Setup { shape: :square, cells, time_step: F64(step) / 100.0, steps }
+  entry = unfollowed(setup, Scheme { name: "own", weights: tenths.map(part => F64(part) / 10.0) })
+  expect entry.outcome is :finished(findings) and findings.is_lapped == is_lost
+  expect (entry.rank([entry]) is none) == (is_lost or entry.growth is not none)
+  if entry.growth is none {
+    expect entry.verdict() == if is_lost { :lapped } else { :faulty([:smears]) }
+  } else {
+    expect entry.verdict() == :unstable
+  }
+}
+
+test "a stable classic scheme keeps its rank, however long its wave has been fading" (
+  classic: Classic,
+  cells: SmallRing,
+  step: Hundredths,
+  steps: u32,
+) {
+  limit = classic.stable_up_to else return
+  setup = Setup { shape: :square, cells, time_step: limit * F64(step) / 100.0, steps }
+  original = classic.scheme(setup.time_step)
+  entry = unfollowed(setup, each(original, Scheme { name: "copy", weights: original.weights }))
+  expect entry.rank([entry]) == 1
+}
