@@ -5,9 +5,6 @@
   bars runs that blow up. It gets none here, since a longer run would blow up.
 - When has a run blown up? Here, at the first step that leaves any cell more than 10 times the
   shape's height from zero, or not a number.
-- Should a wave that's too faint to follow have a rank? It has one here, even if it went the wrong
-  way: `--shape spike --cells 4000 upwind back=0,1-c,c` puts both first, with "smears". The
-  alternative is to leave it unranked, which would also unrank upwind there.
 - Should a scheme count as stable if it grows by less than rounding can show? It does here, so
   `-c 1e-7 --steps 100 centered` is "accurate", though `--list` says that it's never stable. The
   alternative is to judge the classic schemes by their textbook limits.
@@ -28,6 +25,9 @@
 6. A scheme is blamed for smearing, ripples or lag only if its result shows them.
 7. No scheme is ranked above one with a smaller error, and each is shown beside its own rank and
    verdict.
+8. A scheme whose wave can't be followed is never ranked if its weights put it half a lap or more
+   out of place.
+9. No classic scheme loses its rank just because its wave is faint.
 
 ## Other rules that a user would notice
 - The wave always moves to the right, so the time step has to be above 0. Neither one step nor the
@@ -44,8 +44,10 @@
   order given, and so do the unranked schemes, which come last.
 - On the cells, a move looks the same as one that's a whole wavelength longer. The table's speed is
   for the move that's nearest to how far one step carries a spike's energy.
-- Lag isn't judged if under 1% of the wave's energy is left, or if it ever spread evenly round the
+- A wave can't be followed if under 1% of its energy is left, or if it ever spread evenly round the
   ring.
+- Weights that put such a wave short of half a lap by a trillionth of that distance, or less, count
+  as half a lap out. Otherwise rounding would rank `-c 0.9 --steps 320 fast=0.9,0,0`.
 - An overshoot is measured from the true shape's highest and lowest levels, between cells too.
 - Faults are judged before a number is rounded for the report, so a lag of 0.246 is "only 0.25".
 - A wavelength has two decimals, or as many as tell it from the next one that fits the ring.

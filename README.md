@@ -45,7 +45,17 @@ what happens to each wavelength. [test/default.out](test/default.out) is a whole
 | UNSTABLE | Some wavelength grows, though it hasn't blown up yet. It has no rank. |
 | BLEW UP | A value passed 10 times the shape's height, so it was stopped. It has no rank. |
 
-A wave that's too faint or too spread out to follow is never said to lag, lead or be lost.
+A wave that's too faint or too spread out to follow is never said to lag or lead, but its weights
+can show that it's LOST:
+- Multiply each weight by how many cells it stands to the left of the middle (negative on the
+  right). Add those up, and divide by the sum of the weights. That's the scheme's *drift*, in cells
+  to the right in each step. Every classic scheme's drift is `c`.
+- The weights put the wave `(c - drift) * steps` cells behind, or ahead if that's negative. If
+  that's half a lap or more, the Lag line says so, and the scheme is LOST, unless it's UNSTABLE.
+- Weights whose sum is under 1e-9 in size have no drift, and aren't judged in this way.
+
+The drift is that of long waves, so it can't say where faint short ones went. A wave that can be
+followed is always judged by where it's found.
 
 ## What's proved, and what's tested
 

@@ -16,6 +16,10 @@ const lag_cells = 0.25
 // With less of its energy left than this, a wave is too faint to say where it is.
 const faintest_energy = 0.01
 
+// Rounding can leave weights this share short of half a lap when they're exactly that far out. For
+// example, (1 - 0.9) * 320 comes to just under 32.
+const drift_rounding = 1e-12
+
 // A run with no fault is called accurate if its error is below this.
 const accurate_error = 0.05
 
@@ -29,7 +33,8 @@ pub data Findings {
   false_crests: Int,
   overshoots: Bool,  // A single false dip makes no crest, but is a ripple too.
   lag: F64?,         // in cells, and negative if it's ahead
-  is_lapped: Bool,   // It's half a lap or more from where it should be.
+  drift_lag: F64?,   // where its weights would put it, which is only asked if `lag` is none
+  is_lapped: Bool,   // By one of those, it's half a lap or more from where it should be.
 }
 
 pub fn Findings.smears(self) -> Bool {
@@ -131,6 +136,8 @@ fn examine(setup: Setup, scheme: Scheme, run: Run, truth: Truth, is_stable: Bool
     run.lag
   }
 
+  drift_lag = if lag is none { lag_by_weights(setup, scheme) } else { none }
+  half_lap = F64(setup.cells) / 2.0
   Findings {
     is_exact: run.values == exact,
     error: measures.relative_error(run.values, exact),
@@ -139,8 +146,16 @@ fn examine(setup: Setup, scheme: Scheme, run: Run, truth: Truth, is_stable: Bool
     // An unstable scheme can leave the shape's range just by growing, with no ripple.
     overshoots: is_stable and overshoot >= ripple_depth,
     lag,
-    is_lapped: lag is some(cells) and cells.abs() >= F64(setup.cells) / 2.0,
+    drift_lag,
+    is_lapped: (lag is some(seen) and seen.abs() >= half_lap)
+      or (drift_lag is some(cells) and cells.abs() >= half_lap * (1.0 - drift_rounding)),
   }
+}
+
+// Returns how many cells behind a scheme's weights put the wave, or none if they have no drift.
+fn lag_by_weights(setup: Setup, scheme: Scheme) -> F64? {
+  drift = try scheme.drift(setup.time_step)
+  (setup.time_step - drift) * F64(setup.steps)
 }
 
 pub fn Diagnosis.verdict(self) -> Verdict {

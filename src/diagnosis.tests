@@ -147,6 +147,7 @@ const faultless = Findings {
   false_crests: 0,
   overshoots: false,
   lag: 0.24,
+  drift_lag: none,
   is_lapped: false,
 }
 
@@ -263,4 +264,12 @@ test "a stable classic scheme keeps its rank, however long its wave has been fad
   original = classic.scheme(setup.time_step)
   entry = unfollowed(setup, each(original, Scheme { name: "copy", weights: original.weights }))
   expect entry.rank([entry]) == 1
+}
+
+test "a wave that can be followed is judged by where it's found, whatever its weights say" {
+  setup = one_lap(:square, 0.5)
+  values = setup.exact(setup.steps).map(value => 0.99 * value)
+  run = Run { steps_taken: setup.steps, blew_up: false, values, lag: 3.0 }
+  backward = Scheme { name: "back", weights: [0.0, 0.5, 0.5] }
+  expect diagnose(setup, Truth(setup), backward, none, run).verdict() == :faulty([:lags])
 }

@@ -182,3 +182,23 @@ test "a lost wave's Lag line says where its weights would put it" with scenarios
   )
   expect_report(arguments, expected)
 }
+
+// Returns the report's words, without its line breaks and indents.
+fn words_for(arguments: Str) -> Text { run_command(arguments).stdout.words().list().join(" ") }
+
+test "only weights that are half a lap out add to the Lag line, stable or not" with scenarios {
+  untold = "Lag: can't be told. The wave is too faint or too spread out."
+  with_tool(() => {
+    expect words_for("--steps 63 fast=0.9,0,0").contains("{untold} Stability:")
+    unstable = words_for("--shape packet back=0,0.5,0.51")
+    expect unstable.contains("== back: UNSTABLE, but hasn't blown up yet ==")
+    expect unstable.contains("{untold} Its weights would put it 128.63 cells behind. Stability:")
+  })
+}
+
+test "rounding doesn't rank a faint wave that's exactly half a lap out" with scenarios {
+  with_tool(() => {
+    expect words_for("-c 0.9 --steps 320 fast=0.9,0,0").contains("== fast: LOST,")
+    expect words_for("-c 0.9000000001 --steps 320 fast=0.9,0,0").contains("== fast: smears ==")
+  })
+}

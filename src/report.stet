@@ -171,12 +171,28 @@ fn faults(findings: Findings, values: [F64], exact: [F64]) -> Text {
 }
 
 fn lag(findings: Findings) -> Text {
-  cells = findings.lag else return "can't be told. The wave is too faint or too spread out."
-  gap = amount_of(cells.abs().round_to(2), "cell")
-  if findings.lags() { return "YES. The wave's center is {gap} behind." }
-  if findings.leads() { return "YES, in reverse. The wave's center is {gap} ahead." }
-  if gap == "0 cells" { return "no. The wave's center is in the right place." }
-  "no. The wave's center is only {gap} {if cells > 0.0 { "behind" } else { "ahead" }}."
+  cells = findings.lag else return untold_lag(findings)
+  if findings.lags() { return "YES. The wave's center is {offset(cells)}." }
+  if findings.leads() {
+    return "YES, in reverse. The wave's center is {offset(cells)}."
+  }
+
+  if cells.round_to(2) == 0.0 { return "no. The wave's center is in the right place." }
+  "no. The wave's center is only {offset(cells)}."
+}
+
+fn untold_lag(findings: Findings) -> Text {
+  untold = "can't be told. The wave is too faint or too spread out."
+  if findings.is_lapped and findings.drift_lag is some(cells) {
+    return "{untold} Its weights would put it {offset(cells)}."
+  }
+
+  untold
+}
+
+fn offset(cells_behind: F64) -> Text {
+  gap = amount_of(cells_behind.abs().round_to(2), "cell")
+  "{gap} {if cells_behind > 0.0 { "behind" } else { "ahead" }}"
 }
 
 fn span(values: [F64]) -> Text {

@@ -1,5 +1,6 @@
 // The update schemes. The wave moves one cell in a unit of time, so a time step is also the number
 // of cells that it moves in each step: the Courant number, c.
+import math
 import ./ring { Weights }
 
 // `stable_up_to` is the largest time step at which no wavelength grows, if there's any.
@@ -52,4 +53,16 @@ pub fn Scheme.is_exact_shift(self, time_step: F64) -> Bool {
   F64(ring.reach(@weights) - source) == time_step
     and @weights[source] == 1.0
     and @weights[source + 1..].all(weight => weight == 0.0)
+}
+
+// Returns how many cells to the right each step moves a long wave, or none if the weights cancel.
+pub fn Scheme.drift(self, time_step: F64) -> F64? {
+  // The classic formulas all give c, whatever rounding does to their weights.
+  if @classic is not none { return time_step }
+
+  total = math.sum(@weights)
+  if total.abs() < 1e-9 { return none }
+  var moment = 0.0
+  for at, weight in @weights { moment += weight * F64(ring.reach(@weights) - at) }
+  moment / total
 }

@@ -56,3 +56,18 @@ test is_shift {
   [0.0, 0.0, 0.0], 1.0           => false
   [1.0], 0.5                     => false
 }
+
+fn own_drift(weights: Weights) -> F64? { Scheme { name: "own", weights }.drift(0.5) }
+
+expect own_drift([0.0, 0.5, 0.5]) == -0.5
+expect own_drift([0.9, 0.0, 0.0]) == 1.0
+expect own_drift([-0.5, 0.0, 0.0, 0.0, 0.0]) == 2.0
+expect own_drift([1e-9, 0.0, 0.0]) == 1.0
+expect own_drift([-1e-9, 0.0, 0.0]) == 1.0
+expect own_drift([9e-10, 0.0, 0.0]) is none
+expect own_drift([0.5, 0.0, -0.5]) is none
+
+test "the weights of every classic scheme drift at c" (classic: Classic, step: Hundredths) {
+  c = F64(step) / 100.0
+  expect own_drift(classic.weights(c)) is some(drift) and drift.is_near(c, 1e-12)
+}
