@@ -5,6 +5,8 @@ import ./schemes { Classic }
 const default_report: [u8] = embed "../test/default.out"
 const faint_behind_report: [u8] = embed "../test/faint_behind.out"
 const faint_ahead_report: [u8] = embed "../test/faint_ahead.out"
+const overshoot_report: [u8] = embed "../test/overshoot.out"
+const slight_overshoot_report: [u8] = embed "../test/slight_overshoot.out"
 
 fn with_tool(scene: fn()) { scenarios.run(main, autostart: false, scene) }
 
@@ -201,4 +203,13 @@ test "rounding doesn't rank a faint wave that's exactly half a lap out" with sce
     expect words_for("-c 0.9 --steps 320 fast=0.9,0,0").contains("== fast: LOST,")
     expect words_for("-c 0.9000000001 --steps 320 fast=0.9,0,0").contains("== fast: smears ==")
   })
+}
+
+test "an unstable scheme that overshoots perhaps ripples" with scenarios {
+  expect_report("--steps 1 centered", overshoot_report)
+}
+
+test "an unstable scheme's overshoot of 2% is told, and one of 0.5% isn't" with scenarios {
+  arguments = "--shape sine -c 1 --steps 1 slight=1.005,0,0 more=1.02,0,0"
+  expect_report(arguments, slight_overshoot_report)
 }
