@@ -11,8 +11,6 @@
 - Should a cliff or a spike between two cells be shared between them in the exact shape? It is here,
   so `--shape spike --steps 1 upwind` is "exact" with a peak of 0.5. The alternative is to allow
   only whole distances for those shapes.
-- Is an unstable scheme's overshoot a ripple? Not here, unless it makes a false crest, since it may
-  be mere growth. So `-c 1.5 --steps 1 upwind` reaches 1.5, with "Ripples: no".
 
 ## Rules that must always hold
 1. Every scheme starts from the same values, and takes the same whole number of steps, unless it
@@ -28,6 +26,7 @@
 8. A scheme whose wave can't be followed is never ranked if its weights put it half a lap or more
    out of place.
 9. No classic scheme loses its rank just because its wave is faint.
+10. I'm never told "Ripples: no" about a result that overshoots by 1% of the shape's height or more.
 
 ## Other rules that a user would notice
 - The wave always moves to the right, so the time step has to be above 0. Neither one step nor the

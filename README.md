@@ -45,6 +45,9 @@ what happens to each wavelength. [test/default.out](test/default.out) is a whole
 | UNSTABLE | Some wavelength grows, though it hasn't blown up yet. It has no rank. |
 | BLEW UP | A value passed 10 times the shape's height, so it was stopped. It has no rank. |
 
+An unstable scheme can overshoot just by growing. So if it overshoots by 1% or more, with no false
+crest, its Ripples line says "perhaps".
+
 A wave that's too faint or too spread out to follow is never said to lag or lead, but its weights
 can show that it's LOST:
 - Multiply each weight by how many cells it stands to the left of the middle (negative on the

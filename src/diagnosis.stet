@@ -28,10 +28,11 @@ pub type Outcome = blew_up | finished(Findings)
 
 pub data Findings {
   is_exact: Bool,
+  is_stable: Bool,
   error: F64 where it >= 0.0,
   energy_kept: F64,  // as a share of the exact shape's
   false_crests: Int,
-  overshoots: Bool,  // A single false dip makes no crest, but is a ripple too.
+  overshoots: Bool,  // It leaves the shape's range, by a ripple's depth or more.
   lag: F64?,         // in cells, and negative if it's ahead
   drift_lag: F64?,   // where its weights would put it, which is only asked if `lag` is none
   is_lapped: Bool,   // By one of those, it's half a lap or more from where it should be.
@@ -47,7 +48,10 @@ pub fn Findings.smears(self) -> Bool {
   not has_other_fault and @error >= accurate_error and loss >= @error * @error
 }
 
-pub fn Findings.ripples(self) -> Bool { @false_crests > 0 or @overshoots }
+// A single false dip makes no crest, but is a ripple too. An unstable scheme isn't blamed for one,
+// since it can leave the shape's range just by growing.
+pub fn Findings.ripples(self) -> Bool { @false_crests > 0 or (@overshoots and @is_stable) }
+
 pub fn Findings.lags(self) -> Bool { @lag is some(cells) and cells >= lag_cells }
 pub fn Findings.leads(self) -> Bool { @lag is some(cells) and cells <= -lag_cells }
 
@@ -140,11 +144,11 @@ fn examine(setup: Setup, scheme: Scheme, run: Run, truth: Truth, is_stable: Bool
   half_lap = F64(setup.cells) / 2.0
   Findings {
     is_exact: run.values == exact,
+    is_stable,
     error: measures.relative_error(run.values, exact),
     energy_kept,
     false_crests: max(measures.count_crests(run.values, ripple_depth) - truth.crests, 0),
-    // An unstable scheme can leave the shape's range just by growing, with no ripple.
-    overshoots: is_stable and overshoot >= ripple_depth,
+    overshoots: overshoot >= ripple_depth,
     lag,
     drift_lag,
     is_lapped: (lag is some(seen) and seen.abs() >= half_lap)

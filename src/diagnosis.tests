@@ -142,6 +142,7 @@ test "upwind at one cell per step is always called exact, and comes first" (
 
 const faultless = Findings {
   is_exact: false,
+  is_stable: true,
   error: 0.049,
   energy_kept: 0.951,
   false_crests: 0,
@@ -164,6 +165,12 @@ test "each fault starts where the README says" {
   expect verdict_for(Findings { ..faultless, lag: 0.25 }) == :faulty([:lags])
   expect verdict_for(Findings { ..faultless, lag: -0.24 }) == :accurate
   expect verdict_for(Findings { ..faultless, lag: -0.25 }) == :faulty([:leads])
+}
+
+test "an overshoot that may be growth doesn't excuse a scheme's smearing" {
+  overshooting = Findings { ..faultless, error: 0.05, overshoots: true }
+  expect not overshooting.smears()
+  expect Findings { ..overshooting, is_stable: false }.smears()
 }
 
 test "a false crest or an overshoot is a ripple from 1% of the height" {

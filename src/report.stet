@@ -157,17 +157,21 @@ fn faults(findings: Findings, values: [F64], exact: [F64]) -> Text {
   smearing = if findings.smears() { "YES. It only {kept}. {peak}" } else { "no. It {kept}." }
 
   spans = "Its values go {span(values)}, and should go {span(exact)}."
-  ripples = if findings.false_crests > 0 {
+  paragraph("Smearing:  ", smearing)
+    + paragraph("Ripples:   ", ripples(findings, spans))
+    + paragraph("Lag:       ", lag(findings))
+}
+
+fn ripples(findings: Findings, spans: Str) -> Text {
+  if findings.false_crests > 0 {
     "YES. It has {findings.false_crests.with_noun("false crest")}. {spans}"
-  } else if findings.overshoots {
+  } else if findings.ripples() {
     "YES. It overshoots. {spans}"
+  } else if findings.overshoots {
+    "perhaps. It overshoots, but growth alone can do that. {spans}"
   } else {
     "no. It has no false crests."
   }
-
-  paragraph("Smearing:  ", smearing)
-    + paragraph("Ripples:   ", ripples)
-    + paragraph("Lag:       ", lag(findings))
 }
 
 fn lag(findings: Findings) -> Text {
