@@ -76,6 +76,10 @@ For any weights, ring and number of steps:
   gets that verdict unless every cell equals the shifted shape's.
 - A run that was stopped gets no rank, and its verdict says that it blew up, and at which step. A
   scheme that was found to be unstable gets no rank either, and isn't called accurate or exact.
+- If a wave can't be followed, its scheme has no rank when its calculated drift puts it half a lap
+  or more out of place. A stable classic scheme keeps its rank when its wave can't be followed.
+- A run that finishes with a value 0.01 or more above 1, or below the shape's calculated floor, is
+  found to overshoot. The words for its Ripples line then don't begin with "no".
 - No scheme is ranked above one with a smaller error. The least error comes first, and two schemes
   only share a rank if their errors are within rounding: a billionth of the larger, plus 1e-15 for
   each step.
@@ -108,6 +112,8 @@ The program would stop if one of these were false. That they never are is only t
   upwind's at one cell per step.
 - The shapes themselves, and the exact shape after a distance that isn't whole.
 - Measuring the error, the smearing, the ripples and the lag, and where each becomes a fault.
+- Finding a shape's floor, the drift of a student's weights, and whether a wave can be followed.
+- That a student's scheme keeps its rank if its drift puts a faint wave under half a lap out.
 - That errors which only differ by rounding are near enough to share a rank.
 - The gains and speeds, and so whether a scheme is unstable. They're compared with real steps.
 - Writing numbers, the other verdicts' words, the plots and the rest of the report, and laying out

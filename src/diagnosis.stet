@@ -111,6 +111,8 @@ fn diagnose(
     identical(result.exact.value, truth.exact.value)
       and found.is_exact == (result.run.values == truth.exact.value)
       and not (found.is_lapped and scheme.is_exact_shift(setup.time_step))
+      and found.heeds_drift(setup, scheme)
+      and found.overshoots == leaves_range(setup, result.run.values)
   }
 
   exact = if run.blew_up { Frozen.of(setup.exact(run.steps_taken)) } else { truth.exact }
@@ -126,6 +128,8 @@ fn diagnose(
 fn examine(setup: Setup, scheme: Scheme, run: Run, truth: Truth, is_stable: Bool) -> Findings {
   claim result.is_exact == (run.values == truth.exact.value)
   claim not (result.is_lapped and scheme.is_exact_shift(setup.time_step))
+  claim result.heeds_drift(setup, scheme)
+  claim result.overshoots == leaves_range(setup, run.values)
 
   exact = truth.exact.value
   overshoot = max(highest(run.values) - 1.0, setup.shape.floor(setup.cells) - lowest(run.values))
@@ -160,6 +164,20 @@ fn examine(setup: Setup, scheme: Scheme, run: Run, truth: Truth, is_stable: Bool
 fn lag_by_weights(setup: Setup, scheme: Scheme) -> F64? {
   drift = try scheme.drift(setup.time_step)
   (setup.time_step - drift) * F64(setup.steps)
+}
+
+spec fn drifts_half_a_lap(setup: Setup, scheme: Scheme) -> Bool {
+  scheme.drift(setup.time_step) is some(drift)
+    and ((setup.time_step - drift) * F64(setup.steps)).abs() >= F64(setup.cells) / 2.0
+}
+
+spec fn Findings.heeds_drift(self, setup: Setup, scheme: Scheme) -> Bool {
+  if @lag is not none { return true }
+  if @is_lapped { scheme.classic is none } else { not drifts_half_a_lap(setup, scheme) }
+}
+
+spec fn leaves_range(setup: Setup, values: List<F64>) -> Bool {
+  max(highest(values) - 1.0, setup.shape.floor(setup.cells) - lowest(values)) >= 0.01
 }
 
 pub fn Diagnosis.verdict(self) -> Verdict {
@@ -301,6 +319,27 @@ pub fn compare(setup: Setup, entrants: [Scheme]) -> List<Diagnosis> {
 
   claim every entry in result {
     if entry.verdict() is :exact { entry.run.values == setup.exact(setup.steps) }
+  }
+
+  // A wave that can't be followed is never ranked if its weights put it half a lap or more out.
+  claim every entry in result {
+    if entry.outcome is :finished(found) and found.lag is none {
+      not drifts_half_a_lap(setup, entry.scheme) or entry.rank(result) is none
+    }
+  }
+
+  // A stable classic scheme keeps its rank when its wave can't be followed.
+  claim every entry in result {
+    if entry.outcome is :finished(found) and found.lag is none and entry.growth is none {
+      entry.scheme.classic is none or entry.rank(result) is not none
+    }
+  }
+
+  // An overshoot of 1% is always found, whether or not the scheme is stable.
+  claim every entry in result {
+    if entry.outcome is :finished(found) {
+      found.overshoots == leaves_range(setup, entry.run.values)
+    }
   }
 
   runs = setup.run_all(entrants)

@@ -163,6 +163,8 @@ fn faults(findings: Findings, values: [F64], exact: [F64]) -> Text {
 }
 
 fn ripples(findings: Findings, spans: Str) -> Text {
+  claim result.starts_with("no") == not (findings.overshoots or findings.false_crests > 0)
+
   if findings.false_crests > 0 {
     "YES. It has {findings.false_crests.with_noun("false crest")}. {spans}"
   } else if findings.ripples() {
