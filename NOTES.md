@@ -1,16 +1,7 @@
 # Notes
 
 ## Open questions
-- Is a scheme that's unstable, but hasn't blown up by the last step, allowed a rank? The spec only
-  bars runs that blow up. It gets none here, since a longer run would blow up.
-- When has a run blown up? Here, at the first step that leaves any cell more than 10 times the
-  shape's height from zero, or not a number.
-- Should a scheme count as stable if it grows by less than rounding can show? It does here, so
-  `-c 1e-7 --steps 100 centered` is "accurate", though `--list` says that it's never stable. The
-  alternative is to judge the classic schemes by their textbook limits.
-- Should a cliff or a spike between two cells be shared between them in the exact shape? It is here,
-  so `--shape spike --steps 1 upwind` is "exact" with a peak of 0.5. The alternative is to allow
-  only whole distances for those shapes.
+None.
 
 ## Rules that must always hold
 1. Every scheme starts from the same values, and takes the same whole number of steps, unless it
@@ -33,11 +24,12 @@
   whole run may move it more than 9e15 cells.
 - `--laps` is rounded to the nearest whole number of steps, and at least one. The exact shape moves
   by the steps that were taken, so it may end a little short of the lap, or past it.
+- A run blows up at the first step that leaves any cell more than 10 times the shape's height from
+  zero, or not a number.
 - A run that blew up is plotted against the exact shape at the step where it stopped.
 - A ring has at least 8 cells, and at least as many as a scheme has weights. Only memory limits its
   size, and running out exits with 102.
-- Only wavelengths that fit the ring a whole number of times are examined. A gain within 1e-14 for
-  each weight of 1 is taken for rounding, and not growth.
+- Only wavelengths that fit the ring a whole number of times are examined.
 - A scheme's rank is 1, plus the number of ranked schemes whose error is less by more than rounding
   explains. That's a billionth of the larger error, plus 1e-15 (1e-13%) for each step. Ties keep the
   order given, and so do the unranked schemes, which come last.

@@ -60,6 +60,13 @@ can show that it's LOST:
 The drift is that of long waves, so it can't say where faint short ones went. A wave that can be
 followed is always judged by where it's found.
 
+Growth that's too small for rounding to show counts as stable. The limit is a gain in each step of
+1, plus 1e-14 for each weight. So even centered is called stable when `c` is under about 2.4e-7.
+
+In the exact shape, a cliff or a spike that's between two cells is shared between them. One step of
+upwind shares it in just the same way, which is why that step can be "exact" when `c` is under 1.
+For example, `--shape spike --steps 1 upwind` is exact, with a peak of 0.5.
+
 ## What's proved, and what's tested
 
 A run takes its steps singly, or many at a time in *leaps* (see Speed).
