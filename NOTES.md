@@ -18,6 +18,10 @@ None.
    out of place.
 9. No classic scheme loses its rank just because its wave is faint.
 10. I'm never told "Ripples: no" about a result that overshoots by 1% of the shape's height or more.
+11. Each row of a `--refine` table has the very error and verdict that I'd get from a plain run with
+    its cells and steps.
+12. No order or plotted point comes from a run that has no rank.
+13. Nothing that `--refine` adds is in a report without it.
 
 ## Other rules that a user would notice
 - The wave always moves to the right, so the time step has to be above 0. Neither one step nor the
@@ -42,6 +46,9 @@ None.
 - An overshoot is measured from the true shape's highest and lowest levels, between cells too.
 - Faults are judged before a number is rounded for the report, so a lag of 0.246 is "only 0.25".
 - A wavelength has two decimals, or as many as tell it from the next one that fits the ring.
+- In the plot of `--refine`, the schemes are marked A to Z in the order given, then A2 to Z2, and so
+  on. Marks at one point stand side by side, and a `+` stands for those that don't fit.
+- `--list` runs nothing, so it ignores a `--refine` whose N is in range.
 - Two schemes can't share a name, and a student's can't take a classic one's.
 - A formula needs its `*`, so `2c` is refused. It can nest 199 deep.
 - A refused command line exits with 2. A report exits with 0, even if schemes blew up.
