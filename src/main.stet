@@ -6,11 +6,15 @@ import system
 import ./choices { Refusal }
 import ./diagnosis
 import ./experiment { Setup, TimeStep }
+import ./refinement
 import ./report
 import ./shapes { Cells, Shape }
 
 type CellCount = Int where 8 <= it
 type Laps = F64 where it > 0.0 and it.is_finite(), "has to be a number above 0"
+type Doublings = Int where 1 <= it <= 10
+
+const too_many_steps = "that would take too many steps to count"
 
 // Moves a shape round a ring with several numerical schemes, and shows which
 // ones smear it, add ripples, lag behind or blow up.
@@ -26,7 +30,8 @@ data Options {
   time_step: TimeStep = 0.5,  // how many cells the wave moves in a step
   steps: Size?,               // how many steps to take
   laps: Laps?,                // or how many times to go round (default: 1)
-  brief: Bool,                // print only the ranking
+  refine: Doublings?,         // then run on N more rings, doubling the cells and steps each time
+  brief: Bool,                // print only the ranking, and the tables of --refine
   list: Bool,                 // describe the shapes and the classic schemes
 } where steps is none or laps is none, "give --steps or --laps, but not both"
 
@@ -37,12 +42,48 @@ Options is cli.Cli {
 fn Options.setup(self) -> Setup {
   cells = Cells.of(@cells) else fail Refusal { message: "no computer has room for so many cells" }
   counted = @steps else experiment.steps_for_laps(@laps else 1.0, cells, @time_step)
-  steps = counted else fail Refusal { message: "that would take too many steps to count" }
+  steps = counted else fail Refusal { message: too_many_steps }
   if not experiment.is_within_reach(@time_step, steps) {
     fail Refusal { message: "the wave would travel too far to say which cell it's in" }
   }
 
   Setup { shape: @shape, cells, time_step: @time_step, steps }
+}
+
+// Returns the first ring's setup, and then one for each doubling.
+fn Options.refined_setups(self, doublings: Doublings) -> List<Setup> {
+  if @obstacle_to_refining() is some(reason) { fail Refusal { message: "--refine {reason}" } }
+  var setups: List<Setup> = [@setup()]
+  for ring in 0..doublings {
+    finer = @doubled(setups[ring]) catch refusal {
+      fail Refusal { message: "--refine {doublings} is too many doublings: {refusal.message}" }
+    }
+
+    setups.push(finer)
+  }
+
+  setups
+}
+
+fn Options.obstacle_to_refining(self) -> Text? {
+  differs = "which would be a different shape on each ring"
+  if @shape is :spike { return "can't use a spike, {differs}" }
+  if @shape is :packet and @cells < 32 { return "can't use a packet on under 32 cells, {differs}" }
+  if @steps == 0 {
+    return "can't use --steps 0, which leaves no error to compare"
+  }
+
+  none
+}
+
+// A finer ring is set up as a plain run would be, so it's refused for the same reasons.
+fn Options.doubled(self, coarser: Setup) -> Setup {
+  steps = Size.of(2 * coarser.steps) else fail Refusal { message: too_many_steps }
+  Options { ..self, cells: 2 * coarser.cells, steps, laps: none }.setup()
+}
+
+fn Options.output(self) -> Text {
+  if @refine is some(doublings) and not @list { @refined_report(doublings) } else { @report() }
 }
 
 fn Options.report(self) -> Text {
@@ -76,9 +117,23 @@ proof fn joining_keeps(parts: [Text], at: Size) {
   claim parts.join("\n").contains(parts[at])
 }
 
+fn Options.refined_report(self, doublings: Doublings) -> Text {
+  setups = @refined_setups(doublings)
+
+  // Weights that fit the first ring fit the finer ones too.
+  entrants = choices.read_all(@schemes, setups[0])
+  study = refinement.study(setups, entrants)
+  finest = study.finest()
+  var parts: List<Text> = [report.introduction(setups[0], refined_to: finest.setup.cells)]
+  for entrant in 0..entrants.size { parts.push(report.refined_details(study, entrant)) }
+  parts.push("On {finest.setup.cells.with_noun("cell")}:\n{report.ranking(finest.diagnoses)}")
+  if not @brief { parts.push(report.ranking_key()) }
+  parts.join("\n")
+}
+
 fn main() -> u8 {
   options = cli.read<Options>("wavelab") catch e { return cli.report(e) }
-  text = options.report() catch refusal {
+  text = options.output() catch refusal {
     return io.report(2, "wavelab: {system.unquoted_line(refusal.message)}")
   }
 

@@ -213,3 +213,91 @@ test "an unstable scheme's overshoot of 2% is told, and one of 0.5% isn't" with 
   arguments = "--shape sine -c 1 --steps 1 slight=1.005,0,0 more=1.02,0,0"
   expect_report(arguments, slight_overshoot_report)
 }
+
+// Returns the words of each row of a scheme's table, in a report with that many `rings`.
+fn rows_in(output: Str, name: Str, rings: Size) -> List<List<Text>> {
+  block = output.cut_text("== {name} ==\n").1 else panic("each scheme has a block")
+  block.lines()[1..rings + 1].map(line => line.words().map(word => "{word}"))
+}
+
+type FirstRing = Int where 32 <= it <= 50
+type FirstSteps = Int where 1 <= it <= 80
+type Tenths = Int where 1 <= it <= 12
+
+test "each ring's row, and the last ring's ranking, are those of a plain run" (
+  shape: Shape,
+  classic: Classic,
+  cells: FirstRing,
+  steps: FirstSteps,
+  tenths: Tenths,
+) with scenarios {
+  if shape is :spike { return }
+  common = "--brief --shape {shape.name} -c {F64(tenths) / 10.0} {classic.title} slow=0.3,0.7,0"
+  with_tool(() => {
+    refined = run_command("{common} --cells {cells} --steps {steps} --refine 2").stdout
+    for ring, scale in [1, 2, 4] {
+      plain = run_command("{common} --cells {scale * cells} --steps {scale * steps}").stdout
+      ranking = plain.cut_text("\n\n").1 else panic("there's a ranking")
+      for line in ranking.lines()[1..] {
+        words = line.words().map(word => "{word}")
+        row = rows_in(refined, words[1], 3)[ring]
+        expect row[..3] == ["{scale * cells}", "{scale * steps}", words[2]]
+        expect row[3..] == words[3..]
+      }
+
+      if ring == 2 {
+        expect refined.ends_with("\n\nOn {4 * cells} cells:\n{ranking}")
+      }
+    }
+  })
+}
+
+test "laps are rounded to steps on the first ring alone" with scenarios {
+  with_tool(() => {
+    output = run_command("-c 0.9 --refine 4 upwind").stdout
+    expect rows_in(output, "upwind", 5).map(row => row[1]) == ["71", "142", "284", "568", "1,136"]
+  })
+}
+
+test "refining is refused if the rings couldn't be compared" with scenarios {
+  differs = "which would be a different shape on each ring"
+  with_tool(() => {
+    expect run_command("--shape spike --refine 2 upwind")
+      == refused("--refine can't use a spike, {differs}")
+    expect run_command("--shape packet --cells 31 --refine 1")
+      == refused("--refine can't use a packet on under 32 cells, {differs}")
+    expect run_command("--shape packet --cells 32 --refine 1").exit_code == 0
+    expect run_command("--steps 0 --refine 1")
+      == refused("--refine can't use --steps 0, which leaves no error to compare")
+    for doublings in [-1, 0, 11] {
+      result = run_command("--refine {doublings} upwind")
+      expect result.exit_code == 2 and result.stdout == "" and result.stderr.contains("--refine")
+    }
+  })
+}
+
+// Each first ring would outlast the test, or not fit in memory, if it were run.
+test "refining is refused before any run, if a plain run on the last ring would be" with scenarios {
+  (arguments, reason) = each(
+    ("-c 1 --steps 9000000000000", "the wave would travel too far to say which cell it's in"),
+    ("-c 0.001 --steps 100000000000000", "that would take too many steps to count"),
+    ("--cells 100000000000000 --steps 1", "no computer has room for so many cells"),
+  )
+  with_tool(() => {
+    expect run_command("{arguments} --refine 10 upwind")
+      == refused("--refine 10 is too many doublings: {reason}")
+  })
+}
+
+test "refining is refused if the weights only fit the finer rings" with scenarios {
+  with_tool(() => {
+    expect run_command("--cells 8 --refine 1 wide=0,0,0,c,1-c,0,0,0,0")
+      == refused("wide: it has 9 weights, but the ring has only 8 cells")
+  })
+}
+
+test "the list ignores --refine" with scenarios {
+  with_tool(() => {
+    expect run_command("--list --refine 2") == run_command("--list")
+  })
+}

@@ -5,9 +5,10 @@ import ./experiment { Setup }
 import ./measures { highest, lowest }
 import ./ordering { has_each_once }
 import ./plot
+import ./refinement { Study }
 import ./ring { blow_up_limit }
 import ./schemes { Classic }
-import ./shapes { Shape }
+import ./shapes { Cells, Shape }
 import ./wavelengths
 import ./wording { amount_of, number, paragraph, percent }
 
@@ -27,14 +28,20 @@ pub fn catalog() -> Text {
   "{unicode.format_table(shape_rows, [])}\n{unicode.format_table(scheme_rows, [])}"
 }
 
-pub fn introduction(setup: Setup) -> Text {
+pub fn introduction(setup: Setup, refined_to: Cells? = none) -> Text {
   distance = setup.distance(setup.steps)
   pace = "{setup.time_step} {if setup.time_step == 1.0 { "cell" } else { "cells" }}"
+  sequel = if refined_to is some(cells) {
+    " The cells and steps are then doubled, up to {cells.with_noun("cell")}."
+  } else {
+    ""
+  }
+
   paragraph(
     "",
     "A {setup.shape.name} on a ring of {setup.cells.with_noun("cell")} moves {pace} to the right "
       + "in each step. In {setup.steps.with_noun("step")} it should travel "
-      + "{amount_of(distance, "cell")}, or {amount_of(distance / F64(setup.cells), "lap")}.",
+      + "{amount_of(distance, "cell")}, or {amount_of(distance / F64(setup.cells), "lap")}.{sequel}",
   )
 }
 
@@ -60,6 +67,20 @@ pub fn details(setup: Setup, diagnosis: Diagnosis) -> Text {
     findings + paragraph("Stability: ", wavelengths.stability(setup.cells, scheme, growth)),
     wavelengths.table(setup, scheme.weights, run.steps_taken),
   ].join("\n")
+}
+
+// Shows what became of one scheme on each ring.
+pub fn refined_details(study: Study, entrant: Size) -> Text {
+  var rows: List<List<Text>> = [["cells", "steps", "error", "verdict"]]
+  for ring in 0..study.trials.size { rows.push(ring_row(study, ring, entrant)) }
+  "== {study.finest().diagnoses[entrant].scheme.name} ==\n"
+    + unicode.format_table(rows, [:right, :right, :right, :left])
+}
+
+fn ring_row(study: Study, ring: Size, entrant: Size) -> List<Text> {
+  setup = study.trials[ring].setup
+  entry = study.trials[ring].diagnoses[entrant]
+  [setup.cells.with_commas(), setup.steps.with_commas(), shown_error(entry), verdict(entry)]
 }
 
 // Lists the ranked schemes from the best, and then the others in the order that they were given.
@@ -120,8 +141,11 @@ fn ranking_row(entry: Diagnosis, all: [Diagnosis]) -> List<Text> {
   claim shows(result, entry, all)
 
   rank = if entry.rank(all) is some(place) { "{place}" } else { "-" }
-  error = if entry.outcome is :finished(findings) { percent(findings.error) } else { "-" }
-  [rank, entry.scheme.name, error, verdict(entry)]
+  [rank, entry.scheme.name, shown_error(entry), verdict(entry)]
+}
+
+fn shown_error(entry: Diagnosis) -> Text {
+  if entry.outcome is :finished(findings) { percent(findings.error) } else { "-" }
 }
 
 pub fn ranking_key() -> Text {
