@@ -216,7 +216,7 @@ pub fn Diagnosis.verdict(self) -> Verdict {
 
 // Returns the error that a scheme is ranked by, or none if it may not be ranked. An unstable
 // scheme can have a tiny error just before it blows up, and so can one that's a whole lap out.
-fn Diagnosis.score(self) -> F64? {
+pub fn Diagnosis.score(self) -> F64? {
   claim identical(result, @ranked_error())
 
   :finished(findings) = @outcome else return none

@@ -224,7 +224,7 @@ type FirstRing = Int where 32 <= it <= 50
 type FirstSteps = Int where 1 <= it <= 80
 type Tenths = Int where 1 <= it <= 12
 
-test "each ring's row, and the last ring's ranking, are those of a plain run" (
+test "the rows and the ranking are a plain run's, and an unranked run gives no order" (
   shape: Shape,
   classic: Classic,
   cells: FirstRing,
@@ -240,9 +240,13 @@ test "each ring's row, and the last ring's ranking, are those of a plain run" (
       ranking = plain.cut_text("\n\n").1 else panic("there's a ranking")
       for line in ranking.lines()[1..] {
         words = line.words().map(word => "{word}")
-        row = rows_in(refined, words[1], 3)[ring]
+        rows = rows_in(refined, words[1], 3)
+        row = rows[ring]
         expect row[..3] == ["{scale * cells}", "{scale * steps}", words[2]]
-        expect row[3..] == words[3..]
+        expect row[4..] == words[3..]
+        if words[0] == "-" {
+          expect rows[ring..].first_items(2).all(near => near[3] == "-")
+        }
       }
 
       if ring == 2 {
@@ -299,5 +303,12 @@ test "refining is refused if the weights only fit the finer rings" with scenario
 test "the list ignores --refine" with scenarios {
   with_tool(() => {
     expect run_command("--list --refine 2") == run_command("--list")
+  })
+}
+
+test "orders come from errors that haven't been rounded" with scenarios {
+  with_tool(() => {
+    output = run_command("--shape sine -c 0.9 --refine 3 fromm").stdout
+    expect rows_in(output, "fromm", 4).map(row => row[3]) == ["-", "2.01", "2.00", "2.00"]
   })
 }

@@ -18,3 +18,17 @@ pub fn study(setups: [Setup], entrants: [Scheme]) -> Study {
 }
 
 pub fn Study.finest(self) -> read Trial { @trials[@trials.size - 1] }
+
+// Returns a run's error if the run counts: it has a rank, and its error is more than rounding.
+fn Trial.counted_error(self, entrant: Size) -> F64? {
+  error = try @diagnoses[entrant].score()
+  if error > 1e-15 * F64(@setup.steps) { error } else { none }
+}
+
+// Returns how many times a scheme's error halved from the ring before, if both runs count.
+pub fn Study.order(self, ring: Size, entrant: Size) -> F64? {
+  if ring == 0 { return none }
+  coarser = try @trials[ring - 1].counted_error(entrant)
+  finer = try @trials[ring].counted_error(entrant)
+  (coarser / finer).log2()
+}

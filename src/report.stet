@@ -10,7 +10,7 @@ import ./ring { blow_up_limit }
 import ./schemes { Classic }
 import ./shapes { Cells, Shape }
 import ./wavelengths
-import ./wording { amount_of, number, paragraph, percent }
+import ./wording { amount_of, number, paragraph, percent, two_decimals }
 
 // Lists the shapes and the classic schemes.
 pub fn catalog() -> Text {
@@ -71,16 +71,17 @@ pub fn details(setup: Setup, diagnosis: Diagnosis) -> Text {
 
 // Shows what became of one scheme on each ring.
 pub fn refined_details(study: Study, entrant: Size) -> Text {
-  var rows: List<List<Text>> = [["cells", "steps", "error", "verdict"]]
+  var rows: List<List<Text>> = [["cells", "steps", "error", "order", "verdict"]]
   for ring in 0..study.trials.size { rows.push(ring_row(study, ring, entrant)) }
   "== {study.finest().diagnoses[entrant].scheme.name} ==\n"
-    + unicode.format_table(rows, [:right, :right, :right, :left])
+    + unicode.format_table(rows, [:right, :right, :right, :right, :left])
 }
 
 fn ring_row(study: Study, ring: Size, entrant: Size) -> List<Text> {
   setup = study.trials[ring].setup
   entry = study.trials[ring].diagnoses[entrant]
-  [setup.cells.with_commas(), setup.steps.with_commas(), shown_error(entry), verdict(entry)]
+  order = if study.order(ring, entrant) is some(found) { two_decimals(found) } else { "-" }
+  [setup.cells.with_commas(), setup.steps.with_commas(), shown_error(entry), order, verdict(entry)]
 }
 
 // Lists the ranked schemes from the best, and then the others in the order that they were given.

@@ -30,6 +30,12 @@ pub fn percent(share: F64) -> Text {
   "{amount.to_fixed(1)}%"
 }
 
+// Always writes both decimals, and never gives zero a minus sign.
+pub fn two_decimals(x: F64) -> Text {
+  digits = x.to_fixed(2)
+  if digits == "-0.00" { "0.00" } else { digits }
+}
+
 // Writes an amount and its unit, as in "1 cell" and "0.8 cells".
 pub fn amount_of(x: F64, unit: Str, places: Int = 2) -> Text {
   require 1 <= places <= 15

@@ -18,3 +18,12 @@ test "any number can be written, and none but zero as 0" (x: F64) {
 test "a long paragraph hangs from its label" {
   expect paragraph("ab: ", "word ".repeat(16)) == "ab: {"word ".repeat(14)}word\n    word\n"
 }
+
+test two_decimals {
+  2.0     => "2.00"
+  1.996   => "2.00"
+  -0.2    => "-0.20"
+  -0.0051 => "-0.01"
+  -0.0049 => "0.00"
+  -0.0    => "0.00"
+}

@@ -1,0 +1,30 @@
+import ./ring { Weights }
+import ./shapes { Shape }
+
+// Runs one scheme on 64, 128 and 256 cells.
+fn study_of(shape: Shape, time_step: F64, steps: Size, weights: Weights) -> Study {
+  setups =
+    [1, 2, 4].map(scale => Setup { shape, cells: 64 * scale, time_step, steps: steps * scale })
+  study(setups, [Scheme { name: "own", weights }])
+}
+
+fn Study.counts(self) -> List<Bool> { @trials.map(trial => trial.counted_error(0) is not none) }
+fn Study.has_orders(self) -> List<Bool> { [0, 1, 2].map(at => @order(at, 0) is not none) }
+
+test "an order needs two runs that count" {
+  expect study_of(:bell, 0.5, 128, [0.5, 0.5, 0.0]).has_orders() == [false, true, true]
+
+  // Only wavelengths near 4.13 cells grow. None fits the first ring, so that alone has a rank.
+  creeping = study_of(:sine, 0.5, 4, [-0.125, 0.025, 0.749, 0.025, -0.125])
+  expect creeping.counts() == [true, false, false]
+  expect creeping.has_orders() == [false, false, false]
+}
+
+test "a ranked run only counts if its error is above rounding, which grows with the steps" {
+  // Each step shifts the shape, and takes this share off its height.
+  (loss, counts) = each((0.0, false), (7e-16, false), (1.3e-15, true))
+  fading = study_of(:square, 1.0, 100, [1.0 - loss, 0.0, 0.0])
+  expect fading.trials.all(trial => trial.diagnoses[0].rank(trial.diagnoses) == 1)
+  expect fading.counts() == [counts, counts, counts]
+  expect fading.has_orders() == [false, counts, counts]
+}
