@@ -126,8 +126,9 @@ fn Options.refined_report(self, doublings: Doublings) -> Text {
   finest = study.finest()
   var parts: List<Text> = [report.introduction(setups[0], refined_to: finest.setup.cells)]
   for entrant in 0..entrants.size { parts.push(report.refined_details(study, entrant)) }
+  if not @brief and report.refined_plot(study) is some(picture) { parts.push(picture) }
   parts.push("On {finest.setup.cells.with_noun("cell")}:\n{report.ranking(finest.diagnoses)}")
-  if not @brief { parts.push(report.ranking_key()) }
+  if not @brief { parts.push(report.ranking_key(explains_order: true)) }
   parts.join("\n")
 }
 

@@ -7,6 +7,13 @@ const faint_behind_report: [u8] = embed "../test/faint_behind.out"
 const faint_ahead_report: [u8] = embed "../test/faint_ahead.out"
 const overshoot_report: [u8] = embed "../test/overshoot.out"
 const slight_overshoot_report: [u8] = embed "../test/slight_overshoot.out"
+const refined_bell: [u8] = embed "../test/refined/bell.out"
+const refined_sine: [u8] = embed "../test/refined/sine.out"
+const refined_square: [u8] = embed "../test/refined/square.out"
+const refined_triangle: [u8] = embed "../test/refined/triangle.out"
+const refined_wrong_weights: [u8] = embed "../test/refined/wrong_weights.out"
+const refined_packet: [u8] = embed "../test/refined/packet.out"
+const refined_whole: [u8] = embed "../test/refined/whole.out"
 
 fn with_tool(scene: fn()) { scenarios.run(main, autostart: false, scene) }
 
@@ -310,5 +317,69 @@ test "orders come from errors that haven't been rounded" with scenarios {
   with_tool(() => {
     output = run_command("--shape sine -c 0.9 --refine 3 fromm").stdout
     expect rows_in(output, "fromm", 4).map(row => row[3]) == ["-", "2.01", "2.00", "2.00"]
+  })
+}
+
+test "finer rings cure a bell's error, and Lax-Wendroff's faster than upwind's" with scenarios {
+  expect_report("--brief --shape bell --refine 2 upwind lax-wendroff", refined_bell)
+}
+
+test "a sine shows the order of a classic scheme, and of a student's" with scenarios {
+  third = "third=c*(c^2-1)/6,c*(c+1)*(2-c)/2,(1-c^2)*(2-c)/2,c*(c-1)*(2-c)/6,0"
+  expect_report("--brief --shape sine -c 0.9 --refine 4 fromm {third}", refined_sine)
+}
+
+test "a blow-up stops only its own run, and a square hides the order" with scenarios {
+  expect_report("--brief --refine 2 centered upwind fromm", refined_square)
+}
+
+test "a scheme that's exact on every ring converges, and an unstable one doesn't" with scenarios {
+  expect_report(
+    "--brief --shape triangle -c 1 --steps 5 --refine 2 upwind centered",
+    refined_triangle,
+  )
+}
+
+test "weights with the wrong sum or speed don't converge" with scenarios {
+  expect_report(
+    "--brief --shape bell --refine 2 slow=0.48,0.52,0 leaky=0.5,0.499,0 still=1",
+    refined_wrong_weights,
+  )
+}
+
+test "an order is negative while the error still rises" with scenarios {
+  expect_report("--brief --shape packet -c 0.8 --laps 6 --refine 2 lax-wendroff", refined_packet)
+}
+
+test "the highest order is 10 or more, and a long Converges line is wrapped" with scenarios {
+  expected = """
+    Converges: yes. Its weights have order 10 or more. Try a smooth shape to see
+               that.
+    """
+  shape = each("square", "triangle")
+  with_tool(() => {
+    output = run_command("--shape {shape} -c 1 --refine 1 near=1-1e-12,0,0").stdout
+    expect output.contains(expected)
+  })
+}
+
+test "advice is given if the last order is over 0.2 short, before it is rounded" with scenarios {
+  with_tool(() => {
+    expect words_for("--brief --shape bell --cells 63 --refine 1 lax-wendroff")
+      .contains("1.80 lags Converges: yes. Its weights have order 2. On 126")
+    expect words_for("--brief --shape bell --cells 62 --refine 1 lax-wendroff")
+      .contains("1.80 lags Converges: yes. Its weights have order 2. Try finer rings")
+  })
+}
+
+test "the whole refined report, with its plot and its key" with scenarios {
+  expect_report("--shape bell --refine 3", refined_whole)
+}
+
+test "the plot is left out if each run is exact, lost, unstable or stopped" with scenarios {
+  arguments = "-c 1 --refine 1 upwind still=1 slight=1.001,0,0 downwind"
+  with_tool(() => {
+    brief = run_command("--brief {arguments}").stdout
+    expect run_command(arguments).stdout == "{brief}\n{report.ranking_key(explains_order: true)}"
   })
 }

@@ -1,7 +1,7 @@
 // Runs the schemes on finer and finer rings, to see whether that cures their errors, and how fast.
 import ./diagnosis { Diagnosis }
 import ./experiment { Setup }
-import ./schemes { Scheme }
+import ./schemes { Scheme, max_order }
 
 // What became of every scheme on one ring. A scheme has the same place, `entrant`, in each trial.
 pub data Trial { setup: Setup, diagnoses: List<Diagnosis> }
@@ -20,7 +20,7 @@ pub fn study(setups: [Setup], entrants: [Scheme]) -> Study {
 pub fn Study.finest(self) -> read Trial { @trials[@trials.size - 1] }
 
 // Returns a run's error if the run counts: it has a rank, and its error is more than rounding.
-fn Trial.counted_error(self, entrant: Size) -> F64? {
+pub fn Trial.counted_error(self, entrant: Size) -> F64? {
   error = try @diagnoses[entrant].score()
   if error > 1e-15 * F64(@setup.steps) { error } else { none }
 }
@@ -31,4 +31,23 @@ pub fn Study.order(self, ring: Size, entrant: Size) -> F64? {
   coarser = try @trials[ring - 1].counted_error(entrant)
   finer = try @trials[ring].counted_error(entrant)
   (coarser / finer).log2()
+}
+
+// Whether finer and finer rings would take a scheme's error to zero. Only the last two do.
+pub type Convergence = unstable | wrong_sum | wrong_speed | exact | order(Int)
+
+pub fn Study.convergence(self, entrant: Size) -> Convergence {
+  finest = @finest()
+  entry = finest.diagnoses[entrant]
+  if entry.growth is not none { return :unstable }
+  wrong_power = entry.scheme.first_wrong_power(finest.setup.time_step)
+  if wrong_power == 0 { return :wrong_sum }
+  if wrong_power == 1 { return :wrong_speed }
+  if @trials.all(trial => trial.diagnoses[entrant].verdict() is :exact) { return :exact }
+  :order(if wrong_power is some(power) { power - 1 } else { max_order })
+}
+
+// Whether the finest ring shows an order that's well below the one that's `expected`.
+pub fn Study.falls_short(self, entrant: Size, expected: Int) -> Bool {
+  @order(@trials.size - 1, entrant) is some(seen) and F64(expected) - seen > 0.2
 }

@@ -11,13 +11,14 @@ fn study_of(shape: Shape, time_step: F64, steps: Size, weights: Weights) -> Stud
 fn Study.counts(self) -> List<Bool> { @trials.map(trial => trial.counted_error(0) is not none) }
 fn Study.has_orders(self) -> List<Bool> { [0, 1, 2].map(at => @order(at, 0) is not none) }
 
-test "an order needs two runs that count" {
+test "an order needs two runs that count, and the finest ring decides stability" {
   expect study_of(:bell, 0.5, 128, [0.5, 0.5, 0.0]).has_orders() == [false, true, true]
 
   // Only wavelengths near 4.13 cells grow. None fits the first ring, so that alone has a rank.
   creeping = study_of(:sine, 0.5, 4, [-0.125, 0.025, 0.749, 0.025, -0.125])
   expect creeping.counts() == [true, false, false]
   expect creeping.has_orders() == [false, false, false]
+  expect creeping.convergence(0) == :unstable
 }
 
 test "a ranked run only counts if its error is above rounding, which grows with the steps" {
@@ -27,4 +28,13 @@ test "a ranked run only counts if its error is above rounding, which grows with 
   expect fading.trials.all(trial => trial.diagnoses[0].rank(trial.diagnoses) == 1)
   expect fading.counts() == [counts, counts, counts]
   expect fading.has_orders() == [false, counts, counts]
+}
+
+test "a scheme isn't exact on every ring if any one ring says otherwise" {
+  var shifting = study_of(:square, 1.0, 5, [1.0, 0.0, 0.0])
+  expect shifting.convergence(0) == :exact
+
+  at = each(0..3)
+  shifting.trials[at] = study_of(:square, 1.0, 5, [1.0 - 1e-12, 0.0, 0.0]).trials[at]
+  expect shifting.convergence(0) == :order(10)
 }

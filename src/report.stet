@@ -1,13 +1,14 @@
 // Writes what the student reads.
 import unicode
 import ./diagnosis { Diagnosis, Findings }
+import ./error_plot { Series }
 import ./experiment { Setup }
 import ./measures { highest, lowest }
 import ./ordering { has_each_once }
 import ./plot
 import ./refinement { Study }
 import ./ring { blow_up_limit }
-import ./schemes { Classic }
+import ./schemes { Classic, max_order }
 import ./shapes { Cells, Shape }
 import ./wavelengths
 import ./wording { amount_of, number, paragraph, percent, two_decimals }
@@ -75,6 +76,7 @@ pub fn refined_details(study: Study, entrant: Size) -> Text {
   for ring in 0..study.trials.size { rows.push(ring_row(study, ring, entrant)) }
   "== {study.finest().diagnoses[entrant].scheme.name} ==\n"
     + unicode.format_table(rows, [:right, :right, :right, :right, :left])
+    + paragraph("Converges: ", convergence(study, entrant))
 }
 
 fn ring_row(study: Study, ring: Size, entrant: Size) -> List<Text> {
@@ -82,6 +84,33 @@ fn ring_row(study: Study, ring: Size, entrant: Size) -> List<Text> {
   entry = study.trials[ring].diagnoses[entrant]
   order = if study.order(ring, entrant) is some(found) { two_decimals(found) } else { "-" }
   [setup.cells.with_commas(), setup.steps.with_commas(), shown_error(entry), order, verdict(entry)]
+}
+
+fn convergence(study: Study, entrant: Size) -> Text {
+  match study.convergence(entrant) {
+    :unstable => "NO. It's unstable."
+    :wrong_sum => "NO. Its weights don't add up to 1."
+    :wrong_speed => "NO. Its weights move the wave at the wrong speed."
+    :exact => "yes. It's exact on every ring."
+    :order(order) => {
+      or_more = if order == max_order { " or more" } else { "" }
+      answer = "yes. Its weights have order {order}{or_more}."
+      if not study.falls_short(entrant, order) { return answer }
+      has_corners = study.finest().setup.shape is :square | :triangle
+      "{answer} Try {if has_corners { "a smooth shape" } else { "finer rings" }} to see that."
+    }
+  }
+}
+
+// Plots the runs that count, if there are any.
+pub fn refined_plot(study: Study) -> Text? {
+  entries = study.finest().diagnoses
+  all = List.filled_by(entries.size, entrant => Series {
+    name: entries[entrant].scheme.name,
+    errors: study.trials.map(trial => trial.counted_error(entrant)),
+  })
+
+  error_plot.draw(study.trials.map(trial => Int(trial.setup.cells)), all)
 }
 
 // Lists the ranked schemes from the best, and then the others in the order that they were given.
@@ -149,11 +178,19 @@ fn shown_error(entry: Diagnosis) -> Text {
   if entry.outcome is :finished(findings) { percent(findings.error) } else { "-" }
 }
 
-pub fn ranking_key() -> Text {
+pub fn ranking_key(explains_order: Bool = false) -> Text {
+  sequel = if explains_order {
+    " A row's order is log2 of the error above it divided by its own. So doubling the cells halves "
+      + "the error at order 1, and quarters it at order 2. A run gives no order or plotted point "
+      + "unless it has a rank, and an error above rounding."
+  } else {
+    ""
+  }
+
   paragraph(
     "",
     "The error is the root-mean-square difference from the exact shape, as a share of that shape's "
-      + "own size. A scheme gets no rank if it's unstable or lost.",
+      + "own size. A scheme gets no rank if it's unstable or lost.{sequel}",
   )
 }
 

@@ -66,3 +66,23 @@ pub fn Scheme.drift(self, time_step: F64) -> F64? {
   for at, weight in @weights { moment += weight * F64(ring.reach(@weights) - at) }
   moment / total
 }
+
+// Weights are only tested up to this order.
+pub const max_order = 10
+
+// Returns the lowest power of x that a step doesn't move exactly, to within a billionth. Returns
+// none if it moves them all, up to `max_order`.
+pub fn Scheme.first_wrong_power(self, time_step: F64) -> Int? {
+  for power in 0..=max_order {
+    var sum = 0.0, sizes = 0.0
+    for at, weight in @weights {
+      term = weight * F64(ring.reach(@weights) - at).powi(power)
+      sum += term
+      sizes += term.abs()
+    }
+
+    if not sum.is_near(time_step.powi(power), 1e-9 * sizes) { return power }
+  }
+
+  none
+}

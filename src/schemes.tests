@@ -71,3 +71,43 @@ test "the weights of every classic scheme drift at c" (classic: Classic, step: H
   c = F64(step) / 100.0
   expect own_drift(classic.weights(c)) is some(drift) and drift.is_near(c, 1e-12)
 }
+
+fn wrong_power(weights: Weights, time_step: F64) -> Int? {
+  Scheme { name: "own", weights }.first_wrong_power(time_step)
+}
+
+test wrong_power {
+  [0.0], 0.5                      => 0
+  [1.0], 0.5                      => 1
+  [0.0, 0.5, 0.5], 0.5            => 1
+  [1.0, 0.0, 0.0], 1.0            => none
+  [0.5, 0.4999999991, 0.0], 0.5   => 2
+  [0.5, 0.4999999989, 0.0], 0.5   => 0
+  [0.5, 0.5, 0.0], 0.5000000004   => 2
+  [0.5, 0.5, 0.0], 0.5000000006   => 1
+  [0.75, 0.0, 0.25], 0.5000000009 => 2
+}
+
+test "a classic scheme has its textbook order, or more at a lucky time step" {
+  classic = each(Classic.all)
+  for step in 1..=99 {
+    c = F64(step) / 100.0
+    expected = if classic is :fromm and step == 50 { 3 } else { order(classic) }
+    expect classic.scheme(c).first_wrong_power(c) == expected + 1
+  }
+}
+
+test "weights that fit a polynomial through n cells have order n - 1" {
+  reach = each(1..=6)
+  size = 2 * reach + 1
+  weights = List.filled_by(size, at => {
+    var weight = 1.0
+    for other in 0..size {
+      if other != at { weight *= (0.3 - F64(reach - other)) / F64(other - at) }
+    }
+
+    weight
+  })
+
+  expect wrong_power(weights, 0.3) == if size <= 10 { size } else { none }
+}

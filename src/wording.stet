@@ -1,7 +1,7 @@
 // How numbers and paragraphs are written in the report.
 import unicode/wrapping
 
-const page_width = 78
+pub const page_width = 78
 
 // Writes a number with at most `places` decimals, or with an exponent if it's very large or small.
 pub fn number(x: F64, places: Int = 4) -> Text {
