@@ -52,6 +52,11 @@ fn Options.setup(self) -> Setup {
 
 // Returns the first ring's setup, and then one for each doubling.
 fn Options.refined_setups(self, doublings: Doublings) -> List<Setup> {
+  claim if succeeds {
+    result.size == doublings + 1
+      and every ring in 0..doublings { is_doubling(result[ring], result[ring + 1]) }
+  }
+
   if @obstacle_to_refining() is some(reason) { fail Refusal { message: "--refine {reason}" } }
   var setups: List<Setup> = [@setup()]
   for ring in 0..doublings {
@@ -63,6 +68,13 @@ fn Options.refined_setups(self, doublings: Doublings) -> List<Setup> {
   }
 
   setups
+}
+
+spec fn is_doubling(coarser: Setup, finer: Setup) -> Bool {
+  finer.cells == 2 * coarser.cells
+    and finer.steps == 2 * coarser.steps
+    and finer.shape == coarser.shape
+    and identical(finer.time_step, coarser.time_step)
 }
 
 fn Options.obstacle_to_refining(self) -> Text? {

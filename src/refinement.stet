@@ -12,6 +12,13 @@ pub data Study { trials: List<Trial> } where trials.size > 0
 pub fn study(setups: [Setup], entrants: [Scheme]) -> Study {
   require setups.size > 0
 
+  // Each trial is just what a plain run on its ring finds.
+  claim result.trials.size == setups.size
+  claim every ring, trial in result.trials {
+    identical(trial.setup, setups[ring])
+      and identical(trial.diagnoses, diagnosis.compare(setups[ring], entrants))
+  }
+
   Study {
     trials: setups.map(setup => Trial { setup, diagnoses: diagnosis.compare(setup, entrants) }),
   }
@@ -19,14 +26,34 @@ pub fn study(setups: [Setup], entrants: [Scheme]) -> Study {
 
 pub fn Study.finest(self) -> read Trial { @trials[@trials.size - 1] }
 
+pub spec fn Trial.has_rank(self, entrant: Size) -> Bool {
+  entrant < @diagnoses.size and @diagnoses[entrant].rank(@diagnoses) is not none
+}
+
+spec fn Trial.counts(self, entrant: Size) -> Bool {
+  @has_rank(entrant)
+    and @diagnoses[entrant].outcome is :finished(found)
+    and found.error > 1e-15 * F64(@setup.steps)
+}
+
 // Returns a run's error if the run counts: it has a rank, and its error is more than rounding.
 pub fn Trial.counted_error(self, entrant: Size) -> F64? {
+  require entrant < @diagnoses.size
+  claim (result is not none) == @counts(entrant)
+  claim if result is not none {
+    @has_rank(entrant) and identical(result, @diagnoses[entrant].ranked_error())
+  }
+
   error = try @diagnoses[entrant].score()
   if error > 1e-15 * F64(@setup.steps) { error } else { none }
 }
 
 // Returns how many times a scheme's error halved from the ring before, if both runs count.
 pub fn Study.order(self, ring: Size, entrant: Size) -> F64? {
+  require ring < @trials.size
+  claim (result is not none)
+    == (ring > 0 and @trials[ring - 1].counts(entrant) and @trials[ring].counts(entrant))
+
   if ring == 0 { return none }
   coarser = try @trials[ring - 1].counted_error(entrant)
   finer = try @trials[ring].counted_error(entrant)

@@ -72,6 +72,11 @@ pub fn details(setup: Setup, diagnosis: Diagnosis) -> Text {
 
 // Shows what became of one scheme on each ring.
 pub fn refined_details(study: Study, entrant: Size) -> Text {
+  claim before unicode.format_table(table, _) {
+    table.size == study.trials.size + 1
+      and every ring in 0..study.trials.size { shows_ring(table[ring + 1], study, ring, entrant) }
+  }
+
   var rows: List<List<Text>> = [["cells", "steps", "error", "order", "verdict"]]
   for ring in 0..study.trials.size { rows.push(ring_row(study, ring, entrant)) }
   "== {study.finest().diagnoses[entrant].scheme.name} ==\n"
@@ -79,7 +84,26 @@ pub fn refined_details(study: Study, entrant: Size) -> Text {
     + paragraph("Converges: ", convergence(study, entrant))
 }
 
+// The row has its own ring's error and verdict. It has no order unless both runs have a rank.
+spec fn shows_ring(row: [Text], study: Study, ring: Size, entrant: Size) -> Bool {
+  trial = study.trials.get(ring) else return false
+  entry = trial.diagnoses.get(entrant) else return false
+  row.size == 5
+    and row[0] == trial.setup.cells.with_commas()
+    and row[1] == trial.setup.steps.with_commas()
+    and (if entry.outcome is :finished(found) {
+      row[2] == percent(found.error)
+    } else {
+      row[2] == "-"
+    })
+    and (row[3] == "-"
+      or (ring > 0 and study.trials[ring - 1].has_rank(entrant) and trial.has_rank(entrant)))
+    and row[4] == verdict(entry)
+}
+
 fn ring_row(study: Study, ring: Size, entrant: Size) -> List<Text> {
+  claim shows_ring(result, study, ring, entrant)
+
   setup = study.trials[ring].setup
   entry = study.trials[ring].diagnoses[entrant]
   order = if study.order(ring, entrant) is some(found) { two_decimals(found) } else { "-" }
@@ -104,6 +128,14 @@ fn convergence(study: Study, entrant: Size) -> Text {
 
 // Plots the runs that count, if there are any.
 pub fn refined_plot(study: Study) -> Text? {
+  claim before error_plot.draw(_, plotted) {
+    every entrant, series in plotted {
+      series.errors.size == study.trials.size and every ring, error in series.errors {
+        error is none or study.trials[ring].has_rank(entrant)
+      }
+    }
+  }
+
   entries = study.finest().diagnoses
   all = List.filled_by(entries.size, entrant => Series {
     name: entries[entrant].scheme.name,
