@@ -1,5 +1,5 @@
 #!/usr/bin/env python3
-"""Checks the built program's errors and blow-ups against the schemes' textbook differences."""
+"""Checks the built program's errors, orders and blow-ups against textbook differences."""
 import math
 import os
 import subprocess
@@ -24,27 +24,54 @@ SCHEMES = {
 }
 
 
-def triangle(distance):
-    gaps = [(cell - CELLS // 2 - distance) % CELLS for cell in range(CELLS)]
-    return [max(1 - min(gap, CELLS - gap) / (CELLS / 4), 0) for gap in gaps]
+def triangle(cells, distance):
+    gaps = [(cell - cells // 2 - distance) % cells for cell in range(cells)]
+    return [max(1 - min(gap, cells - gap) / (cells / 4), 0) for gap in gaps]
 
 
-def check(name, c):
-    arguments = f"--brief --shape triangle --cells {CELLS} --steps {STEPS} -c {c} {name}".split()
-    row = subprocess.check_output([os.environ["PROGRAM"], *arguments], text=True).splitlines()[-1]
+def report(name, c, more=""):
+    arguments = f"--brief --shape triangle --cells {CELLS} --steps {STEPS} -c {c} {name} {more}"
+    command = [os.environ["PROGRAM"], *arguments.split()]
+    return subprocess.check_output(command, text=True).splitlines()
 
-    values = triangle(0)
-    for step in range(1, STEPS + 1):
-        values = [SCHEMES[name](lambda j: values[(i + j) % CELLS], c) for i in range(CELLS)]
+
+def check(name, c, cells, steps, row):
+    """Returns the run's error, or None if it blew up."""
+    values = triangle(cells, 0)
+    for step in range(1, steps + 1):
+        values = [SCHEMES[name](lambda j: values[(i + j) % cells], c) for i in range(cells)]
         if max(map(abs, values)) > 10:
-            assert row.split()[0] == "-" and row.endswith(f"stopped at step {step}"), (c, step, row)
-            return
+            assert row.endswith(f"stopped at step {step}"), (c, step, row)
+            return None
 
-    exact = triangle(c * STEPS)
+    exact = triangle(cells, c * steps)
     error = 100 * math.dist(values, exact) / math.hypot(*exact)
     assert abs(float(row.split()[2].rstrip("%")) - error) <= 0.0501, (c, error, row)
+    return error
+
+
+def check_plain(name, c):
+    row = report(name, c)[-1]
+    if check(name, c, CELLS, STEPS, row) is None:
+        assert row.split()[0] == "-", (c, row)
+
+
+def check_refined(name, c):
+    lines = report(name, c, "--refine 2")
+    rows = lines[lines.index(f"== {name} ==") + 2 :]
+    above = None
+    for scale, row in zip([1, 2, 4], rows):
+        error = check(name, c, scale * CELLS, scale * STEPS, row)
+        if error is None or error <= 1e-13 * scale * STEPS or "UNSTABLE" in row or "LOST" in row:
+            error = None
+        if above and error:
+            assert abs(float(row.split()[3]) - math.log2(above / error)) <= 0.00501, (c, row)
+        else:
+            assert row.split()[3] == "-", (c, row)
+        above = error
 
 
 for name in SCHEMES:
     for c in [0.13, 0.5, 0.87, 1, 1.04, 1.6, 2.3]:
-        check(name, c)
+        check_plain(name, c)
+        check_refined(name, c)

@@ -17,6 +17,7 @@ has() {
 
 run 0 --help
 has out usage
+has out --refine
 
 run 2 --cells 7
 has err 'at least 8'
@@ -34,3 +35,9 @@ has out 'BLEW UP, stopped at step 6 '
 # As many weights as the ring has cells.
 run 0 --brief --cells 2001 --steps 50 -c 1000 "wide=1$(printf ',0%.0s' $(seq 2000))"
 has out '1  wide +0%  exact'
+
+# The most doublings, which reach 65,536 cells.
+run 0 --shape sine --refine 10
+has out '^65,536  131,072 +0.009%   1.00  accurate'
+has out '^65,536  131,072 +4.2e-7%   2.00  accurate'
+! grep -E '.{79}' out || { echo "those lines are too wide"; exit 1; }
