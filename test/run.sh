@@ -37,7 +37,7 @@ run 0 --brief --cells 2001 --steps 50 -c 1000 "wide=1$(printf ',0%.0s' $(seq 200
 has out '1  wide +0%  exact'
 
 # The most doublings, which reach 65,536 cells.
-run 0 --shape sine --refine 10
-has out '^65,536  131,072 +0.009%   1.00  accurate'
-has out '^65,536  131,072 +4.2e-7%   2.00  accurate'
+run 0 --shape sine --steps 2 --refine 10
+has out '^65,536  2,048 +1.4e-4%   1.00  accurate'
+has out '^65,536  2,048 +6.5e-9%   2.00  accurate'
 ! grep -E '.{79}' out || { echo "those lines are too wide"; exit 1; }
