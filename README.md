@@ -11,6 +11,7 @@ Build it with `stet build -o out/wavelab`, and put `out` on your PATH.
     wavelab -c 1 upwind                      # one cell per step is exact
     wavelab -c 1.05 upwind                   # a little more blows up: see which wavelengths grow
     wavelab --shape packet --cells 128 lax-wendroff fromm    # short waves fall behind
+    wavelab --shape bell --refine 3          # would more cells help, and how fast?
     wavelab --help                           # every option
 
 The time step `c` is the number of cells that the wave moves in each step (the Courant number).
@@ -67,6 +68,51 @@ In the exact shape, a cliff or a spike that's between two cells is shared betwee
 upwind shares it in just the same way, which is why that step can be "exact" when `c` is under 1.
 For example, `--shape spike --steps 1 upwind` is exact, with a peak of 0.5.
 
+## Would more cells help?
+
+`--refine N`, for N from 1 to 10, runs the schemes on N more rings. Each has twice the cells and
+exactly twice the steps of the one before, at the same time step, so `--laps` is only rounded once.
+
+    $ wavelab --brief --shape bell --refine 2 upwind
+    A bell on a ring of 64 cells moves 0.5 cells to the right in each step. In 128
+    steps it should travel 64 cells, or 1 lap. The cells and steps are then
+    doubled, up to 256 cells.
+
+    == upwind ==
+    cells  steps  error  order  verdict
+       64    128  42.8%      -  smears
+      128    256  29.3%   0.54  smears
+      256    512  18.2%   0.69  smears
+    Converges: yes. Its weights have order 1. Try finer rings to see that.
+
+    On 256 cells:
+    rank  scheme  error  verdict
+       1  upwind  18.2%  smears
+
+A run *counts* if it has a rank, and an error above rounding, which is 1e-13% for each step. A row's
+order is log2(the error above it / its own error), from unrounded errors, if both runs count.
+Without `--brief`, the runs that count are also plotted on log scales, as in
+[test/refined/whole.out](test/refined/whole.out).
+
+The weights have an order too. Let k be how many cells a weight stands left of the middle. They
+*pass test j* if the sum of `weight * k^j` is `c^j`, to within a billionth of the sum of those
+terms' sizes. Their order is the largest p, up to 10, for which they pass tests 0 to p. It can
+depend on the time step: fromm's is 2, but 3 at `-c 0.5`. The first of these that fits is given.
+
+| Converges | When |
+|-|-|
+| NO. It's unstable. | A wavelength grows on the finest ring. |
+| NO. Its weights don't add up to 1. | Test 0 fails. |
+| NO. Its weights move the wave at the wrong speed. | Test 1 fails. |
+| yes. It's exact on every ring. | Every row's verdict is exact. |
+| yes. Its weights have order 2. | Otherwise. The highest is "order 10 or more". |
+
+If the last row's order is more than 0.2 below the weights', the last of those suggests a smooth
+shape in place of a square or a triangle, or else finer rings.
+
+`--refine` is refused with a spike, or a packet on under 32 cells, which would be a different shape
+on each ring. It's also refused with `--steps 0`, or if a plain run on any of its rings would be.
+
 ## What's proved, and what's tested
 
 A run takes its steps singly, or many at a time in *leaps* (see Speed).
@@ -96,6 +142,11 @@ For any weights, ring and number of steps:
   none, and that the error is under 5%.
 - The wavelengths that are found to grow are those whose calculated gain is above 1, allowing for
   rounding. That's unless the weights' sizes add up to 1 or less, when none is examined.
+- With `--refine`, each ring is set up with twice the cells and steps of the one before, and gets
+  just the results that a plain run would with the same weights. A scheme's table has a row for each
+  ring, with that run's own cells, steps, error and verdict.
+- A row shows no order unless its run and the one above both have a rank. The plot is given no point
+  from a run that has none.
 
 \* On 128 cells or more, with two or more weights that aren't zero, these two are proved **given one
 fact about floats**: if two don't cancel to zero, their sum is at least 2^-54 of either in size.
@@ -106,7 +157,8 @@ prover doesn't know it, so it's tested at every exponent that a run can reach. I
 The proofs are about runs that finish, and they take Stet's parallel loops to give a plain loop's
 results. The rules are the claims on `compare`, `ranks_follow_errors` and `verdict` in
 [diagnosis](src/diagnosis.stet), on `ranking` in [report](src/report.stet), and on `read_all` in
-[choices](src/choices.stet).
+[choices](src/choices.stet). Those of `--refine` are on `refined_setups` in [main](src/main.stet),
+`study` in [refinement](src/refinement.stet), and `refined_details` and `refined_plot` in report.
 [textbook](src/textbook.stet) says what a step means, and src/proofs has the longer lemmas.
 
 ### Checked on every run
@@ -125,7 +177,10 @@ The program would stop if one of these were false. That they never are is only t
 - The gains and speeds, and so whether a scheme is unstable. They're compared with real steps.
 - Writing numbers, the other verdicts' words, the plots and the rest of the report, and laying out
   and printing the table.
-- That leaps are taken at all, and that no run panics.
+- With `--refine`: the refusals, the orders' values, the Converges line, placing the plot's points,
+  and putting the report together from the student's options.
+- That a report without `--refine` has none of its additions.
+ at all, and that no run panics.
 
 The built program is also compared with a separate Python model, and its leaps with single steps, on
 up to 60,000 cells and up to 50,000 steps.
@@ -155,3 +210,6 @@ centered and a fourth-order scheme of five weights, at `-c 0.8`, on four cores w
 
 The largest takes 7 MB. Each cell needs 8 bytes for each scheme, and about 35 more. A scheme that
 takes single steps needs another 16 while it does.
+
+`--refine` usually takes about a third more time than a plain run on its finest ring. It keeps
+every ring's results, so it needs up to twice the memory.

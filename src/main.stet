@@ -23,6 +23,10 @@ const too_many_steps = "that would take too many steps to count"
 // They may be formulas in the time step c, as in:
 //
 //   wavelab --shape bell -c 0.8 upwind 'mine=c*(c+1)/2, 1-c^2, c*(c-1)/2'
+//
+// To see whether more cells would cure each scheme's error, and how fast:
+//
+//   wavelab --shape bell --refine 3 upwind lax-wendroff
 data Options {
   schemes: List<Text>,        // a classic scheme, or your own as NAME=WEIGHTS
   shape: Shape = :square,     // the starting shape
