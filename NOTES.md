@@ -1,13 +1,15 @@
 # Notes
 
 ## Open questions
-None.
+- Should the one-sided classic schemes turn round for a negative time step? The ticket doesn't say.
+  They do: upwind has to, by rule 2, and so does beam-warming for the advice about -2 to be true.
+  Fromm and downwind go with them. So `mine=c,1-c,0` is only upwind while `c` is above 0.
 
 ## Rules that must always hold
 1. Every scheme starts from the same values, and takes the same whole number of steps, unless it
    blows up first.
-2. Upwind, moving one cell per step, gives exactly the shifted shape, with no rounding error, and is
-   called exact.
+2. Upwind, moving one cell per step in either direction, gives exactly the shifted shape, with no
+   rounding error, and is called exact.
 3. A run that blows up is stopped at that step, and is never ranked or called accurate.
 4. The fast vector code gives the numbers that I'd get by applying the weights cell by cell.
 5. The wavelengths that I'm told will grow are the ones that do grow.
@@ -22,10 +24,14 @@ None.
     its cells and steps.
 12. No order or plotted point comes from a run that has no rank.
 13. Nothing that `--refine` adds is in a report without it.
+14. Nothing that's added for leftward waves changes a report whose time step is above 0.
+15. Whichever way a wave goes, one that falls short of where it should be is never said to lead, or
+    to be ahead.
 
 ## Other rules that a user would notice
-- The wave always moves to the right, so the time step has to be above 0. Neither one step nor the
-  whole run may move it more than 9e15 cells.
+- Neither one step nor the whole run may move the wave more than 9e15 cells, in either direction.
+- A leftward run rounds differently from its mirror image. So a measurement that's just on a fault's
+  limit can fall on the other side of it.
 - `--laps` is rounded to the nearest whole number of steps, and at least one. The exact shape moves
   by the steps that were taken, so it may end a little short of the lap, or past it.
 - A run blows up at the first step that leaves any cell more than 10 times the shape's height from
@@ -48,7 +54,8 @@ None.
 - A wavelength has two decimals, or as many as tell it from the next one that fits the ring.
 - In the plot of `--refine`, the schemes are marked A to Z in the order given, then A2 to Z2, and so
   on. Marks at one point stand side by side, and a `+` stands for those that don't fit.
-- `--list` runs nothing, so it ignores a `--refine` whose N is in range.
+- `--list` runs nothing, so it ignores a `--refine` whose N is in range. It gives the weights for
+  both directions, whatever the time step.
 - Two schemes can't share a name, and a student's can't take a classic one's.
 - A formula needs its `*`, so `2c` is refused. It can nest 199 deep.
 - A refused command line exits with 2. A report exits with 0, even if schemes blew up.
