@@ -180,7 +180,7 @@ The program would stop if one of these were false. That they never are is only t
 - With `--refine`: the refusals, the orders' values, the Converges line, placing the plot's points,
   and putting the report together from the student's options.
 - That a report without `--refine` has none of its additions.
- at all, and that no run panics.
+- That leaps are taken at all, and that no run panics.
 
 The built program is also compared with a separate Python model, and its leaps with single steps, on
 up to 60,000 cells and up to 50,000 steps.
