@@ -58,9 +58,10 @@ fn packet_wavelength(cells: Cells) -> F64 { max(F64(cells) / 8.0, 4.0) }
 
 fn bump(x: F64) -> F64 { (-x * x).exp() }
 
-// Returns each cell's value once the shape has moved `distance` cells to the right.
+// Returns each cell's value once the shape has moved `distance` cells to the right, or to the left
+// if that's negative.
 pub fn Shape.shifted(self, cells: Cells, distance: F64) -> List<F64> {
-  require 0.0 <= distance <= max_distance
+  require distance.abs() <= max_distance
   claim result.size == cells and is_ordinary(result)
   claim if distance.to_int() is some(moved) and F64(moved) == distance {
     every cell in 0..cells {
@@ -74,7 +75,7 @@ pub fn Shape.shifted(self, cells: Cells, distance: F64) -> List<F64> {
   List.filled_by(cells, cell => @value_at(cells, (cell - whole).floor_mod(cells), fraction))
 }
 
-// Returns a cell's value once the shape has moved by a `fraction` of a cell.
+// Returns a cell's value once the shape has moved by a `fraction` of a cell, from -1 to 1.
 pub fn Shape.value_at(self, cells: Cells, cell: Size, fraction: F64) -> Height {
   gap = (F64(cell - cells / 2) - fraction).abs()
   @height(cells, min(gap, F64(cells) - gap))

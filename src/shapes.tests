@@ -6,6 +6,7 @@ expect Shape.spike.start(9) == [0.0, 0.0, 0.0, 0.0, 1.0, 0.0, 0.0, 0.0, 0.0]
 
 test "a cliff inside a cell fills a part of it, even where the ring joins" {
   expect Shape.square.shifted(8, 2.25) == [0.25, 0.0, 0.0, 0.0, 0.0, 0.75, 1.0, 1.0]
+  expect Shape.square.shifted(8, -3.25) == [1.0, 1.0, 0.75, 0.0, 0.0, 0.0, 0.0, 0.25]
 }
 
 test "every shape is 1 high, with its peak in the middle" (shape: Shape, cells: SmallRing) {
@@ -16,8 +17,21 @@ test "every shape is 1 high, with its peak in the middle" (shape: Shape, cells: 
 
 test "a whole distance only rotates the values" (shape: Shape, cells: SmallRing, distance: u32) {
   start = shape.start(cells)
-  moved = shape.shifted(cells, F64(distance))
-  for cell, value in start { expect moved[(cell + distance) % cells] == value }
+  turn = each(1, -1) * Int(distance)
+  moved = shape.shifted(cells, F64(turn))
+  for cell, value in start { expect moved[(cell + turn).floor_mod(cells)] == value }
+}
+
+test "a shape that moves left mirrors one that moves right" (
+  shape: Shape,
+  cells: SmallRing,
+  hundredths: u16,
+) {
+  distance = F64(hundredths) / 100.0
+  left = shape.shifted(cells, -distance)
+  for cell, value in shape.shifted(cells, distance) {
+    expect left[(cells / 2 * 2 - cell) % cells].is_near(value, 1e-12)
+  }
 }
 
 test "a distance that's rounded down gives nearly the same shape" (shape: Shape, cells: SmallRing) {
@@ -50,6 +64,7 @@ test "every height passes its check, however large the ring" (
     for cell in near..near + 3 {
       for fraction in [0.0, 1e-300, F64(share) / 256.0, 1.0 - F64.epsilon()] {
         expect shape.value_at(cells, cell % cells, fraction).abs() <= 1.0
+        expect shape.value_at(cells, cell % cells, -fraction).abs() <= 1.0
       }
     }
   }
