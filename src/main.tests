@@ -116,8 +116,10 @@ test "the list describes the shapes and the schemes" with scenarios {
   with_tool(() => {
     lines = run_command("--list").stdout.lines().map(line => "{line}")
     expect lines.has("bell      a smooth bump")
-    expect lines.has("upwind          c <= 1  c, 1-c, 0")
-    expect lines.has("centered        never   c/2, 1, -c/2")
+    expect lines.has("upwind          |c| <= 1  c, 1-c, 0")
+    expect lines.has("centered        never     c/2, 1, -c/2")
+    expect lines.has("upwind        0, 1+c, -c")
+    expect lines.all(line => line.size <= 78)
   })
 }
 

@@ -21,12 +21,21 @@ pub fn catalog() -> Text {
   var scheme_rows: List<List<Text>> = [
     ["scheme", "stable", "weights at time step c, left to right"],
   ]
+  var leftward_rows = List<List<Text>>()
   for classic in Classic.all {
-    stable = if classic.stable_up_to is some(limit) { "c <= {limit}" } else { "never" }
+    stable = if classic.stable_up_to is some(limit) { "|c| <= {limit}" } else { "never" }
     scheme_rows.push([classic.title, stable, schemes.formulas(classic)])
+    if schemes.leftward_formulas(classic) is some(formulas) {
+      leftward_rows.push([classic.title, formulas])
+    }
   }
 
-  "{unicode.format_table(shape_rows, [])}\n{unicode.format_table(scheme_rows, [])}"
+  [
+    unicode.format_table(shape_rows, []),
+    unicode.format_table(scheme_rows, []),
+    "When c is below 0, the wave moves left, and these schemes turn round with it:\n"
+      + unicode.format_table(leftward_rows, []),
+  ].join("\n")
 }
 
 pub fn introduction(setup: Setup, refined_to: Cells? = none) -> Text {

@@ -1,9 +1,9 @@
 // The update schemes. The wave moves one cell in a unit of time, so a time step is also the number
-// of cells that it moves in each step: the Courant number, c.
+// of cells that it moves in each step: the Courant number, c. A negative one sends it left.
 import math
 import ./ring { Weights }
 
-// `stable_up_to` is the largest time step at which no wavelength grows, if there's any.
+// `stable_up_to` is the largest size of time step at which no wavelength grows, if there's any.
 pub table Classic | title: Str       | stable_up_to: F64? {
   upwind          | "upwind"         | 1.0
   lax_friedrichs  | "lax-friedrichs" | 1.0
@@ -14,7 +14,12 @@ pub table Classic | title: Str       | stable_up_to: F64? {
   downwind        | "downwind"       | none
 }
 
+// A scheme turns round with the wave, so that upwind always takes from the side that it comes from.
 pub fn Classic.weights(self, c: F64) -> Weights {
+  if c < 0.0 { @rightward_weights(-c).reversed() } else { @rightward_weights(c) }
+}
+
+fn Classic.rightward_weights(self, c: F64) -> Weights {
   match self {
     :upwind => [c, 1.0 - c, 0.0]
     :lax_friedrichs => [(1.0 + c) / 2.0, 0.0, (1.0 - c) / 2.0]
@@ -29,7 +34,7 @@ pub fn Classic.weights(self, c: F64) -> Weights {
   }
 }
 
-// The same weights, as a student would type them.
+// The same weights, as a student would type them when c is above 0.
 pub table formulas(classic: Classic) -> Str {
   :upwind         => "c, 1-c, 0"
   :lax_friedrichs => "(1+c)/2, 0, (1-c)/2"
@@ -40,6 +45,15 @@ pub table formulas(classic: Classic) -> Str {
   :downwind       => "0, 1+c, -c"
 }
 
+// The formulas when c is below 0, for the schemes that lean to one side. The others keep theirs.
+pub table leftward_formulas(classic: Classic) -> Str? {
+  :upwind       => "0, 1+c, -c"
+  :beam_warming => "0, 0, (c+1)*(c+2)/2, -c*(2+c), c*(c+1)/2"
+  :fromm        => "0, c*(c+1)/4, (1+c)*(4-c)/4, -c*(5+c)/4, c*(c+1)/4"
+  :downwind     => "c, 1-c, 0"
+  else          => none
+}
+
 // A scheme that's ready to run at one time step. `classic` is none if it's a student's own.
 pub data Scheme { name: Text, weights: Weights, classic: Classic? = none }
 
@@ -47,7 +61,7 @@ pub fn Classic.scheme(self, time_step: F64) -> Scheme {
   Scheme { name: @title, weights: @weights(time_step), classic: self }
 }
 
-// Whether each step just copies every cell from as far to its left as the wave moves.
+// Whether each step just copies every cell from as far upwind as the wave moves.
 pub fn Scheme.is_exact_shift(self, time_step: F64) -> Bool {
   source = @weights.find_where(weight => weight != 0.0) else return false
   F64(ring.reach(@weights) - source) == time_step

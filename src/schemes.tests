@@ -15,7 +15,7 @@ table order(classic: Classic) -> Int {
 }
 
 test "a scheme moves polynomials exactly, up to its order" (classic: Classic, step: Hundredths) {
-  c = F64(step) / 100.0
+  c = each(1.0, -1.0) * F64(step) / 100.0
   for power in 0..=order(classic) {
     expect stepped_power(classic.weights(c), power).is_near((-c).powi(power), 1e-12)
   }
@@ -31,13 +31,15 @@ test "Fromm's scheme is the mean of Lax-Wendroff and Beam-Warming" (step: Hundre
 }
 
 expect Classic.upwind.weights(0.25) == [0.25, 0.75, 0.0]
+expect Classic.upwind.weights(-0.25) == [0.0, 0.75, 0.25]
 expect Classic.lax_friedrichs.weights(0.5) == [0.75, 0.0, 0.25]
 expect Classic.centered.weights(0.5) == [0.25, 1.0, -0.25]
 expect Classic.downwind.weights(0.5) == [0.0, 1.5, -0.5]
 
 test "the listed formulas give the weights that are used" (classic: Classic, step: Hundredths) {
-  c = F64(step) / 100.0
-  typed = formula.evaluate_list(formulas(classic), c)
+  c = each(1.0, -1.0) * F64(step) / 100.0
+  listed = if c < 0.0 and leftward_formulas(classic) is some(own) { own } else { formulas(classic) }
+  typed = formula.evaluate_list(listed, c)
   expect typed.size == classic.weights(c).size
   for tap, weight in classic.weights(c) { expect typed[tap].is_near(weight, 1e-14) }
 }
@@ -49,6 +51,8 @@ fn is_shift(weights: Weights, time_step: F64) -> Bool {
 test is_shift {
   [1.0, 0.0, 0.0], 1.0           => true
   [1.0, 0.0, 0.0, 0.0, 0.0], 2.0 => true
+  [0.0, 0.0, 1.0], -1.0          => true
+  [1.0, 0.0, 0.0], -1.0          => false
   [1.0, 0.0, 0.0], 2.0           => false
   [0.0, 0.0, 1.0], 1.0           => false
   [0.9, 0.0, 0.0], 1.0           => false
@@ -68,7 +72,7 @@ expect own_drift([9e-10, 0.0, 0.0]) is none
 expect own_drift([0.5, 0.0, -0.5]) is none
 
 test "the weights of every classic scheme drift at c" (classic: Classic, step: Hundredths) {
-  c = F64(step) / 100.0
+  c = each(1.0, -1.0) * F64(step) / 100.0
   expect own_drift(classic.weights(c)) is some(drift) and drift.is_near(c, 1e-12)
 }
 
@@ -89,9 +93,9 @@ test wrong_power {
 }
 
 test "a classic scheme has its textbook order, or more at a lucky time step" {
-  classic = each(Classic.all)
+  (classic, direction) = (each(Classic.all), each(1.0, -1.0))
   for step in 1..=99 {
-    c = F64(step) / 100.0
+    c = direction * F64(step) / 100.0
     expected = if classic is :fromm and step == 50 { 3 } else { order(classic) }
     expect classic.scheme(c).first_wrong_power(c) == expected + 1
   }

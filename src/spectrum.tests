@@ -41,8 +41,10 @@ test "the classic schemes are stable up to their textbook limits" (
   classic: Classic,
   n: Hundredths,
 ) {
+  direction = each(1.0, -1.0)
   for c in [F64(n) / 100.0, 1.0, 1.000001, 2.0, 2.000001] {
-    expect (growth(classic.weights(c), 64) is none) == (c <= (classic.stable_up_to else 0.0))
+    weights = classic.weights(direction * c)
+    expect (growth(weights, 64) is none) == (c <= (classic.stable_up_to else 0.0))
   }
 }
 
