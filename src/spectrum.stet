@@ -32,6 +32,9 @@ pub inline fn response(weights: Weights, cells: Size, waves: Size) -> Response {
 // constant level, for a zigzag, which has no direction, for a wave that one step wipes out, and for
 // a move so small that rounding hides it.
 pub fn speed(weights: Weights, cells: Size, waves: Size, time_step: F64) -> F64? {
+  // A leftward wave has its mirror image's speed, even if its phase is just between two turns.
+  if time_step < 0.0 { return speed(weights.reversed(), cells, waves, -time_step) }
+
   Response { gain, phase } = response(weights, cells, waves)
   if waves == 0 or 2 * waves == cells or gain < 1e-9 { return none }
   angle = tau * F64(waves) / F64(cells)

@@ -95,7 +95,7 @@ test "each wave's speed is on the textbook's curve, whatever the true speed is" 
 ) {
   forward = classic.weights(F64(own) / 100.0)
   weights = each(forward, forward.reversed())
-  time_step = F64(truth) / 50.0
+  time_step = each(1.0, -1.0) * F64(truth) / 50.0
   for waves in 1..(cells + 1) / 2 {
     expect speed(weights, cells, waves, time_step) is some(share)
       and (share * time_step).is_near(followed_move(weights, cells, waves), 1e-9)
@@ -108,6 +108,11 @@ test "a wave that stands still, or goes backward, isn't said to outrun the true 
 }
 
 expect speed(Classic.upwind.weights(1e-17), 64, 4, 1e-17) is none
+expect speed(Classic.upwind.weights(-1e-17), 64, 4, -1e-17) is none
+
+test "a wave that's only turned upside down gets the same speed in either direction" {
+  expect speed([-1.0], 64, 16, -0.5) == speed([-1.0], 64, 16, 0.5)
+}
 
 test "weights that only average have no gain above 1, so they needn't be examined" (seed: u32) {
   var rng = random.new(seed)
