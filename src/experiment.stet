@@ -10,7 +10,8 @@ import ./strands
 import ./textbook { after_steps, is_bounded, is_calm_run, is_ordinary }
 import ./tracker { Compass }
 
-pub type TimeStep = F64 where it > 0.0 and it.is_finite(), "has to be a number above 0"
+// The wave moves this many cells to the right in each step, so a negative one sends it left.
+pub type TimeStep = F64 where it != 0.0 and it.is_finite(), "has to be a number other than 0"
 
 // All that the schemes have in common.
 pub data Setup { shape: Shape, cells: Cells, time_step: TimeStep, steps: Size }
@@ -18,17 +19,23 @@ pub data Setup { shape: Shape, cells: Cells, time_step: TimeStep, steps: Size }
 
 // The report says what one step does, so that has to be within reach even if none is taken.
 pub fn is_within_reach(time_step: F64, steps: Int) -> Bool {
-  time_step <= max_distance and time_step * F64(steps) <= max_distance
+  time_step.abs() <= max_distance and time_step.abs() * F64(steps) <= max_distance
 }
 
 // Returns the whole number of steps that comes nearest to `laps` trips round the ring, and at least
 // one. Returns none if there are too many to count.
 pub fn steps_for_laps(laps: F64, cells: Cells, time_step: TimeStep) -> Size? {
-  Size.of(max(try (laps * F64(cells) / time_step).round().to_int(), 1))
+  Size.of(max(try (laps * F64(cells) / time_step.abs()).round().to_int(), 1))
 }
 
-// Returns how many cells the true wave moves in `steps` steps.
+// Returns how many cells to the right the true wave moves in `steps` steps.
 pub fn Setup.distance(self, steps: Size) -> F64 { @time_step * F64(steps) }
+
+// Returns how far `actual` falls short of `expected`, along the way that the wave should go. Both
+// are counted to the right.
+pub fn Setup.shortfall(self, expected: F64, actual: F64) -> F64 {
+  if @time_step < 0.0 { actual - expected } else { expected - actual }
+}
 
 pub fn Setup.exact(self, steps: Size) -> List<F64> { @shape.shifted(@cells, @distance(steps)) }
 
@@ -95,7 +102,7 @@ fn Setup.run(self, compass: Compass, destination: F64?, weights: Weights) -> Run
   }
 
   if not run.blew_up {
-    run.lag = lag(destination, follow(compass, run.values, position))
+    run.lag = @lag(destination, follow(compass, run.values, position))
   }
 
   run
@@ -170,7 +177,9 @@ fn follow(compass: Compass, values: [F64], position: F64?) -> F64? {
 // Returns where the true wave's peak is, counting whole laps.
 fn Setup.peak_after(self, steps: Size) -> F64 { F64(@cells / 2) + @distance(steps) }
 
-fn lag(destination: F64?, position: F64?) -> F64? { (try destination) - (try position) }
+fn Setup.lag(self, destination: F64?, position: F64?) -> F64? {
+  @shortfall(try destination, try position)
+}
 
 // Returns a run for each scheme, in order.
 pub fn Setup.run_all(self, entrants: [Scheme]) -> List<Run> {

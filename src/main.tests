@@ -14,6 +14,12 @@ const refined_triangle: [u8] = embed "../test/refined/triangle.out"
 const refined_wrong_weights: [u8] = embed "../test/refined/wrong_weights.out"
 const refined_packet: [u8] = embed "../test/refined/packet.out"
 const refined_whole: [u8] = embed "../test/refined/whole.out"
+const leftward_square: [u8] = embed "../test/leftward/square.out"
+const leftward_own_weights: [u8] = embed "../test/leftward/own_weights.out"
+const leftward_triangle: [u8] = embed "../test/leftward/triangle.out"
+const leftward_whole: [u8] = embed "../test/leftward/whole.out"
+const leftward_packet: [u8] = embed "../test/leftward/packet.out"
+const leftward_refined: [u8] = embed "../test/leftward/refined.out"
 
 fn with_tool(scene: fn()) { scenarios.run(main, autostart: false, scene) }
 
@@ -51,7 +57,7 @@ test "a run that makes no sense is refused" with scenarios {
     expect run_command("-c 1e-300") == refused("that would take too many steps to count")
     expect run_command("-c 1e300")
       == refused("the wave would travel too far to say which cell it's in")
-    for arguments in ["-c 0", "-c -1", "-c nan", "--laps 0", "--steps -1", "--laps 1 --steps 1"] {
+    for arguments in ["-c 0", "-c nan", "--laps 0", "--steps -1", "--laps 1 --steps 1"] {
       expect run_command(arguments).exit_code == 2
     }
   })
@@ -383,5 +389,65 @@ test "the plot is left out if each run is exact, lost, unstable or stopped" with
   with_tool(() => {
     brief = run_command("--brief {arguments}").stdout
     expect run_command(arguments).stdout == "{brief}\n{report.ranking_key(explains_order: true)}"
+  })
+}
+
+test "a negative time step sends the wave to the left" with scenarios {
+  expect_report("--brief -c -0.5 lax-friedrichs lax-wendroff centered", leftward_square)
+}
+
+test "a student's c keeps its sign, and lag is measured toward the left" with scenarios {
+  expect_report(
+    "--brief --shape bell --cells 33 -c -0.8 --steps 13 lax-wendroff "
+      + "mine=c*(c+1)/2,1-c^2,c*(c-1)/2 slow=0,0.4,0.6 fast=0,0.1,0.9",
+    leftward_own_weights,
+  )
+}
+
+test "laps are counted in the wave's own direction" with scenarios {
+  expect_report(
+    "--brief --shape triangle --time-step=-1 --laps 0.3 left=0,0,1 right=1,0,0 still=0,1,0",
+    leftward_triangle,
+  )
+}
+
+test "the whole leftward report, with its plots, advice and speeds" with scenarios {
+  expect_report(
+    "--shape bell --cells 32 -c -1.2 --steps 7 lax-wendroff slow=0,0.1,0.9",
+    leftward_whole,
+  )
+}
+
+test "a faint wave that went right instead of left is lost" with scenarios {
+  expect_report(
+    "--brief --shape packet -c -0.4 lax-friedrichs left=0,0.6,0.4 right=0.4,0.6,0",
+    leftward_packet,
+  )
+}
+
+test "a leftward wave can be refined" with scenarios {
+  expect_report(
+    "--brief --shape sine --cells 32 -c -0.9 --steps 6 --refine 2 lax-wendroff right=0.9,0.1,0",
+    leftward_refined,
+  )
+}
+
+test "a time step of zero is refused, whatever its sign, and so is an infinite one" with scenarios {
+  time_step = each("0", "-0", "-0.0", "-1e-999", "-inf")
+  with_tool(() => {
+    result = run_command("-c {time_step} lax-wendroff")
+    expect result.exit_code == 2 and result.stdout == "" and result.stderr.contains("time-step")
+  })
+}
+
+test "a wave can go no further to the left than to the right" with scenarios {
+  too_far = "the wave would travel too far to say which cell it's in"
+  with_tool(() => {
+    expect run_command("-c -1e13 --steps 1000 lax-wendroff") == refused(too_far)
+    expect run_command("-c -1e13 --steps 900 lax-wendroff").exit_code == 0
+    expect run_command("-c -1e300 --steps 0") == refused(too_far)
+    expect run_command("-c -1e-300") == refused("that would take too many steps to count")
+    expect run_command("-c -1 --steps 9000000000000 --refine 10")
+      == refused("--refine 10 is too many doublings: {too_far}")
   })
 }

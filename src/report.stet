@@ -39,8 +39,10 @@ pub fn catalog() -> Text {
 }
 
 pub fn introduction(setup: Setup, refined_to: Cells? = none) -> Text {
-  distance = setup.distance(setup.steps)
-  pace = "{setup.time_step} {if setup.time_step == 1.0 { "cell" } else { "cells" }}"
+  distance = setup.distance(setup.steps).abs()
+  stride = setup.time_step.abs()
+  pace = "{stride} {if stride == 1.0 { "cell" } else { "cells" }}"
+  side = if setup.time_step < 0.0 { "left" } else { "right" }
   sequel = if refined_to is some(cells) {
     " The cells and steps are then doubled, up to {cells.with_noun("cell")}."
   } else {
@@ -49,7 +51,7 @@ pub fn introduction(setup: Setup, refined_to: Cells? = none) -> Text {
 
   paragraph(
     "",
-    "A {setup.shape.name} on a ring of {setup.cells.with_noun("cell")} moves {pace} to the right "
+    "A {setup.shape.name} on a ring of {setup.cells.with_noun("cell")} moves {pace} to the {side} "
       + "in each step. In {setup.steps.with_noun("step")} it should travel "
       + "{amount_of(distance, "cell")}, or {amount_of(distance / F64(setup.cells), "lap")}.{sequel}",
   )
@@ -74,7 +76,7 @@ pub fn details(setup: Setup, diagnosis: Diagnosis) -> Text {
     "== {scheme.name}: {verdict(diagnosis)} ==\n"
       + paragraph("Weights, left to right: ", scheme.weights.map(each => number(each)).join(", ")),
     "After {steps} (* the scheme, . the exact shape):\n" + plot.draw(run.values, exact),
-    findings + paragraph("Stability: ", wavelengths.stability(setup.cells, scheme, growth)),
+    findings + paragraph("Stability: ", wavelengths.stability(setup, scheme, growth)),
     wavelengths.table(setup, scheme.weights, run.steps_taken),
   ].join("\n")
 }

@@ -62,11 +62,13 @@ pub fn table(setup: Setup, weights: Weights, steps: Size) -> Text {
 }
 
 // Says which wavelengths grow and how fast, and what would help.
-pub fn stability(cells: Size, scheme: Scheme, growth: Growth?) -> Text {
+pub fn stability(setup: Setup, scheme: Scheme, growth: Growth?) -> Text {
   var sentences = List<Text>()
   if growth is some(found) {
-    sentences = ["UNSTABLE.", what_grows(cells, found.bands), fastest(cells, found)]
-    if scheme.classic is some(classic) { sentences.push(advice(classic.stable_up_to)) }
+    sentences = ["UNSTABLE.", what_grows(setup.cells, found.bands), fastest(setup.cells, found)]
+    if scheme.classic is some(classic) {
+      sentences.push(advice(classic.stable_up_to, setup.time_step))
+    }
   } else {
     sentences = ["stable. No wavelength on this ring grows."]
   }
@@ -110,7 +112,8 @@ fn fastest(cells: Size, growth: Growth) -> Text {
   "The fastest is {which}, which {pace}."
 }
 
-fn advice(stable_up_to: F64?) -> Text {
+fn advice(stable_up_to: F64?, time_step: F64) -> Text {
   limit = stable_up_to else return "No time step makes this scheme stable."
-  "A time step of {limit} or less would be stable."
+  range = if time_step < 0.0 { "-{limit} or nearer to 0" } else { "{limit} or less" }
+  "A time step of {range} would be stable."
 }

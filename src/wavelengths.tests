@@ -1,7 +1,8 @@
 import ./schemes { Classic }
 
-fn stability_of(scheme: Scheme) -> Text {
-  stability(64, scheme, spectrum.growth(scheme.weights, 64))
+fn stability_of(scheme: Scheme, time_step: F64 = 0.5) -> Text {
+  setup = Setup { shape: :square, cells: 64, time_step, steps: 1 }
+  stability(setup, scheme, spectrum.growth(scheme.weights, 64))
 }
 
 expect samples(64) == [32, 16, 8, 4, 2, 1]
@@ -27,6 +28,15 @@ test "a classic scheme comes with advice" {
   expect stability_of(Classic.centered.scheme(0.75))
     == "UNSTABLE. Wavelengths of 2.06 to 64 cells grow. The fastest is 4 cells, which doubles "
       + "every 3.1 steps. No time step makes this scheme stable."
+}
+
+test "the advice for a leftward wave keeps it going left" {
+  (classic, ending) = each(
+    (Classic.upwind, "A time step of -1 or nearer to 0 would be stable."),
+    (Classic.beam_warming, "A time step of -2 or nearer to 0 would be stable."),
+    (Classic.downwind, "No time step makes this scheme stable."),
+  )
+  expect stability_of(classic.scheme(-2.5), time_step: -2.5).ends_with(ending)
 }
 
 test "a written wavelength is nearer to its own wave than to any other" (extra: u32, pick: u32) {

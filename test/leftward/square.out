@@ -1,0 +1,7 @@
+A square on a ring of 64 cells moves 0.5 cells to the left in each step. In
+128 steps it should travel 64 cells, or 1 lap.
+
+rank  scheme          error  verdict
+   1  lax-wendroff    31.9%  smears, ripples, lags
+   2  lax-friedrichs  56.2%  smears, ripples
+   -  centered            -  BLEW UP, stopped at step 39
