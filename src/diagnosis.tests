@@ -133,8 +133,8 @@ test "upwind at one cell per step is always called exact, and comes first" (
   cells: SmallRing,
   steps: u8,
 ) {
-  setup = Setup { shape, cells, time_step: 1.0, steps }
-  diagnoses = compare(setup, Classic.all.map(classic => classic.scheme(1.0)))
+  setup = Setup { shape, cells, time_step: each(1.0, -1.0), steps }
+  diagnoses = compare(setup, Classic.all.map(classic => classic.scheme(setup.time_step)))
   expect diagnoses[0].verdict() == :exact
   expect diagnoses[0].rank(diagnoses) == 1
   expect diagnoses[0].outcome is :finished(findings) and findings.faults().is_empty()
@@ -215,7 +215,8 @@ test "after a lap, a scheme that only averages has a rank, and its mirror image 
   cells: SmallRing,
   step: Hundredths,
 ) {
-  setup = Setup { shape, cells, time_step: F64(step) / 100.0, steps: 100 * cells / step }
+  time_step = each(1.0, -1.0) * F64(step) / 100.0
+  setup = Setup { shape, cells, time_step, steps: 100 * cells / step }
   forward = each(Classic.upwind, :lax_friedrichs).scheme(setup.time_step)
   backward = Scheme { name: "back", weights: forward.weights.reversed() }
   diagnoses = compare(setup, [forward, backward])
@@ -279,4 +280,30 @@ test "a wave that can be followed is judged by where it's found, whatever its we
   run = Run { steps_taken: setup.steps, blew_up: false, values, lag: 3.0 }
   backward = Scheme { name: "back", weights: [0.0, 0.5, 0.5] }
   expect diagnose(setup, Truth(setup), backward, none, run).verdict() == :faulty([:lags])
+}
+
+fn is_same_lag(left: F64?, right: F64?) -> Bool {
+  cells = left else return right is none
+  right is some(other) and cells.is_near(other, 1e-6)
+}
+
+test "a leftward run is measured like its mirror image" (
+  classic: Classic,
+  shape: Shape,
+  small: SmallRing,
+  step: Hundredths,
+  steps: u8,
+) {
+  // An unstable scheme magnifies rounding, which differs between the two.
+  taken = if classic.stable_up_to is none { steps % 8 } else { steps }
+  rightward = Setup { shape, cells: 3 * small, time_step: F64(step) / 100.0, steps: taken }
+  right = diagnosed(rightward, classic)
+  left = diagnosed(Setup { ..rightward, time_step: -rightward.time_step }, classic)
+  expect (left.run.blew_up, left.run.steps_taken) == (right.run.blew_up, right.run.steps_taken)
+  expect left.growth?.bands == right.growth?.bands
+  if left.outcome is :finished(found) and right.outcome is :finished(mirrored) {
+    expect found.error.is_near(mirrored.error, 1e-9)
+    expect found.energy_kept.is_near(mirrored.energy_kept, 1e-9)
+    expect is_same_lag(found.lag, mirrored.lag) and found.is_lapped == mirrored.is_lapped
+  }
 }

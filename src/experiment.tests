@@ -9,8 +9,8 @@ type Tenths = Int where 1 <= it <= 25
 type AnyRing = Int where 8 <= it <= 200
 
 test "upwind at one cell per step is exact" (shape: Shape, cells: SmallRing, steps: u8) {
-  setup = Setup { shape, cells, time_step: 1.0, steps }
-  expect setup.run_all([Classic.upwind.scheme(1.0)])
+  setup = Setup { shape, cells, time_step: each(1.0, -1.0), steps }
+  expect setup.run_all([Classic.upwind.scheme(setup.time_step)])
     == [Run { steps_taken: steps, blew_up: false, values: setup.exact(steps), lag: 0.0 }]
 }
 
@@ -104,3 +104,4 @@ expect steps_for_laps(1.0, 64, 0.8) == 80
 expect steps_for_laps(1.0, 64, 0.7) == 91
 expect steps_for_laps(0.001, 64, 0.8) == 1
 expect steps_for_laps(1.0, 64, 1e-300) is none
+expect steps_for_laps(1.0, 64, -0.7) == 91

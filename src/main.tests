@@ -247,7 +247,8 @@ test "the rows and the ranking are a plain run's, and an unranked run gives no o
   tenths: Tenths,
 ) with scenarios {
   if shape is :spike { return }
-  common = "--brief --shape {shape.name} -c {F64(tenths) / 10.0} {classic.title} slow=0.3,0.7,0"
+  time_step = each(1.0, -1.0) * F64(tenths) / 10.0
+  common = "--brief --shape {shape.name} -c {time_step} {classic.title} slow=0.3,0.7,0"
   with_tool(() => {
     refined = run_command("{common} --cells {cells} --steps {steps} --refine 2").stdout
     for ring, scale in [1, 2, 4] {

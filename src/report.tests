@@ -39,3 +39,37 @@ test "the Ripples line says no just when a result has no overshoot and no false 
     expect line.cut('.').0 == answer
   }
 }
+
+test "a wave that falls short is behind, and one that goes too far is ahead, in either direction" (
+  shape: Shape,
+  cells: SmallRing,
+  step: Hundredths,
+  steps: u8,
+) {
+  // Each step shifts the wave `pace` cells along its way. One that fades is judged by its weights.
+  (direction, pace, gain) = (each(1, -1), each(-1..=2), each(1.0, 0.5))
+  setup = Setup { shape, cells, time_step: F64(direction * step) / 100.0, steps }
+  weights = List.filled_by(5, at => if 2 - at == direction * pace { gain } else { 0.0 })
+  text = details(setup, diagnosis.compare(setup, [Scheme { name: "own", weights }])[0])
+
+  // These are in hundredths of a cell.
+  shortfall = (step - 100 * pace) * steps
+  sure_to_show = if gain == 1.0 { 100 } else { 50 * cells }
+  if shortfall > 0 {
+    expect not text.contains("ahead") and not text.contains("leads")
+  }
+
+  if shortfall < 0 {
+    expect not text.contains("behind") and not text.contains("lags")
+  }
+
+  if shortfall >= sure_to_show { expect text.contains("behind") }
+  if shortfall <= -sure_to_show { expect text.contains("ahead") }
+}
+
+test "the opening paragraph only tells left from right by a word" (step: Hundredths, steps: u8) {
+  rightward = Setup { shape: :bell, cells: 64, time_step: F64(step) / 100.0, steps }
+  leftward = Setup { ..rightward, time_step: -rightward.time_step }
+  expect introduction(leftward).words().list()
+    == introduction(rightward).replace("right", "left").words().list()
+}
