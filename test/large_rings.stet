@@ -28,14 +28,16 @@ fn bits(values: [F64]) -> List<u64> { values.map(value => value.bits()) }
 
 fn main() {
   for shape in Shape.all {
-    check(Setup { shape, cells: 10_003, time_step: 0.8, steps: 1500 })
+    for time_step in [0.8, -0.8] {
+      check(Setup { shape, cells: 10_003, time_step, steps: 1500 })
+    }
   }
 
   check(Setup { shape: :square, cells: 60_000, time_step: 0.8, steps: 1000 })
 
   // Long runs, in which some schemes fade to nothing, and others blow up after many leaps.
   for shape in Shape.all {
-    for time_step in [0.03, 0.5, 1.0, 1.0004, 2.0] {
+    for time_step in [0.03, 0.5, 1.0, 1.0004, 2.0, -0.5, -2.0] {
       check(Setup { shape, cells: 131, time_step, steps: 50_000 })
     }
   }

@@ -23,6 +23,19 @@ SCHEMES = {
     ),
 }
 
+# When c is below 0, the one-sided differences are taken on the other side.
+LEFTWARD = {
+    **SCHEMES,
+    "upwind": SCHEMES["downwind"],
+    "downwind": SCHEMES["upwind"],
+    "beam-warming": lambda u, c: (
+        u(0) - c / 2 * (-3 * u(0) + 4 * u(1) - u(2)) + c * c / 2 * (u(0) - 2 * u(1) + u(2))
+    ),
+    "fromm": lambda u, c: (
+        u(0) - c * (u(1) - u(0)) + c * (1 + c) / 4 * (u(2) - u(1) - u(0) + u(-1))
+    ),
+}
+
 
 def triangle(cells, distance):
     gaps = [(cell - cells // 2 - distance) % cells for cell in range(cells)]
@@ -37,9 +50,10 @@ def report(name, c, more=""):
 
 def check(name, c, cells, steps, row):
     """Returns the run's error, or None if it blew up."""
+    scheme = (SCHEMES if c > 0 else LEFTWARD)[name]
     values = triangle(cells, 0)
     for step in range(1, steps + 1):
-        values = [SCHEMES[name](lambda j: values[(i + j) % cells], c) for i in range(cells)]
+        values = [scheme(lambda j: values[(i + j) % cells], c) for i in range(cells)]
         if max(map(abs, values)) > 10:
             assert row.endswith(f"stopped at step {step}"), (c, step, row)
             return None
@@ -72,6 +86,7 @@ def check_refined(name, c):
 
 
 for name in SCHEMES:
-    for c in [0.13, 0.5, 0.87, 1, 1.04, 1.6, 2.3]:
-        check_plain(name, c)
-        check_refined(name, c)
+    for size in [0.13, 0.5, 0.87, 1, 1.04, 1.6, 2.3]:
+        for c in [size, -size]:
+            check_plain(name, c)
+            check_refined(name, c)

@@ -24,8 +24,10 @@ has err 'at least 8'
 
 # The built program's vector code is exact on a large ring whose last row is part full.
 for shape in square bell triangle sine spike packet; do
-  run 0 --brief --shape $shape --cells 5003 --time-step 1 --laps 2.5 upwind
-  has out '1  upwind +0%  exact'
+  for c in 1 -1; do
+    run 0 --brief --shape $shape --cells 5003 --time-step $c --laps 2.5 upwind
+    has out '1  upwind +0%  exact'
+  done
 done
 
 # A million cells, with a run that would never end if it weren't stopped.
