@@ -163,7 +163,7 @@ fn examine(setup: Setup, scheme: Scheme, run: Run, truth: Truth, is_stable: Bool
 // Returns how many cells behind a scheme's weights put the wave, or none if they have no drift.
 fn lag_by_weights(setup: Setup, scheme: Scheme) -> F64? {
   drift = try scheme.drift(setup.time_step)
-  setup.shortfall(setup.time_step, drift) * F64(setup.steps)
+  setup.forward((setup.time_step - drift) * F64(setup.steps))
 }
 
 spec fn drifts_half_a_lap(setup: Setup, scheme: Scheme) -> Bool {

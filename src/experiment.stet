@@ -31,10 +31,9 @@ pub fn steps_for_laps(laps: F64, cells: Cells, time_step: TimeStep) -> Size? {
 // Returns how many cells to the right the true wave moves in `steps` steps.
 pub fn Setup.distance(self, steps: Size) -> F64 { @time_step * F64(steps) }
 
-// Returns how far `actual` falls short of `expected`, along the way that the wave should go. Both
-// are counted to the right.
-pub fn Setup.shortfall(self, expected: F64, actual: F64) -> F64 {
-  if @time_step < 0.0 { actual - expected } else { expected - actual }
+// Turns a number of cells to the right into a number along the way that the wave should go.
+pub fn Setup.forward(self, rightward: F64) -> F64 {
+  if @time_step < 0.0 { -rightward } else { rightward }
 }
 
 pub fn Setup.exact(self, steps: Size) -> List<F64> { @shape.shifted(@cells, @distance(steps)) }
@@ -178,7 +177,7 @@ fn follow(compass: Compass, values: [F64], position: F64?) -> F64? {
 fn Setup.peak_after(self, steps: Size) -> F64 { F64(@cells / 2) + @distance(steps) }
 
 fn Setup.lag(self, destination: F64?, position: F64?) -> F64? {
-  @shortfall(try destination, try position)
+  @forward((try destination) - (try position))
 }
 
 // Returns a run for each scheme, in order.
