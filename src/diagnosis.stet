@@ -2,7 +2,7 @@
 part proofs/diagnosis
 
 import parallel
-import ./exactness { is_upwind_at_one, takes_from_left }
+import ./exactness { direction_of, is_upwind_at_one, takes_from_behind }
 import ./experiment { Run, Setup }
 import ./measures { highest, lowest }
 import ./schemes { Scheme }

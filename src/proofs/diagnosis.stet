@@ -26,6 +26,6 @@ proof fn margins_keep_order(less: F64, more: F64) {
 }
 
 proof fn upwind_keeps_pace(scheme: Scheme, time_step: F64) {
-  require takes_from_left(scheme.weights), time_step == 1.0
+  require takes_from_behind(scheme.weights, direction_of(time_step)), time_step.abs() == 1.0
   claim scheme.is_exact_shift(time_step) and spectrum.only_averages(scheme.weights)
 }
