@@ -55,6 +55,10 @@ pub fn Findings.ripples(self) -> Bool { @false_crests > 0 or (@overshoots and @i
 pub fn Findings.lags(self) -> Bool { @lag is some(cells) and cells >= lag_cells }
 pub fn Findings.leads(self) -> Bool { @lag is some(cells) and cells <= -lag_cells }
 
+pub spec fn Findings.is_ahead(self) -> Bool {
+  (@lag is some(seen) and seen < 0.0) or (@drift_lag is some(cells) and cells < 0.0)
+}
+
 pub type Verdict =
   | blew_up
   | unstable
@@ -112,6 +116,7 @@ fn diagnose(
       and found.is_exact == (result.run.values == truth.exact.value)
       and not (found.is_lapped and scheme.is_exact_shift(setup.time_step))
       and found.heeds_drift(setup, scheme)
+      and not (found.is_short(setup, scheme, result.run) and found.is_ahead())
       and found.overshoots == leaves_range(setup, result.run.values)
   }
 
@@ -129,6 +134,7 @@ fn examine(setup: Setup, scheme: Scheme, run: Run, truth: Truth, is_stable: Bool
   claim result.is_exact == (run.values == truth.exact.value)
   claim not (result.is_lapped and scheme.is_exact_shift(setup.time_step))
   claim result.heeds_drift(setup, scheme)
+  claim not (result.is_short(setup, scheme, run) and result.is_ahead())
   claim result.overshoots == leaves_range(setup, run.values)
 
   exact = truth.exact.value
@@ -146,6 +152,7 @@ fn examine(setup: Setup, scheme: Scheme, run: Run, truth: Truth, is_stable: Bool
 
   drift_lag = if lag is none { lag_by_weights(setup, scheme) } else { none }
   half_lap = F64(setup.cells) / 2.0
+  proof rounding_only_shortens(half_lap)
   Findings {
     is_exact: run.values == exact,
     is_stable,
@@ -162,7 +169,17 @@ fn examine(setup: Setup, scheme: Scheme, run: Run, truth: Truth, is_stable: Bool
 
 // Returns how many cells behind a scheme's weights put the wave, or none if they have no drift.
 fn lag_by_weights(setup: Setup, scheme: Scheme) -> F64? {
+  claim if scheme.drift(setup.time_step) is some(pace)
+      and setup.falls_short(pace, setup.time_step) {
+    result is some(behind) and not (behind < 0.0)
+  }
+
+  claim if drifts_half_a_lap(setup, scheme) {
+    result is some(cells) and cells.abs() >= F64(setup.cells) / 2.0
+  }
+
   drift = try scheme.drift(setup.time_step)
+  proof gap_keeps_its_sign(setup.time_step, drift, setup.steps)
   setup.forward((setup.time_step - drift) * F64(setup.steps))
 }
 
@@ -174,6 +191,12 @@ spec fn drifts_half_a_lap(setup: Setup, scheme: Scheme) -> Bool {
 spec fn Findings.heeds_drift(self, setup: Setup, scheme: Scheme) -> Bool {
   if @lag is not none { return true }
   if @is_lapped { scheme.classic is none } else { not drifts_half_a_lap(setup, scheme) }
+}
+
+// The wave was followed and didn't pass the true one, or it wasn't and its weights are too slow.
+spec fn Findings.is_short(self, setup: Setup, scheme: Scheme, run: Run) -> Bool {
+  if @lag is not none { return run.lag is some(behind) and behind >= 0.0 }
+  scheme.drift(setup.time_step) is some(drift) and setup.falls_short(drift, setup.time_step)
 }
 
 spec fn leaves_range(setup: Setup, values: List<F64>) -> Bool {
@@ -332,6 +355,13 @@ pub fn compare(setup: Setup, entrants: [Scheme]) -> List<Diagnosis> {
   claim every entry in result {
     if entry.outcome is :finished(found) and found.lag is none and entry.growth is none {
       entry.scheme.classic is none or entry.rank(result) is not none
+    }
+  }
+
+  // Whichever way it goes, a wave that falls short is never found to be ahead, or to lead.
+  claim every entry in result {
+    if entry.outcome is :finished(found) and found.is_short(setup, entry.scheme, entry.run) {
+      not found.is_ahead() and not found.leads()
     }
   }
 

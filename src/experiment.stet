@@ -36,6 +36,11 @@ pub fn Setup.forward(self, rightward: F64) -> F64 {
   if @time_step < 0.0 { -rightward } else { rightward }
 }
 
+// A wave that has `reached` one place has further to go to its `goal`. Both count whole laps.
+pub spec fn Setup.falls_short(self, reached: F64, goal: F64) -> Bool {
+  (@time_step > 0.0 and reached < goal) or (@time_step < 0.0 and reached > goal)
+}
+
 pub fn Setup.exact(self, steps: Size) -> List<F64> { @shape.shifted(@cells, @distance(steps)) }
 
 pub data Run {
@@ -177,6 +182,10 @@ fn follow(compass: Compass, values: [F64], position: F64?) -> F64? {
 fn Setup.peak_after(self, steps: Size) -> F64 { F64(@cells / 2) + @distance(steps) }
 
 fn Setup.lag(self, destination: F64?, position: F64?) -> F64? {
+  claim if destination is some(goal) and position is some(reached) and @falls_short(reached, goal) {
+    result is some(behind) and behind >= 0.0
+  }
+
   @forward((try destination) - (try position))
 }
 

@@ -282,6 +282,10 @@ fn ripples(findings: Findings, spans: Str) -> Text {
 }
 
 fn lag(findings: Findings) -> Text {
+  claim if result.ends_with("ahead.") or result.starts_with("YES, in reverse") {
+    findings.is_ahead()
+  }
+
   cells = findings.lag else return untold_lag(findings)
   if findings.lags() { return "YES. The wave's center is {offset(cells)}." }
   if findings.leads() {
@@ -303,7 +307,7 @@ fn untold_lag(findings: Findings) -> Text {
 
 fn offset(cells_behind: F64) -> Text {
   gap = amount_of(cells_behind.abs().round_to(2), "cell")
-  "{gap} {if cells_behind > 0.0 { "behind" } else { "ahead" }}"
+  "{gap} {if cells_behind < 0.0 { "ahead" } else { "behind" }}"
 }
 
 fn span(values: [F64]) -> Text {
