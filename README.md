@@ -10,11 +10,13 @@ Build it with `stet build -o out/wavelab`, and put `out` on your PATH.
     wavelab --list                           # the shapes, and each classic scheme's weights
     wavelab -c 1 upwind                      # one cell per step is exact
     wavelab -c 1.05 upwind                   # a little more blows up: see which wavelengths grow
+    wavelab -c -0.5                          # send the wave to the left
     wavelab --shape packet --cells 128 lax-wendroff fromm    # short waves fall behind
     wavelab --shape bell --refine 3          # would more cells help, and how fast?
     wavelab --help                           # every option
 
 The time step `c` is the number of cells that the wave moves in each step (the Courant number).
+It goes to the right, or to the left if `c` is negative. `c` can't be 0.
 
 ## Your own scheme
 
@@ -54,19 +56,32 @@ can show that it's LOST:
 - Multiply each weight by how many cells it stands to the left of the middle (negative on the
   right). Add those up, and divide by the sum of the weights. That's the scheme's *drift*, in cells
   to the right in each step. Every classic scheme's drift is `c`.
-- The weights put the wave `(c - drift) * steps` cells behind, or ahead if that's negative. If
-  that's half a lap or more, the Lag line says so, and the scheme is LOST, unless it's UNSTABLE.
+- The weights put the wave `(c - drift) * steps` cells behind, or ahead if that's negative. For a
+  wave that goes left, it's `(drift - c) * steps`. If that's half a lap or more, the Lag line says
+  so, and the scheme is LOST, unless it's UNSTABLE.
 - Weights whose sum is under 1e-9 in size have no drift, and aren't judged in this way.
 
 The drift is that of long waves, so it can't say where faint short ones went. A wave that can be
 followed is always judged by where it's found.
 
 Growth that's too small for rounding to show counts as stable. The limit is a gain in each step of
-1, plus 1e-14 for each weight. So even centered is called stable when `c` is under about 2.4e-7.
+1, plus 1e-14 for each weight. So even centered is called stable when `|c|` is under about 2.4e-7.
 
 In the exact shape, a cliff or a spike that's between two cells is shared between them. One step of
-upwind shares it in just the same way, which is why that step can be "exact" when `c` is under 1.
+upwind shares it in just the same way, which is why that step can be "exact" when `|c|` is under 1.
 For example, `--shape spike --steps 1 upwind` is exact, with a peak of 0.5.
+
+## A wave that goes left
+
+With `-c -0.5`, the wave and the exact shape move 0.5 cells to the left in each step.
+- The classic schemes turn round with the wave: their weights are those for 0.5, in reverse order.
+  So upwind still takes from the side that the wave comes from, downwind is still unstable, and each
+  limit on the time step is a limit on its size. `--list` has the formulas.
+- Your own weights still go from left to right, and `c` in them keeps its sign. So upwind is
+  `0,1+c,-c`, and `c,1-c,0` is now downwind. The drift and the Converges tests use that `c` too.
+- Behind, ahead, lags, leads, the speed row and `--laps` are all measured along the way that the
+  wave should go. Keeping pace is a speed of 100%.
+- The plot still has cell 0 on the left.
 
 ## Would more cells help?
 
@@ -125,13 +140,16 @@ For any weights, ring and number of steps:
   numbers that its weights give cell by cell, bit for bit. A result nearer to zero than 1e-200
   counts as zero.
 - \* A run stops at the first step that blows up, and at no other. No leap passes over one.
-- Upwind at one cell per step gives exactly the shifted shape, and its verdict is "exact". No run
-  gets that verdict unless every cell equals the shifted shape's.
+- Upwind at one cell per step, either way, gives exactly the shifted shape, and its verdict is
+  "exact". No run gets that verdict unless every cell equals the shifted shape's.
 - A run that was stopped gets no rank, and its verdict says that it blew up, and at which step. A
   scheme that was found to be unstable gets no rank either, and isn't called accurate or exact.
 - If a wave can't be followed, its scheme has no rank when its calculated drift puts it half a lap
   or more out of place. A stable classic scheme keeps its rank when its wave can't be followed.
-- A run that finishes with a value 0.01 or more above 1, or below the shape's calculated floor, is
+- Whichever way a wave goes, a measured center that's short of the exact shape's never gives a
+  negative lag, and nor does a calculated drift that's short of `c`. Without a negative lag, the
+  scheme isn't found to lead, and the words for its Lag line don't end with "ahead".
+ or more above 1, or below the shape's calculated floor, is
   found to overshoot. The words for its Ripples line then don't begin with "no".
 - No scheme is ranked above one with a smaller error. The least error comes first, and two schemes
   only share a rank if their errors are within rounding: a billionth of the larger, plus 1e-15 for
@@ -159,6 +177,7 @@ results. The rules are the claims on `compare`, `ranks_follow_errors` and `verdi
 [diagnosis](src/diagnosis.stet), on `ranking` in [report](src/report.stet), and on `read_all` in
 [choices](src/choices.stet). Those of `--refine` are on `refined_setups` in [main](src/main.stet),
 `study` in [refinement](src/refinement.stet), and `refined_details` and `refined_plot` in report.
+Those of a wave that falls short are also on `lag`, in [experiment](src/experiment.stet) and report.
 [textbook](src/textbook.stet) says what a step means, and src/proofs has the longer lemmas.
 
 ### Checked on every run
@@ -180,6 +199,8 @@ The program would stop if one of these were false. That they never are is only t
 - With `--refine`: the refusals, the orders' values, the Converges line, placing the plot's points,
   and putting the report together from the student's options.
 - That a report without `--refine` has none of its additions.
+- That a leftward run mirrors a rightward one, and that rightward reports are as they were before
+  waves could go left.
 - That leaps are taken at all, and that no run panics.
 
 The built program is also compared with a separate Python model, and its leaps with single steps, on

@@ -24,6 +24,11 @@ const too_many_steps = "that would take too many steps to count"
 //
 //   wavelab --shape bell -c 0.8 upwind 'mine=c*(c+1)/2, 1-c^2, c*(c-1)/2'
 //
+// A negative time step sends the wave to the left. The classic schemes turn
+// round with it. Your own weights don't, and c in them keeps its sign:
+//
+//   wavelab -c -0.5 upwind 'mine=0, 1+c, -c'
+//
 // To see whether more cells would cure each scheme's error, and how fast:
 //
 //   wavelab --shape bell --refine 3 upwind lax-wendroff
@@ -31,7 +36,7 @@ data Options {
   schemes: List<Text>,        // a classic scheme, or your own as NAME=WEIGHTS
   shape: Shape = :square,     // the starting shape
   cells: CellCount = 64,      // how many cells the ring has
-  time_step: TimeStep = 0.5,  // how many cells the wave moves in a step
+  time_step: TimeStep = 0.5,  // how many cells the wave moves in a step, to the left if negative
   steps: Size?,               // how many steps to take
   laps: Laps?,                // or how many times to go round (default: 1)
   refine: Doublings?,         // then run on N more rings, doubling the cells and steps each time

@@ -18,6 +18,7 @@ has() {
 run 0 --help
 has out usage
 has out --refine
+has out 'negative time step'
 
 run 2 --cells 7
 has err 'at least 8'
