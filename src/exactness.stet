@@ -105,15 +105,10 @@ proof fn distance_is_whole(time_step: F64, steps: Size) {
 
   claim (time_step * F64(steps)).to_int() == cells and F64(cells) == time_step * F64(steps)
 
-  prove identical(time_step.abs(), 1.0)
   steps_are_whole(steps)
   if time_step < 0.0 {
     prove identical(time_step, -1.0)
     prove time_step * F64(steps) == -F64(steps)
-    prove F64(-steps) == -F64(steps)
-  } else {
-    prove identical(time_step, 1.0)
-    prove time_step * F64(steps) == F64(steps)
   }
 }
 
