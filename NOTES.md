@@ -31,8 +31,8 @@
 ## Other rules that a user would notice
 - Neither one step nor the whole run may move the wave more than 9e15 cells, in either direction.
 - A leftward run rounds differently from its mirror image. So a measurement that's just on a fault's
-  limit can fall on the other side of it, and a blow-up that grows from rounding can come a little
-  sooner or later.
+  limit can fall on the other side of it. An unstable scheme magnifies rounding, so its numbers can
+  differ, and so can the step at which it blows up.
 - `--laps` is rounded to the nearest whole number of steps, and at least one. The exact shape moves
   by the steps that were taken, so it may end a little short of the lap, or past it.
 - A run blows up at the first step that leaves any cell more than 10 times the shape's height from

@@ -199,8 +199,8 @@ The program would stop if one of these were false. That they never are is only t
 - With `--refine`: the refusals, the orders' values, the Converges line, placing the plot's points,
   and putting the report together from the student's options.
 - That a report without `--refine` has none of its additions.
-- That a leftward run mirrors a rightward one, and that rightward reports are as they were before
-  waves could go left.
+- That a leftward run mirrors a rightward one, apart from rounding, and that rightward reports are
+  as they were before waves could go left.
 - That leaps are taken at all, and that no run panics.
 
 The built program is also compared with a separate Python model, and its leaps with single steps, on
