@@ -146,20 +146,23 @@ For any weights, ring and number of steps:
   scheme that was found to be unstable gets no rank either, and isn't called accurate or exact.
 - If a wave can't be followed, its scheme has no rank when its calculated drift puts it half a lap
   or more out of place. A stable classic scheme keeps its rank when its wave can't be followed.
-- Whichever way a wave goes, a measured center that's short of the exact shape's never gives a
-  negative lag, and nor does a calculated drift that's short of `c`. Without a negative lag, the
-  scheme isn't found to lead, and the words for its Lag line don't end with "ahead".
- or more above 1, or below the shape's calculated floor, is
-  found to overshoot. The words for its Ripples line then don't begin with "no".
-- No scheme is ranked above one with a smaller error. The least error comes first, and two schemes
-  only share a rank if their errors are within rounding: a billionth of the larger, plus 1e-15 for
-  each step.
+- Whichever way a wave goes, one that falls short should never be said to lead, or to be ahead.
+  That's proved for a wave that was measured as behind, and for one that can't be followed and whose
+  drift is short of `c`. The measuring is only tested, and it can put a slow wave ahead once that
+  has lost its shape (see [REVIEWS.md](REVIEWS.md)).
+- A run that finishes is found to overshoot if its highest value is 0.01 or more above 1, or its
+  lowest is that far below the shape's lowest level. Its Ripples line then doesn't begin with "no".
+- Among the schemes that have a rank, none is ranked above one with a smaller error, and the least
+  error gets rank 1. Two only share a rank if their errors are within rounding: a billionth of the
+  larger, plus 1e-15 for each step.
 - The ranking has one row for each scheme, with its own rank, error and verdict. The rows go by
-  rank, with the unranked last, and ties in the order given. The report has that table whole.
+  rank, with the unranked last, and ties in the order given. A report without `--refine` has that
+  whole table.
 - A verdict that lists faults lists just those that were measured. "Accurate" means that there were
   none, and that the error is under 5%.
-- The wavelengths that are found to grow are those whose calculated gain is above 1, allowing for
-  rounding. That's unless the weights' sizes add up to 1 or less, when none is examined.
+- A wavelength is found to grow just when its calculated *gain*, what a step multiplies its height
+  by, is above 1 by more than rounding. But if the weights' sizes are found to add up to 1 or less,
+  the scheme is called stable without looking at its gains.
 - With `--refine`, each ring is set up with twice the cells and steps of the one before, and gets
   just the results that a plain run would with the same weights. A scheme's table has a row for each
   ring, with that run's own cells, steps, error and verdict.
@@ -172,8 +175,9 @@ That's true of IEEE arithmetic, and no change to this program's steps can make i
 prover doesn't know it, so it's tested at every exponent that a run can reach. It's
 `floats_have_gaps` in [fade](src/fade.stet).
 
-The proofs are about runs that finish, and they take Stet's parallel loops to give a plain loop's
-results. The rules are the claims on `compare`, `ranks_follow_errors` and `verdict` in
+The proofs don't cover a crash, and they take Stet's parallel loops to give a plain loop's results.
+
+The rules are the claims on `compare`, `ranks_follow_errors` and `verdict` in
 [diagnosis](src/diagnosis.stet), on `ranking` in [report](src/report.stet), and on `read_all` in
 [choices](src/choices.stet). Those of `--refine` are on `refined_setups` in [main](src/main.stet),
 `study` in [refinement](src/refinement.stet), and `refined_details` and `refined_plot` in report.
@@ -189,13 +193,15 @@ The program would stop if one of these were false. That they never are is only t
 - Reading the options, the schemes' names and the formulas, and the classic weights other than
   upwind's at one cell per step.
 - The shapes themselves, and the exact shape after a distance that isn't whole.
-- Measuring the error, the smearing, the ripples and the lag, and where each becomes a fault.
-- Finding a shape's floor, the drift of a student's weights, and whether a wave can be followed.
+- Measuring the error, the smearing, the ripples and the lag, and where each becomes a fault. For
+  the lag, that includes finding the two centers, and comparing them the right way round.
+- Finding a run's highest and lowest values, a shape's lowest level, the drift of a student's
+  weights, and whether a wave can be followed.
 - That a student's scheme keeps its rank if its drift puts a faint wave under half a lap out.
 - That errors which only differ by rounding are near enough to share a rank.
 - The gains and speeds, and so whether a scheme is unstable. They're compared with real steps.
-- Writing numbers, the other verdicts' words, the plots and the rest of the report, and laying out
-  and printing the table.
+- Writing numbers, and the words of a verdict that lists faults, or is "distorted" or LOST.
+- The plots, putting the Ripples and Lag lines into the report, and laying it out and printing it.
 - With `--refine`: the refusals, the orders' values, the Converges line, placing the plot's points,
   and putting the report together from the student's options.
 - That a report without `--refine` has none of its additions.
