@@ -20,6 +20,8 @@ const leftward_triangle: [u8] = embed "../test/leftward/triangle.out"
 const leftward_whole: [u8] = embed "../test/leftward/whole.out"
 const leftward_packet: [u8] = embed "../test/leftward/packet.out"
 const leftward_refined: [u8] = embed "../test/leftward/refined.out"
+const slow_bell: [u8] = embed "../test/diagnoses/slow_bell.out"
+const fast_bell: [u8] = embed "../test/diagnoses/fast_bell.out"
 
 fn with_tool(scene: fn()) { scenarios.run(main, autostart: false, scene) }
 
@@ -450,5 +452,25 @@ test "a wave can go no further to the left than to the right" with scenarios {
     expect run_command("-c -1e-300") == refused("that would take too many steps to count")
     expect run_command("-c -1 --steps 9000000000000 --refine 10")
       == refused("--refine 10 is too many doublings: {too_far}")
+  })
+}
+
+test "a misshapen wave isn't followed to a side where its speeds can't take it" with scenarios {
+  (arguments, expected) = each(
+    ("--shape bell --cells 32 -c -0.1 --laps 15 lax-wendroff", slow_bell),
+    ("--brief --shape bell --cells 32 -c 0.9 --steps 4800 beam-warming", fast_bell),
+  )
+  expect_report(arguments, expected)
+}
+
+test "a slow wave isn't put ahead by its center, or by its weights" with scenarios {
+  // The student's weights drift at 0.5, but the ring's longest wave only moves 0.464 cells a step.
+  (arguments, verdict) = each(
+    ("-c 0.1 centered", "UNSTABLE"),
+    ("--shape sine --cells 8 -c 0.49 --steps 500 near=0.375,0.75,-0.125", "LOST"),
+  )
+  with_tool(() => {
+    words = words_for(arguments)
+    expect words.contains(": {verdict},") and words.contains("or too spread out. Stability:")
   })
 }
