@@ -59,6 +59,19 @@ pub spec fn Findings.is_ahead(self) -> Bool {
   (@lag is some(seen) and seen < 0.0) or (@drift_lag is some(cells) and cells < 0.0)
 }
 
+// A lag is given to two decimals, so any less than this is "in the right place".
+pub fn is_noticeable(lag: F64) -> Bool { lag.abs() >= 0.005 }
+
+pub spec fn Findings.is_said_ahead(self) -> Bool {
+  if @lag is some(seen) { return seen <= -0.005 }
+  @is_lapped and @drift_lag is some(cells) and cells < 0.0
+}
+
+pub spec fn Findings.is_said_behind(self) -> Bool {
+  if @lag is some(seen) { return seen >= 0.005 }
+  @is_lapped and @drift_lag is some(cells) and not (cells < 0.0)
+}
+
 pub type Verdict =
   | blew_up
   | unstable
@@ -116,6 +129,7 @@ fn diagnose(
       and found.is_exact == (result.run.values == truth.exact.value)
       and not (found.is_lapped and scheme.is_exact_shift(setup.time_step))
       and found.heeds_drift(setup, scheme)
+      and found.heeds_speeds(setup, scheme)
       and not (found.is_short(setup, scheme, result.run) and found.is_ahead())
       and found.overshoots == leaves_range(setup, result.run.values)
   }
@@ -134,6 +148,7 @@ fn examine(setup: Setup, scheme: Scheme, run: Run, truth: Truth, is_stable: Bool
   claim result.is_exact == (run.values == truth.exact.value)
   claim not (result.is_lapped and scheme.is_exact_shift(setup.time_step))
   claim result.heeds_drift(setup, scheme)
+  claim result.heeds_speeds(setup, scheme)
   claim not (result.is_short(setup, scheme, run) and result.is_ahead())
   claim result.overshoots == leaves_range(setup, run.values)
 
@@ -191,6 +206,26 @@ spec fn drifts_half_a_lap(setup: Setup, scheme: Scheme) -> Bool {
 spec fn Findings.heeds_drift(self, setup: Setup, scheme: Scheme) -> Bool {
   if @lag is not none { return true }
   if @is_lapped { scheme.classic is none } else { not drifts_half_a_lap(setup, scheme) }
+}
+
+spec fn speed_of(setup: Setup, scheme: Scheme, waves: Size) -> F64? {
+  spectrum.speed(scheme.weights, setup.cells, waves, setup.time_step)
+}
+
+spec fn Findings.heeds_speeds(self, setup: Setup, scheme: Scheme) -> Bool {
+  most = setup.cells / 2
+  if not spectrum.has_positive_sum(scheme.weights) { return true }
+  if every waves in 0..=most { speed_of(setup, scheme, waves) is none } { return true }
+
+  has_fast = any waves in 0..=most {
+    speed_of(setup, scheme, waves) is some(share) and share > 1.0
+  }
+
+  has_slow = any waves in 0..=most {
+    speed_of(setup, scheme, waves) is some(share) and share < 1.0
+  }
+
+  (has_fast or not @is_said_ahead()) and (has_slow or not @is_said_behind())
 }
 
 // The wave was followed and didn't pass the true one, or it wasn't and its weights are too slow.
@@ -363,6 +398,11 @@ pub fn compare(setup: Setup, entrants: [Scheme]) -> List<Diagnosis> {
     if entry.outcome is :finished(found) and found.is_short(setup, entry.scheme, entry.run) {
       not found.is_ahead() and not found.leads()
     }
+  }
+
+  // A wave is only said to be ahead if some wavelength is too fast, or behind if one is too slow.
+  claim every entry in result {
+    if entry.outcome is :finished(found) { found.heeds_speeds(setup, entry.scheme) }
   }
 
   // An overshoot of 1% is always found, whether or not the scheme is stable.

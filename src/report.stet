@@ -283,8 +283,10 @@ fn ripples(findings: Findings, spans: Str) -> Text {
 
 fn lag(findings: Findings) -> Text {
   claim if result.ends_with("ahead.") or result.starts_with("YES, in reverse") {
-    findings.is_ahead()
+    findings.is_ahead() and findings.is_said_ahead()
   }
+
+  claim if result.ends_with("behind.") { findings.is_said_behind() }
 
   cells = findings.lag else return untold_lag(findings)
   if findings.lags() { return "YES. The wave's center is {offset(cells)}." }
@@ -292,7 +294,7 @@ fn lag(findings: Findings) -> Text {
     return "YES, in reverse. The wave's center is {offset(cells)}."
   }
 
-  if cells.round_to(2) == 0.0 { return "no. The wave's center is in the right place." }
+  if not diagnosis.is_noticeable(cells) { return "no. The wave's center is in the right place." }
   "no. The wave's center is only {offset(cells)}."
 }
 

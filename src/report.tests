@@ -1,4 +1,5 @@
 import ./schemes { Scheme }
+import ./spectrum
 
 type SmallRing = Int where 8 <= it <= 80
 type Hundredths = Int where 1 <= it <= 150
@@ -65,6 +66,35 @@ test "a wave that falls short is behind, and one that goes too far is ahead, in 
 
   if shortfall >= sure_to_show { expect text.contains("behind") }
   if shortfall <= -sure_to_show { expect text.contains("ahead") }
+}
+
+test "no report puts a wave ahead if every wavelength is too slow, or behind if too fast" (
+  shape: Shape,
+  extra_cells: u8,
+  step: Hundredths,
+  twenties: u8,
+) {
+  // Long runs on small rings lose their shape. Weights for a nearby time step drift out of place.
+  (cells, time_step) = (8 + extra_cells % 25, each(1.0, -1.0) * F64(step) / 100.0)
+  setup = Setup { shape, cells, time_step, steps: 20 * Int(twenties) }
+  own_step = each(1.0, 0.98, 1.02) * time_step
+  entrants = Classic.all.map(classic => Scheme { name: "own", weights: classic.weights(own_step) })
+  for entry in diagnosis.compare(setup, entrants) {
+    speeds = List
+      .filled_by(cells / 2 + 1, waves => {
+        spectrum.speed(entry.scheme.weights, cells, waves, time_step)
+      })
+      .filter_map(speed => speed)
+
+    text = details(setup, entry)
+    if speeds.all(speed => speed < 1.0) {
+      expect not text.contains("ahead") and not text.contains("leads")
+    }
+
+    if speeds.all(speed => speed > 1.0) {
+      expect not text.contains("behind") and not text.contains("lags")
+    }
+  }
 }
 
 test "the opening paragraph only tells left from right by a word" (step: Hundredths, steps: u8) {

@@ -46,6 +46,11 @@ pub fn speed(weights: Weights, cells: Size, waves: Size, time_step: F64) -> F64?
   (tau * turns - phase) / true_turn
 }
 
+// The sum has to clear rounding, which makes 0.1 + 0.2 - 0.3 a little more than 0.
+pub fn has_positive_sum(weights: Weights) -> Bool {
+  math.sum(weights) > math.sum_of(weights, weight => F64.epsilon() * weight.abs())
+}
+
 // Returns how many cells to the right one step moves the center of a spike's energy.
 fn pace(weights: Weights) -> F64 {
   var largest = 0.0, energy = 0.0, moment = 0.0
