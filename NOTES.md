@@ -1,9 +1,10 @@
 # Notes
 
 ## Open questions
-- Should the one-sided classic schemes turn round for a negative time step? The ticket doesn't say.
-  They do: upwind has to, by rule 2, and so does beam-warming for the advice about -2 to be true.
-  Fromm and downwind go with them. So `mine=c,1-c,0` is only upwind while `c` is above 0.
+- What should the Lag line say if the drift puts a wave half a lap ahead, but every wavelength on the
+  ring is too slow, or the other way round? Try
+  `--shape sine --cells 8 -c 0.49 --steps 500 near=0.375,0.75,-0.125`. It's LOST, by rule 8, but the
+  line leaves out "Its weights would put it 5 cells ahead", by rule 16.
 
 ## Rules that must always hold
 1. Every scheme starts from the same values, and takes the same whole number of steps, unless it
@@ -27,6 +28,8 @@
 14. Nothing that's added for leftward waves changes a report whose time step is above 0.
 15. Whichever way a wave goes, one that falls short of where it should be is never said to lead, or
     to be ahead.
+16. If its weights add up to more than 0, a wave whose every wavelength is too slow is never said to
+    be ahead, nor behind if every one is too fast.
 
 ## Other rules that a user would notice
 - Neither one step nor the whole run may move the wave more than 9e15 cells, in either direction.
@@ -46,10 +49,11 @@
   order given, and so do the unranked schemes, which come last.
 - On the cells, a move looks the same as one that's a whole wavelength longer. The table's speed is
   for the move that's nearest to how far one step carries a spike's energy.
-- A wave can't be followed if under 1% of its energy is left, or if it ever spread evenly round the
-  ring.
+- A wave can't be followed if under 1% of its energy is left, if it ever spread evenly round the
+  ring, or if its speeds rule out where its center is.
 - Weights that put such a wave short of half a lap by a trillionth of that distance, or less, count
   as half a lap out. Otherwise rounding would rank `-c 0.9 --steps 320 fast=0.9,0,0`.
+- Weights such as `0.1,0.2,-0.3`, whose sum is only above 0 by rounding, add up to 0 for rule 16.
 - An overshoot is measured from the true shape's highest and lowest levels, between cells too.
 - Faults are judged before a number is rounded for the report, so a lag of 0.246 is "only 0.25".
 - A wavelength has two decimals, or as many as tell it from the next one that fits the ring.

@@ -51,14 +51,18 @@ what happens to each wavelength. [test/default.out](test/default.out) is a whole
 An unstable scheme can overshoot just by growing. So if it overshoots by 1% or more, with no false
 crest, its Ripples line says "perhaps".
 
-A wave that's too faint or too spread out to follow is never said to lag or lead, but its weights
-can show that it's LOST:
+A wave can't be followed if it's too faint or too spread out. Nor can it if its center would be
+called ahead, but no wavelength that fits the ring is above 100% speed by over a billionth, or
+behind, but none is that far below. That test is skipped if no wavelength has a speed, or the
+weights add up to 0 or less.
+
+A wave that can't be followed is never said to lag or lead, but its weights can show that it's LOST:
 - Multiply each weight by how many cells it stands to the left of the middle (negative on the
   right). Add those up, and divide by the sum of the weights. That's the scheme's *drift*, in cells
   to the right in each step. Every classic scheme's drift is `c`.
 - The weights put the wave `(c - drift) * steps` cells behind, or ahead if that's negative. For a
-  wave that goes left, it's `(drift - c) * steps`. If that's half a lap or more, the Lag line says
-  so, and the scheme is LOST, unless it's UNSTABLE.
+  wave that goes left, it's `(drift - c) * steps`. If that's half a lap or more, the scheme is LOST,
+  unless it's UNSTABLE. The Lag line gives that distance, unless it fails the same test of speeds.
 - Weights whose sum is under 1e-9 in size have no drift, and aren't judged in this way.
 
 The drift is that of long waves, so it can't say where faint short ones went. A wave that can be
@@ -148,8 +152,9 @@ For any weights, ring and number of steps:
   or more out of place. A stable classic scheme keeps its rank when its wave can't be followed.
 - Whichever way a wave goes, one that falls short should never be said to lead, or to be ahead.
   That's proved for a wave that was measured as behind, and for one that can't be followed and whose
-  drift is short of `c`. The measuring is only tested, and it can put a slow wave ahead once that
-  has lost its shape (see [REVIEWS.md](REVIEWS.md)).
+  drift is short of `c`. The measuring is only tested.
+- If the weights are found to add up to more than 0, and any wavelength has a speed, a wave is only
+  said to be ahead if some calculated speed is above 100%, and only behind if one is below.
 - A run that finishes is found to overshoot if its highest value is 0.01 or more above 1, or its
   lowest is that far below the shape's lowest level. Its Ripples line then doesn't begin with "no".
 - Among the schemes that have a rank, none is ranked above one with a smaller error, and the least

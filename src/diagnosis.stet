@@ -6,7 +6,7 @@ import ./exactness { direction_of, is_upwind_at_one, takes_from_behind }
 import ./experiment { Run, Setup }
 import ./measures { highest, lowest }
 import ./schemes { Scheme }
-import ./spectrum { Growth }
+import ./spectrum { Growth, is_never_fast, is_never_slow }
 
 // What it takes to be blamed for a fault.
 const smearing_loss = 0.05  // of the wave's energy
@@ -34,8 +34,8 @@ pub data Findings {
   false_crests: Int,
   overshoots: Bool,  // It leaves the shape's range, by a ripple's depth or more.
   lag: F64?,         // in cells, and negative if it's ahead
-  drift_lag: F64?,   // where its weights would put it, which is only asked if `lag` is none
-  is_lapped: Bool,   // By one of those, it's half a lap or more from where it should be.
+  drift_lag: F64?,   // where its weights would put it, if that's credible and `lag` is none
+  is_lapped: Bool,   // By `lag`, or else by its weights, it's half a lap or more out of place.
 }
 
 pub fn Findings.smears(self) -> Bool {
@@ -162,7 +162,7 @@ fn examine(setup: Setup, scheme: Scheme, run: Run, truth: Truth, is_stable: Bool
   } else if energy_kept < faintest_energy {
     none
   } else {
-    run.lag
+    credible(setup, scheme, run.lag)
   }
 
   drift_lag = if lag is none { lag_by_weights(setup, scheme) } else { none }
@@ -176,10 +176,19 @@ fn examine(setup: Setup, scheme: Scheme, run: Run, truth: Truth, is_stable: Bool
     false_crests: max(measures.count_crests(run.values, ripple_depth) - truth.crests, 0),
     overshoots: overshoot >= ripple_depth,
     lag,
-    drift_lag,
+    drift_lag: credible(setup, scheme, drift_lag),
     is_lapped: (lag is some(seen) and seen.abs() >= half_lap)
       or (drift_lag is some(cells) and cells.abs() >= half_lap * (1.0 - drift_rounding)),
   }
+}
+
+// Returns none for a lag that the scheme's speeds rule out. A wave that has lost its shape can have
+// its center anywhere, and the drift is that of waves longer than any that fit the ring.
+fn credible(setup: Setup, scheme: Scheme, lag: F64?) -> F64? {
+  behind = try lag
+  is_ruled_out = is_noticeable(behind)
+    and spectrum.speeds_rule_out(scheme.weights, setup.cells, setup.time_step, behind)
+  if is_ruled_out { none } else { behind }
 }
 
 // Returns how many cells behind a scheme's weights put the wave, or none if they have no drift.
@@ -208,24 +217,9 @@ spec fn Findings.heeds_drift(self, setup: Setup, scheme: Scheme) -> Bool {
   if @is_lapped { scheme.classic is none } else { not drifts_half_a_lap(setup, scheme) }
 }
 
-spec fn speed_of(setup: Setup, scheme: Scheme, waves: Size) -> F64? {
-  spectrum.speed(scheme.weights, setup.cells, waves, setup.time_step)
-}
-
 spec fn Findings.heeds_speeds(self, setup: Setup, scheme: Scheme) -> Bool {
-  most = setup.cells / 2
-  if not spectrum.has_positive_sum(scheme.weights) { return true }
-  if every waves in 0..=most { speed_of(setup, scheme, waves) is none } { return true }
-
-  has_fast = any waves in 0..=most {
-    speed_of(setup, scheme, waves) is some(share) and share > 1.0
-  }
-
-  has_slow = any waves in 0..=most {
-    speed_of(setup, scheme, waves) is some(share) and share < 1.0
-  }
-
-  (has_fast or not @is_said_ahead()) and (has_slow or not @is_said_behind())
+  not (@is_said_ahead() and is_never_fast(scheme.weights, setup.cells, setup.time_step))
+    and not (@is_said_behind() and is_never_slow(scheme.weights, setup.cells, setup.time_step))
 }
 
 // The wave was followed and didn't pass the true one, or it wasn't and its weights are too slow.

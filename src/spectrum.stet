@@ -46,6 +46,42 @@ pub fn speed(weights: Weights, cells: Size, waves: Size, time_step: F64) -> F64?
   (tau * turns - phase) / true_turn
 }
 
+// Whether a wave can't end `cells_behind`, because none of its wavelengths is slow enough. If
+// that's negative, it's because none is fast enough. A speed within a billionth of 100% keeps pace.
+pub fn speeds_rule_out(weights: Weights, cells: Size, time_step: F64, cells_behind: F64) -> Bool {
+  claim if cells_behind < 0.0 and is_never_fast(weights, cells, time_step) { result }
+  claim if cells_behind > 0.0 and is_never_slow(weights, cells, time_step) { result }
+
+  if not has_positive_sum(weights) { return false }
+
+  var has_speed = false
+  for waves in 0..cells / 2 + 1 {
+    share = speed(weights, cells, waves, time_step) else continue
+    explains_it = if cells_behind < 0.0 { share > 1.0 + 1e-9 } else { share < 1.0 - 1e-9 }
+    if explains_it { return false }
+    has_speed = true
+  }
+
+  has_speed
+}
+
+spec fn has_speeds(weights: Weights, cells: Size, time_step: F64) -> Bool {
+  has_positive_sum(weights)
+    and any waves in 0..=cells / 2 { speed(weights, cells, waves, time_step) is not none }
+}
+
+pub spec fn is_never_fast(weights: Weights, cells: Size, time_step: F64) -> Bool {
+  has_speeds(weights, cells, time_step) and every waves in 0..=cells / 2 {
+    not (speed(weights, cells, waves, time_step) is some(share) and share > 1.0)
+  }
+}
+
+pub spec fn is_never_slow(weights: Weights, cells: Size, time_step: F64) -> Bool {
+  has_speeds(weights, cells, time_step) and every waves in 0..=cells / 2 {
+    not (speed(weights, cells, waves, time_step) is some(share) and share < 1.0)
+  }
+}
+
 // The sum has to clear rounding, which makes 0.1 + 0.2 - 0.3 a little more than 0.
 pub fn has_positive_sum(weights: Weights) -> Bool {
   math.sum(weights) > math.sum_of(weights, weight => F64.epsilon() * weight.abs())

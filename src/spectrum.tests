@@ -114,6 +114,29 @@ test "a wave that's only turned upside down gets the same speed in either direct
   expect speed([-1.0], 64, 16, -0.5) == speed([-1.0], 64, 16, 0.5)
 }
 
+test "a side is ruled out unless some wavelength is out of pace that way by over a billionth" {
+  (direction, behind) = (each(1.0, -1.0), each(1.0, -1.0))
+  shortfall = each(-0.1, 0.0, 0.9e-9, 1.1e-9, 0.1)
+  time_step = direction / (1.0 - behind * shortfall)
+  expect speeds_rule_out(Classic.upwind.weights(direction), 64, time_step, behind)
+    == (shortfall < 1e-9)
+}
+
+test "one fast wavelength is enough, even if it's the shortest" {
+  weights = Classic.lax_wendroff.weights(0.73)
+  expect speed(weights, 64, each(1..31), 0.73) is some(share) and share < 1.0
+  expect not speeds_rule_out(weights, 64, 0.73, -1.0)
+}
+
+test "nothing is ruled out if no wavelength has a speed, or the weights add up to 0 or less" {
+  expect speeds_rule_out([0.1, 0.2, -0.299999999999], 64, 0.01, 1.0)
+
+  behind = each(1.0, -1.0)
+  expect not speeds_rule_out([0.1, 0.2, -0.3], 64, 0.01, behind)
+  expect not speeds_rule_out([0.1, 0.2, -0.4], 64, 0.01, behind)
+  expect not speeds_rule_out([1e-10], 64, 0.01, behind)
+}
+
 test "weights that only average have no gain above 1, so they needn't be examined" (seed: u32) {
   var rng = random.new(seed)
   parts = List.filled_by(1 + 2 * rng.below(4), _ => rng.float() - 0.3)
