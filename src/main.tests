@@ -22,6 +22,8 @@ const leftward_packet: [u8] = embed "../test/leftward/packet.out"
 const leftward_refined: [u8] = embed "../test/leftward/refined.out"
 const slow_bell: [u8] = embed "../test/diagnoses/slow_bell.out"
 const fast_bell: [u8] = embed "../test/diagnoses/fast_bell.out"
+const square_between_cells: [u8] = embed "../test/diagnoses/square_between_cells.out"
+const spike_between_cells: [u8] = embed "../test/diagnoses/spike_between_cells.out"
 
 fn with_tool(scene: fn()) { scenarios.run(main, autostart: false, scene) }
 
@@ -472,5 +474,27 @@ test "a slow wave isn't put ahead by its center, or by its weights" with scenari
   with_tool(() => {
     words = words_for(arguments)
     expect words.contains(": {verdict},") and words.contains("or too spread out. Stability:")
+  })
+}
+
+test "smearing doesn't come and go with where the exact shape ends" with scenarios {
+  steps = each(50, 51, 52)
+  with_tool(() => {
+    expect words_for("--steps {steps} lax-wendroff").contains("Smearing: YES. It only keeps 92.7%")
+  })
+}
+
+test "a shape that ends between cells is measured against its start" with scenarios {
+  (arguments, expected) = each(
+    ("-c 0.95 lax-wendroff beam-warming", square_between_cells),
+    ("--shape spike --steps 1 upwind still=1 lax-wendroff", spike_between_cells),
+  )
+  expect_report(arguments, expected)
+}
+
+test "a wave is faint with under 1% of the energy that it started with" with scenarios {
+  with_tool(() => {
+    expect words_for("--shape spike --steps 1 dim=0.099").contains("Lag: can't be told.")
+    expect words_for("--shape spike --steps 1 dim=0.101").contains("Lag: YES.")
   })
 }

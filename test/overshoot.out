@@ -25,7 +25,7 @@ After 1 step (* the scheme, . the exact shape):
        +----------------------------------------------------------------
         cell 0                                                        63
 
-Smearing:  no. It keeps 106.3% of the wave's energy.
+Smearing:  no. It keeps 102.0% of the wave's energy.
 Ripples:   perhaps. It overshoots, but growth alone can do that. Its values go
            from -0.25 to 1.25, and should go from 0 to 1.
 Lag:       no. The wave's center is only 0.03 cells behind.
