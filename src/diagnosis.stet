@@ -4,7 +4,7 @@ part proofs/diagnosis
 import parallel
 import ./exactness { direction_of, is_upwind_at_one, takes_from_behind }
 import ./experiment { Run, Setup }
-import ./measures { highest, lowest }
+import ./measures { energy, highest, lowest }
 import ./schemes { Scheme }
 import ./spectrum { Growth, is_never_fast, is_never_slow }
 
@@ -154,7 +154,7 @@ fn examine(setup: Setup, scheme: Scheme, run: Run, truth: Truth, is_stable: Bool
 
   exact = truth.exact.value
   overshoot = max(highest(run.values) - 1.0, setup.shape.floor(setup.cells) - lowest(run.values))
-  energy_kept = measures.energy(run.values) / measures.energy(exact)
+  energy_kept = energy(run.values) / energy(exact)
 
   // An exact shift keeps pace with the wave, so its verdict needn't rest on the tracker's angles.
   lag: F64? = if scheme.is_exact_shift(setup.time_step) {
@@ -397,6 +397,16 @@ pub fn compare(setup: Setup, entrants: [Scheme]) -> List<Diagnosis> {
   // A wave is only said to be ahead if some wavelength is too fast, or behind if one is too slow.
   claim every entry in result {
     if entry.outcome is :finished(found) { found.heeds_speeds(setup, entry.scheme) }
+  }
+
+  // The share of energy that a result keeps depends only on that result and the starting shape.
+  claim every entry in result {
+    if entry.outcome is :finished(found) {
+      identical(
+        found.energy_kept,
+        energy(entry.run.values) / energy(setup.shape.start(setup.cells)),
+      )
+    }
   }
 
   // An overshoot of 1% is always found, whether or not the scheme is stable.

@@ -1,3 +1,4 @@
+import math
 import ./schemes { Scheme }
 import ./spectrum
 
@@ -38,6 +39,39 @@ test "the Ripples line says no just when a result has no overshoot and no false 
 
     line = details(setup, entry).cut_text("Ripples:   ").1 else panic("there's a Ripples line")
     expect line.cut('.').0 == answer
+  }
+}
+
+fn variance(values: [F64]) -> F64 {
+  math.dot(values, values) / F64(values.size) - (math.sum(values) / F64(values.size)).powi(2)
+}
+
+test "the Smearing line gives shares of the start, and only excuses a loss like the exact shape's" (
+  shape: Shape,
+  cells: SmallRing,
+  step: Hundredths,
+  steps: FewSteps,
+) {
+  setup = Setup { shape, cells, time_step: each(1.0, -1.0) * F64(step) / 100.0, steps }
+  at_start = variance(shape.start(cells))
+  exact_kept = variance(setup.exact(steps)) / at_start
+  entrants = Classic.all.map(classic => classic.scheme(setup.time_step))
+  for entry in diagnosis.compare(setup, entrants) {
+    :finished(found) = entry.outcome else continue
+    kept = variance(entry.run.values) / at_start
+    is_excused = kept <= 0.95 and found.error < 0.05 and kept > 0.95 * exact_kept
+    explains_error = found.error >= 0.05
+      and 1.0 - kept >= found.error.powi(2)
+      and not (found.ripples() or found.lags() or found.leads())
+
+    rest = details(setup, entry).cut_text("Smearing:  ").1 else panic("there's a Smearing line")
+    line = rest.cut_text("Ripples:").0
+    expect line.starts_with("YES") == ((kept <= 0.95 and not is_excused) or explains_error)
+
+    shown =
+      line.words().filter(word => word.has('%')).filter_map(word => word.cut('%').0.to_float())
+    expect shown.size == if is_excused { 2 } else { 1 }
+    for at, share in shown { expect share.is_near(100.0 * [kept, exact_kept][at], 0.0501) }
   }
 }
 
