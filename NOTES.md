@@ -30,6 +30,7 @@
     to be ahead.
 16. If its weights add up to more than 0, a wave whose every wavelength is too slow is never said to
     be ahead, nor behind if every one is too fast.
+17. The share of energy that a result keeps depends only on that result and the starting shape.
 
 ## Other rules that a user would notice
 - Neither one step nor the whole run may move the wave more than 9e15 cells, in either direction.
@@ -49,8 +50,8 @@
   order given, and so do the unranked schemes, which come last.
 - On the cells, a move looks the same as one that's a whole wavelength longer. The table's speed is
   for the move that's nearest to how far one step carries a spike's energy.
-- A wave can't be followed if under 1% of its energy is left, if it ever spread evenly round the
-  ring, or if its speeds rule out where its center is.
+- A wave can't be followed if under 1% of its starting energy is left, if it ever spread evenly
+  round the ring, or if its speeds rule out where its center is.
 - Weights that put such a wave short of half a lap by a trillionth of that distance, or less, count
   as half a lap out. Otherwise rounding would rank `-c 0.9 --steps 320 fast=0.9,0,0`.
 - Weights such as `0.1,0.2,-0.3`, whose sum is only above 0 by rounding, add up to 0 for rule 16.

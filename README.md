@@ -40,7 +40,7 @@ what happens to each wavelength. [test/default.out](test/default.out) is a whole
 |-|-|
 | exact | Every cell equals the shifted shape's. |
 | accurate | It has none of the faults below, and its error is under 5%. |
-| smears | It lost 5% of the wave's energy, or a smaller loss is all that explains an error of 5%. |
+| smears | It lost 5% of the starting energy, or a smaller loss is all that explains an error of 5%. |
 | ripples | It has a false crest, or an overshoot, of at least 1% of the shape's height. |
 | lags, leads | The center of its energy is at least a quarter of a cell behind, or ahead. |
 | distorted | Its error is 5% or more, but it has none of those faults. |
@@ -74,6 +74,10 @@ Growth that's too small for rounding to show counts as stable. The limit is a ga
 In the exact shape, a cliff or a spike that's between two cells is shared between them. One step of
 upwind shares it in just the same way, which is why that step can be "exact" when `|c|` is under 1.
 For example, `--shape spike --steps 1 upwind` is exact, with a peak of 0.5.
+
+That sharing costs the exact shape energy too. So a result that has lost 5% or more doesn't smear if
+its error is under 5%, and it has over 95% of the exact shape's final energy. Its Smearing line then
+says what each of them keeps, as a share of the starting shape's energy.
 
 ## A wave that goes left
 
@@ -155,7 +159,9 @@ For any weights, ring and number of steps:
   drift is short of `c`. The measuring is only tested.
 - If the weights are found to add up to more than 0, and any wavelength has a speed, a wave is only
   said to be ahead if some calculated speed is above 100%, and only behind if one is below.
-- A run that finishes is found to overshoot if its highest value is 0.01 or more above 1, or its
+- The share of energy that a result is found to keep depends only on that result and the starting
+  shape.
+ if its highest value is 0.01 or more above 1, or its
   lowest is that far below the shape's lowest level. Its Ripples line then doesn't begin with "no".
 - Among the schemes that have a rank, none is ranked above one with a smaller error, and the least
   error gets rank 1. Two only share a rank if their errors are within rounding: a billionth of the
@@ -206,7 +212,8 @@ The program would stop if one of these were false. That they never are is only t
 - That errors which only differ by rounding are near enough to share a rank.
 - The gains and speeds, and so whether a scheme is unstable. They're compared with real steps.
 - Writing numbers, and the words of a verdict that lists faults, or is "distorted" or LOST.
-- The plots, putting the Ripples and Lag lines into the report, and laying it out and printing it.
+- The plots, putting the Smearing, Ripples and Lag lines into the report, and laying it out and
+  printing it.
 - With `--refine`: the refusals, the orders' values, the Converges line, placing the plot's points,
   and putting the report together from the student's options.
 - That a report without `--refine` has none of its additions.

@@ -13,7 +13,7 @@ const smearing_loss = 0.05  // of the wave's energy
 const ripple_depth = 0.01   // of the shape's height
 const lag_cells = 0.25
 
-// With less of its energy left than this, a wave is too faint to say where it is.
+// With less of its starting energy left than this, a wave is too faint to say where it is.
 const faintest_energy = 0.01
 
 // Rounding can leave weights this share short of half a lap when they're exactly that far out. For
@@ -30,7 +30,8 @@ pub data Findings {
   is_exact: Bool,
   is_stable: Bool,
   error: F64 where it >= 0.0,
-  energy_kept: F64,  // as a share of the exact shape's
+  energy_kept: F64,        // as a share of the starting shape's
+  exact_energy_kept: F64,  // the same, for the exact shape
   false_crests: Int,
   overshoots: Bool,  // It leaves the shape's range, by a ripple's depth or more.
   lag: F64?,         // in cells, and negative if it's ahead
@@ -40,12 +41,20 @@ pub data Findings {
 
 pub fn Findings.smears(self) -> Bool {
   loss = 1.0 - @energy_kept
-  if loss >= smearing_loss { return true }
+  if loss >= smearing_loss { return not @has_excused_loss() }
 
   // On a fine ring, blurred cliffs cost little energy. That's still smearing if it accounts for a
   // large error that no other fault explains.
   has_other_fault = @ripples() or @lags() or @leads()
   not has_other_fault and @error >= accurate_error and loss >= @error * @error
+}
+
+// The exact shape loses energy too, when a cliff or a spike is shared between two cells. A result
+// that's close to it isn't blamed for doing the same.
+pub fn Findings.has_excused_loss(self) -> Bool {
+  1.0 - @energy_kept >= smearing_loss
+    and @error < accurate_error
+    and @energy_kept > (1.0 - smearing_loss) * @exact_energy_kept
 }
 
 // A single false dip makes no crest, but is a ripple too. An unstable scheme isn't blamed for one,
@@ -102,16 +111,19 @@ pub data Diagnosis {
 }
 
 // What every run that took all of its steps is compared with. They share one copy.
-data Truth { exact: Frozen<List<F64>>, crests: Int }
+data Truth { exact: Frozen<List<F64>>, crests: Int, starting_energy: F64 }
 
 fn Truth.new(setup: Setup) -> Truth {
   claim identical(result.exact.value, setup.exact(setup.steps))
+  claim identical(result.starting_energy, energy(setup.shape.start(setup.cells)))
+
+  start = setup.shape.start(setup.cells)
 
   // True crests are counted more generously, so that one on the borderline is never called false.
-  at_start = measures.count_crests(setup.shape.start(setup.cells), ripple_depth / 2.0)
+  at_start = measures.count_crests(start, ripple_depth / 2.0)
   exact = setup.exact(setup.steps)
   crests = max(at_start, measures.count_crests(exact, ripple_depth / 2.0))
-  Truth { exact: Frozen.of(exact), crests }
+  Truth { exact: Frozen.of(exact), crests, starting_energy: energy(start) }
 }
 
 fn diagnose(
@@ -128,6 +140,7 @@ fn diagnose(
     identical(result.exact.value, truth.exact.value)
       and found.is_exact == (result.run.values == truth.exact.value)
       and not (found.is_lapped and scheme.is_exact_shift(setup.time_step))
+      and identical(found.energy_kept, energy(result.run.values) / truth.starting_energy)
       and found.heeds_drift(setup, scheme)
       and found.heeds_speeds(setup, scheme)
       and not (found.is_short(setup, scheme, result.run) and found.is_ahead())
@@ -147,6 +160,7 @@ fn diagnose(
 fn examine(setup: Setup, scheme: Scheme, run: Run, truth: Truth, is_stable: Bool) -> Findings {
   claim result.is_exact == (run.values == truth.exact.value)
   claim not (result.is_lapped and scheme.is_exact_shift(setup.time_step))
+  claim identical(result.energy_kept, energy(run.values) / truth.starting_energy)
   claim result.heeds_drift(setup, scheme)
   claim result.heeds_speeds(setup, scheme)
   claim not (result.is_short(setup, scheme, run) and result.is_ahead())
@@ -154,7 +168,7 @@ fn examine(setup: Setup, scheme: Scheme, run: Run, truth: Truth, is_stable: Bool
 
   exact = truth.exact.value
   overshoot = max(highest(run.values) - 1.0, setup.shape.floor(setup.cells) - lowest(run.values))
-  energy_kept = energy(run.values) / energy(exact)
+  energy_kept = energy(run.values) / truth.starting_energy
 
   // An exact shift keeps pace with the wave, so its verdict needn't rest on the tracker's angles.
   lag: F64? = if scheme.is_exact_shift(setup.time_step) {
@@ -173,6 +187,7 @@ fn examine(setup: Setup, scheme: Scheme, run: Run, truth: Truth, is_stable: Bool
     is_stable,
     error: measures.relative_error(run.values, exact),
     energy_kept,
+    exact_energy_kept: energy(exact) / truth.starting_energy,
     false_crests: max(measures.count_crests(run.values, ripple_depth) - truth.crests, 0),
     overshoots: overshoot >= ripple_depth,
     lag,

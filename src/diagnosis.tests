@@ -145,6 +145,7 @@ const faultless = Findings {
   is_stable: true,
   error: 0.049,
   energy_kept: 0.951,
+  exact_energy_kept: 1.0,
   false_crests: 0,
   overshoots: false,
   lag: 0.24,
@@ -165,6 +166,13 @@ test "each fault starts where the README says" {
   expect verdict_for(Findings { ..faultless, lag: 0.25 }) == :faulty([:lags])
   expect verdict_for(Findings { ..faultless, lag: -0.24 }) == :accurate
   expect verdict_for(Findings { ..faultless, lag: -0.25 }) == :faulty([:leads])
+}
+
+test "a loss is excused with an error under 5%, and over 95% of the exact shape's energy" {
+  halved = Findings { ..faultless, energy_kept: 0.476, exact_energy_kept: 0.5 }
+  expect verdict_for(halved) == :accurate
+  expect verdict_for(Findings { ..halved, energy_kept: 0.475 }) == :faulty([:smears])
+  expect verdict_for(Findings { ..halved, error: 0.05 }) == :faulty([:smears])
 }
 
 test "an overshoot that may be growth doesn't excuse a scheme's smearing" {

@@ -259,7 +259,13 @@ fn verdict(diagnosis: Diagnosis) -> Text {
 fn faults(findings: Findings, values: [F64], exact: [F64]) -> Text {
   kept = "keeps {percent(findings.energy_kept)} of the wave's energy"
   peak = "Its peak is {number(highest(values), 3)}, and should be {number(highest(exact), 3)}."
-  smearing = if findings.smears() { "YES. It only {kept}. {peak}" } else { "no. It {kept}." }
+  smearing = if findings.smears() {
+    "YES. It only {kept}. {peak}"
+  } else if findings.has_excused_loss() {
+    "no. It {kept}. The exact shape keeps {percent(findings.exact_energy_kept)}."
+  } else {
+    "no. It {kept}."
+  }
 
   spans = "Its values go {span(values)}, and should go {span(exact)}."
   paragraph("Smearing:  ", smearing)
