@@ -24,6 +24,7 @@ const slow_bell: [u8] = embed "../test/diagnoses/slow_bell.out"
 const fast_bell: [u8] = embed "../test/diagnoses/fast_bell.out"
 const square_between_cells: [u8] = embed "../test/diagnoses/square_between_cells.out"
 const spike_between_cells: [u8] = embed "../test/diagnoses/spike_between_cells.out"
+const rounded_weights: [u8] = embed "../test/diagnoses/rounded_weights.out"
 
 fn with_tool(scene: fn()) { scenarios.run(main, autostart: false, scene) }
 
@@ -497,4 +498,13 @@ test "a wave is faint with under 1% of the energy that it started with" with sce
     expect words_for("--shape spike --steps 1 dim=0.099").contains("Lag: can't be told.")
     expect words_for("--shape spike --steps 1 dim=0.101").contains("Lag: YES.")
   })
+}
+
+test "weights that make long waves grow don't converge, though every ring is stable"
+    with scenarios {
+  expect_report(
+    "--brief --shape sine --cells 16 -c 0.25 --refine 2 lw=0.1562,0.9376,-0.0938 "
+      + "safe=0.1563,0.9374,-0.0937 lax-wendroff",
+    rounded_weights,
+  )
 }
