@@ -1,5 +1,7 @@
 import ./ring { Weights }
+import ./schemes { Classic }
 import ./shapes { Shape }
+import ./spectrum
 
 // Runs one scheme on 64, 128 and 256 cells.
 fn study_of(shape: Shape, time_step: F64, steps: Size, weights: Weights) -> Study {
@@ -37,4 +39,24 @@ test "a scheme isn't exact on every ring if any one ring says otherwise" {
   at = each(0..3)
   shifting.trials[at] = study_of(:square, 1.0, 5, [1.0 - 1e-12, 0.0, 0.0]).trials[at]
   expect shifting.convergence(0) == :order(10)
+}
+
+type Hundredths = Int where 1 <= it <= 100
+type Nudge = Int where -9 <= it <= 9
+
+test "weights with the right sum and speed converge unless they grow, even on a far finer ring" (
+  classic: Classic,
+  step: Hundredths,
+  nudge: Nudge,
+) {
+  // A little blurring or sharpening changes neither the sum nor the drift.
+  time_step = each(1.0, -1.0) * F64(step) / 100.0
+  var weights = classic.weights(time_step)
+  for at, part in [1.0, -2.0, 1.0] {
+    weights[weights.size / 2 - 1 + at] += 1e-6 * F64(nudge) * part
+  }
+
+  grows = spectrum.growth(weights, 256) is not none
+    or spectrum.response(weights, 8192, 1).gain > 1.0 + 1e-14
+  expect (study_of(:sine, time_step, 2, weights).convergence(0) is :exact | :order(_)) == not grows
 }
