@@ -127,8 +127,11 @@ depend on the time step: fromm's is 2, but 3 at `-c 0.5`. The first of these tha
 | NO. It's unstable. | A wavelength grows on the finest ring. |
 | NO. Its weights don't add up to 1. | Test 0 fails. |
 | NO. Its weights move the wave at the wrong speed. | Test 1 fails. |
+| NO. Its weights make long waves grow. | Test 2 fails, with a sum below `c^2`. |
 | yes. It's exact on every ring. | Every row's verdict is exact. |
 | yes. Its weights have order 2. | Otherwise. The highest is "order 10 or more". |
+
+Other growth that the finest ring doesn't show can still be missed.
 
 If the last row's order is more than 0.2 below the weights', the last of those suggests a smooth
 shape in place of a square or a triangle, or else finer rings.

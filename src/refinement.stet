@@ -61,15 +61,20 @@ pub fn Study.order(self, ring: Size, entrant: Size) -> F64? {
 }
 
 // Whether finer and finer rings would take a scheme's error to zero. Only the last two do.
-pub type Convergence = unstable | wrong_sum | wrong_speed | exact | order(Int)
+pub type Convergence = unstable | wrong_sum | wrong_speed | long_waves_grow | exact | order(Int)
 
 pub fn Study.convergence(self, entrant: Size) -> Convergence {
   finest = @finest()
   entry = finest.diagnoses[entrant]
   if entry.growth is not none { return :unstable }
-  wrong_power = entry.scheme.first_wrong_power(finest.setup.time_step)
+  time_step = finest.setup.time_step
+  wrong_power = entry.scheme.first_wrong_power(time_step)
   if wrong_power == 0 { return :wrong_sum }
   if wrong_power == 1 { return :wrong_speed }
+
+  // Such weights undo blurring, so every wave that's long enough grows, even if none fits this
+  // ring.
+  if wrong_power == 2 and entry.scheme.moment(2).sum < time_step.powi(2) { return :long_waves_grow }
   if @trials.all(trial => trial.diagnoses[entrant].verdict() is :exact) { return :exact }
   :order(if wrong_power is some(power) { power - 1 } else { max_order })
 }

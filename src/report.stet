@@ -126,6 +126,7 @@ fn convergence(study: Study, entrant: Size) -> Text {
     :unstable => "NO. It's unstable."
     :wrong_sum => "NO. Its weights don't add up to 1."
     :wrong_speed => "NO. Its weights move the wave at the wrong speed."
+    :long_waves_grow => "NO. Its weights make long waves grow."
     :exact => "yes. It's exact on every ring."
     :order(order) => {
       or_more = if order == max_order { " or more" } else { "" }

@@ -88,15 +88,24 @@ pub const max_order = 10
 // none if it moves them all, up to `max_order`.
 pub fn Scheme.first_wrong_power(self, time_step: F64) -> Int? {
   for power in 0..=max_order {
-    var sum = 0.0, sizes = 0.0
-    for at, weight in @weights {
-      term = weight * F64(ring.reach(@weights) - at).powi(power)
-      sum += term
-      sizes += term.abs()
-    }
-
+    Moment { sum, sizes } = @moment(power)
     if not sum.is_near(time_step.powi(power), 1e-9 * sizes) { return power }
   }
 
   none
+}
+
+// The sum of `weight * k^power`, where k is how many cells a weight stands left of the middle, and
+// the sum of those terms' sizes.
+pub data Moment { sum: F64, sizes: F64 }
+
+pub fn Scheme.moment(self, power: Int) -> Moment {
+  var sum = 0.0, sizes = 0.0
+  for at, weight in @weights {
+    term = weight * F64(ring.reach(@weights) - at).powi(power)
+    sum += term
+    sizes += term.abs()
+  }
+
+  Moment { sum, sizes }
 }
