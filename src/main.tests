@@ -25,6 +25,7 @@ const fast_bell: [u8] = embed "../test/diagnoses/fast_bell.out"
 const square_between_cells: [u8] = embed "../test/diagnoses/square_between_cells.out"
 const spike_between_cells: [u8] = embed "../test/diagnoses/spike_between_cells.out"
 const rounded_weights: [u8] = embed "../test/diagnoses/rounded_weights.out"
+const steady_level: [u8] = embed "../test/diagnoses/steady_level.out"
 
 fn with_tool(scene: fn()) { scenarios.run(main, autostart: false, scene) }
 
@@ -506,5 +507,12 @@ test "weights that make long waves grow don't converge, though every ring is sta
     "--brief --shape sine --cells 16 -c 0.25 --refine 2 lw=0.1562,0.9376,-0.0938 "
       + "safe=0.1563,0.9374,-0.0937 lax-wendroff",
     rounded_weights,
+  )
+}
+
+test "large weights that add up to 1 aren't said to make the level grow" with scenarios {
+  expect_report(
+    "-c 23.1 lax-wendroff mine=c*(c+1)/2,1-c^2,c*(c-1)/2 more=c*(c+1)/2,1.001-c^2,c*(c-1)/2",
+    steady_level,
   )
 }
