@@ -59,3 +59,21 @@ test "weights that don't add up to 1 are pointed out" {
   expect stability_of(Scheme { name: "own", weights: [0.333, 0.334, 0.334] })
     .starts_with("UNSTABLE. Only the average level grows.")
 }
+
+type Digits = Int where 100 <= it <= 999
+
+test "at any time step, the level is only said to grow if the weights are made to raise it" (
+  classic: Classic,
+  digits: Digits,
+) {
+  time_step = each(1.0, -1.0) * F64.from_decimal(digits, each(-12..=13))
+  if not experiment.is_within_reach(time_step, 1) { return }
+  original = classic.scheme(time_step)
+  var own = Scheme { name: "own", weights: original.weights }
+  for scheme in [original, own] {
+    expect not stability_of(scheme, time_step).contains("average level")
+  }
+
+  own.weights[0] += 1e-12 * math.sum_of(own.weights, weight => weight.abs())
+  expect stability_of(own, time_step).contains("average level")
+}
