@@ -31,6 +31,7 @@
 16. If its weights add up to more than 0, a wave whose every wavelength is too slow is never said to
     be ahead, nor behind if every one is too fast.
 17. The share of energy that a result keeps depends only on that result and the starting shape.
+18. No classic scheme is said to make the average level grow.
 
 ## Other rules that a user would notice
 - Neither one step nor the whole run may move the wave more than 9e15 cells, in either direction.

@@ -70,6 +70,7 @@ followed is always judged by where it's found.
 
 Growth that's too small for rounding to show counts as stable. The limit is a gain in each step of
 1, plus 1e-14 for each weight. So even centered is called stable when `|c|` is under about 2.4e-7.
+For the average level, that margin is multiplied by the sum of the weights' sizes.
 
 In the exact shape, a cliff or a spike that's between two cells is shared between them. One step of
 upwind shares it in just the same way, which is why that step can be "exact" when `|c|` is under 1.
@@ -214,6 +215,7 @@ The program would stop if one of these were false. That they never are is only t
 - That a student's scheme keeps its rank if its drift puts a faint wave under half a lap out.
 - That errors which only differ by rounding are near enough to share a rank.
 - The gains and speeds, and so whether a scheme is unstable. They're compared with real steps.
+- The average level's margin, and that no classic scheme is said to make that level grow.
 - Writing numbers, and the words of a verdict that lists faults, or is "distorted" or LOST.
 - The plots, putting the Smearing, Ripples and Lag lines into the report, and laying it out and
   printing it.

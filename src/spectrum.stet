@@ -84,7 +84,12 @@ pub spec fn is_never_slow(weights: Weights, cells: Size, time_step: F64) -> Bool
 
 // The sum has to clear rounding, which makes 0.1 + 0.2 - 0.3 a little more than 0.
 pub fn has_positive_sum(weights: Weights) -> Bool {
-  math.sum(weights) > math.sum_of(weights, weight => F64.epsilon() * weight.abs())
+  math.sum(weights) > share_of_sizes(weights, F64.epsilon())
+}
+
+// Returns a share of the sum of the weights' sizes, even if that whole sum would overflow.
+fn share_of_sizes(weights: Weights, share: F64) -> F64 {
+  math.sum_of(weights, weight => share * weight.abs())
 }
 
 // Returns how many cells to the right one step moves the center of a spike's energy.
@@ -117,9 +122,12 @@ spec fn is_named(bands: [Band], waves: Int) -> Bool {
   any band in bands { band.fewest <= waves <= band.most }
 }
 
-// Rounding alone can lift a gain of exactly 1 by a little for each weight.
+// Rounding alone can lift a gain of exactly 1 by a little for each weight. The level's gain is the
+// size of the weights' sum, which can be 1 however large they are, so its margin grows with them.
 spec fn grows(weights: Weights, cells: Size, waves: Size) -> Bool {
-  not (response(weights, cells, waves).gain <= 1.0 + 1e-14 * F64(weights.size))
+  margin = 1e-14 * F64(weights.size)
+  allowed = if waves == 0 { share_of_sizes(weights, margin) } else { margin }
+  not (response(weights, cells, waves).gain <= 1.0 + allowed)
 }
 
 // Returns the waves that grow, or none if the scheme is stable on this ring.
@@ -135,13 +143,15 @@ pub fn growth(weights: Weights, cells: Size) -> Growth? {
 
   if only_averages(weights) { return none }
 
-  threshold = 1.0 + 1e-14 * F64(weights.size)
-  var found = Growth { bands: [], fastest: 0, gain: threshold }
+  margin = 1e-14 * F64(weights.size)
+  level_margin = share_of_sizes(weights, margin)
+  var found = Growth { bands: [], fastest: 0, gain: 1.0 }
   for waves in 0..cells / 2 + 1 {
     invariant every band in found.bands { band.fewest <= band.most < waves }
     invariant every done in 0..waves { is_named(found.bands, done) == grows(weights, cells, done) }
 
     gain = response(weights, cells, waves).gain
+    threshold = 1.0 + (if waves == 0 { level_margin } else { margin })
     if gain <= threshold { continue }
     if gain > found.gain { (found.fastest, found.gain) = (waves, gain) }
     if edit found.bands.last() is some(band) and band.most + 1 == waves {

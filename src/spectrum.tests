@@ -65,6 +65,24 @@ test "a wide shift is stable, and huge weights aren't" {
   expect growth([1e308, 1e308, 1e308, 1e308, 1e308], 8)?.gain == F64.infinity()
 }
 
+fn level_grows(weights: Weights) -> Bool {
+  growth(weights, 8) is some(found) and found.bands[0].fewest == 0
+}
+
+// Three weights whose sizes add up to 2,001 have a margin of 6.003e-11.
+test level_grows {
+  [1000.0, 1.0 + 5.9e-11, -1000.0]  => false
+  [1000.0, 1.0 + 6.1e-11, -1000.0]  => true
+  [1000.0, -1.0 - 5.9e-11, -1000.0] => false
+  [1000.0, -1.0 - 6.1e-11, -1000.0] => true
+  [1e308, 1e308, -1e308]            => true
+  [1e308, 1.0, -1e308]              => false
+}
+
+test "a wavelength's margin doesn't grow with the weights" {
+  expect growth([1000.0, 1.0 + 5.9e-11, -1000.0], 8)?.bands == [Band { fewest: 1, most: 4 }]
+}
+
 test "speeds match the textbook's" {
   // At four cells, Lax-Wendroff multiplies a wave by 1 - c^2 - ic.
   expected = (0.5).atan2(0.75) / (0.5 * tau / 4.0)
