@@ -26,6 +26,8 @@ const square_between_cells: [u8] = embed "../test/diagnoses/square_between_cells
 const spike_between_cells: [u8] = embed "../test/diagnoses/spike_between_cells.out"
 const rounded_weights: [u8] = embed "../test/diagnoses/rounded_weights.out"
 const steady_level: [u8] = embed "../test/diagnoses/steady_level.out"
+const half_a_lap: [u8] = embed "../test/diagnoses/half_a_lap.out"
+const quarter_of_a_cell: [u8] = embed "../test/diagnoses/quarter_of_a_cell.out"
 
 fn with_tool(scene: fn()) { scenarios.run(main, autostart: false, scene) }
 
@@ -515,4 +517,18 @@ test "large weights that add up to 1 aren't said to make the level grow" with sc
     "-c 23.1 lax-wendroff mine=c*(c+1)/2,1-c^2,c*(c-1)/2 more=c*(c+1)/2,1.001-c^2,c*(c-1)/2",
     steady_level,
   )
+}
+
+test "a wave that's exactly on a limit has reached it" with scenarios {
+  (arguments, expected) = each(
+    ("--cells 100 --steps 40 --refine 3 back=0,0,1", half_a_lap),
+    ("--cells 50 --steps 1 still=1 half=0.5,0.5,0 near=0.001,0.999,0", quarter_of_a_cell),
+  )
+  expect_report("--brief --shape sine -c 0.25 {arguments}", expected)
+}
+
+test "a spike that's copied to exactly half a lap behind is lost" with scenarios {
+  with_tool(() => {
+    expect words_for("--shape spike -c 0.6 --steps 20 back=0,0,1").contains("== back: LOST,")
+  })
 }
