@@ -218,6 +218,30 @@ test "a wave is lost from half a lap out of place" {
   expect still.verdict() == if setup.steps < 64 { :faulty([:lags]) } else { :lapped }
 }
 
+test "a center reaches a limit from a millionth of a cell short of it, behind or ahead" (
+  cells: SmallRing,
+  more_steps: u8,
+) {
+  // Each step shifts a sine `pace` cells to the right, and the true one ends `gap` further right.
+  (pace, side, short_by) = (each(-1..=1), each(1.0, -1.0), each(0.0, 0.9e-6, 1.1e-6))
+  is_half_lap = each(false, true)
+  gap = side * ((if is_half_lap { F64(cells) / 2.0 } else { 0.25 }) - short_by)
+  steps = 1 + Int(more_steps)
+  time_step = F64(pace) + gap / F64(steps)
+  if time_step == 0.0 { return }
+
+  weights = List.filled_by(3, at => if 1 - at == pace { 1.0 } else { 0.0 })
+  setup = Setup { shape: :sine, cells, time_step, steps }
+  verdict = compare(setup, [Scheme { name: "own", weights }])[0].verdict()
+  misplaced = Verdict.faulty([if gap * time_step > 0.0 { :lags } else { :leads }])
+  has_reached = short_by < 1e-6
+  if is_half_lap {
+    expect verdict == if has_reached { :lapped } else { misplaced }
+  } else {
+    expect (verdict == misplaced) == has_reached
+  }
+}
+
 test "after a lap, a scheme that only averages has a rank, and its mirror image has none" (
   shape: Shape,
   cells: SmallRing,
