@@ -48,6 +48,9 @@ what happens to each wavelength. [test/default.out](test/default.out) is a whole
 | UNSTABLE | Some wavelength grows, though it hasn't blown up yet. It has no rank. |
 | BLEW UP | A value passed 10 times the shape's height, so it was stopped. It has no rank. |
 
+A center that's short of a quarter of a cell, or of half a lap, by a millionth of a cell or less has
+reached that limit.
+
 An unstable scheme can overshoot just by growing. So if it overshoots by 1% or more, with no false
 crest, its Ripples line says "perhaps".
 

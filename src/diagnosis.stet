@@ -13,6 +13,9 @@ const smearing_loss = 0.05  // of the wave's energy
 const ripple_depth = 0.01   // of the shape's height
 const lag_cells = 0.25
 
+// A center that's this many cells short of a limit has reached it, since it's found from an angle.
+const center_rounding = 1e-6
+
 // With less of its starting energy left than this, a wave is too faint to say where it is.
 const faintest_energy = 0.01
 
@@ -61,8 +64,10 @@ pub fn Findings.has_excused_loss(self) -> Bool {
 // since it can leave the shape's range just by growing.
 pub fn Findings.ripples(self) -> Bool { @false_crests > 0 or (@overshoots and @is_stable) }
 
-pub fn Findings.lags(self) -> Bool { @lag is some(cells) and cells >= lag_cells }
-pub fn Findings.leads(self) -> Bool { @lag is some(cells) and cells <= -lag_cells }
+pub fn Findings.lags(self) -> Bool { @lag is some(cells) and reaches(cells, lag_cells) }
+pub fn Findings.leads(self) -> Bool { @lag is some(cells) and reaches(-cells, lag_cells) }
+
+fn reaches(cells_out: F64, limit: F64) -> Bool { cells_out >= limit - center_rounding }
 
 pub spec fn Findings.is_ahead(self) -> Bool {
   (@lag is some(seen) and seen < 0.0) or (@drift_lag is some(cells) and cells < 0.0)
@@ -192,7 +197,7 @@ fn examine(setup: Setup, scheme: Scheme, run: Run, truth: Truth, is_stable: Bool
     overshoots: overshoot >= ripple_depth,
     lag,
     drift_lag: credible(setup, scheme, drift_lag),
-    is_lapped: (lag is some(seen) and seen.abs() >= half_lap)
+    is_lapped: (lag is some(seen) and reaches(seen.abs(), half_lap))
       or (drift_lag is some(cells) and cells.abs() >= half_lap * (1.0 - drift_rounding)),
   }
 }
