@@ -143,6 +143,15 @@ shape in place of a square or a triangle, or else finer rings.
 `--refine` is refused with a spike, or a packet on under 32 cells, which would be a different shape
 on each ring. It's also refused with `--steps 0`, or if a plain run on any of its rings would be.
 
+## Where a report can mislead
+
+- A LOST scheme can get its rank back in a longer run, once its wave can't be followed.
+- A scheme that wipes out the wave can be ranked. Its error of 100% can beat a misplaced wave's.
+- "Try finer rings" can be bad advice for a packet, whose order can fall again on the finest rings.
+- Weights from a ten-digit calculator can pass as adding up to 1, and not act like it. Their error
+  can rise on fine rings despite "Converges: yes", or they can be UNSTABLE with no word on their sum.
+- If several wavelengths grow equally fast, any one of them may be named as the fastest.
+
 ## What's proved, and what's tested
 
 A run takes its steps singly, or many at a time in *leaps* (see Speed).

@@ -1,5 +1,9 @@
 # Reviews
 
+The three bugs below have since been mended, and so have the gaps about the Smearing line, "smears",
+and "Converges: yes" when long waves grow. The owner chose to keep the other gaps, whose limits are
+in README.md or NOTES.md.
+
 ## 2027-01-08, after leftward waves were added
 
 ### What I tried
