@@ -1,8 +1,8 @@
 # Notes
 
 ## Open questions
-- What should the Lag line say if the drift puts a wave half a lap ahead, but every wavelength on the
-  ring is too slow, or the other way round? Try
+- What should the Lag line say if the drift puts a wave half a lap ahead, but every wavelength on
+  the ring is too slow, or the other way round? Try
   `--shape sine --cells 8 -c 0.49 --steps 500 near=0.375,0.75,-0.125`. It's LOST, by rule 8, but the
   line leaves out "Its weights would put it 5 cells ahead", by rule 16.
 

@@ -149,7 +149,8 @@ on each ring. It's also refused with `--steps 0`, or if a plain run on any of it
 - A scheme that wipes out the wave can be ranked. Its error of 100% can beat a misplaced wave's.
 - "Try finer rings" can be bad advice for a packet, whose order can fall again on the finest rings.
 - Weights from a ten-digit calculator can pass as adding up to 1, and not act like it. Their error
-  can rise on fine rings despite "Converges: yes", or they can be UNSTABLE with no word on their sum.
+  can rise on fine rings despite "Converges: yes", or they can be UNSTABLE with no word on their
+  sum.
 - If several wavelengths grow equally fast, any one of them may be named as the fastest.
 
 ## What's proved, and what's tested
@@ -234,8 +235,7 @@ The program would stop if one of these were false. That they never are is only t
 - With `--refine`: the refusals, the orders' values, the Converges line, placing the plot's points,
   and putting the report together from the student's options.
 - That a report without `--refine` has none of its additions.
-- That a leftward run mirrors a rightward one, apart from rounding, and that rightward reports are
-  as they were before waves could go left.
+- That a leftward run mirrors a rightward one, apart from rounding.
 - That leaps are taken at all, and that no run panics.
 
 The built program is also compared with a separate Python model, and its leaps with single steps, on

@@ -76,6 +76,7 @@ pub spec fn Findings.is_ahead(self) -> Bool {
 // A lag is given to two decimals, so any less than this is "in the right place".
 pub fn is_noticeable(lag: F64) -> Bool { lag.abs() >= 0.005 }
 
+// What the Lag line says, which leaves out an unnoticeable lag, and a drift of under half a lap.
 pub spec fn Findings.is_said_ahead(self) -> Bool {
   if @lag is some(seen) { return seen <= -0.005 }
   @is_lapped and @drift_lag is some(cells) and cells < 0.0
@@ -238,8 +239,9 @@ spec fn Findings.heeds_drift(self, setup: Setup, scheme: Scheme) -> Bool {
 }
 
 spec fn Findings.heeds_speeds(self, setup: Setup, scheme: Scheme) -> Bool {
-  not (@is_said_ahead() and is_never_fast(scheme.weights, setup.cells, setup.time_step))
-    and not (@is_said_behind() and is_never_slow(scheme.weights, setup.cells, setup.time_step))
+  (ahead, behind) = (@is_said_ahead() or @leads(), @is_said_behind() or @lags())
+  not (ahead and is_never_fast(scheme.weights, setup.cells, setup.time_step))
+    and not (behind and is_never_slow(scheme.weights, setup.cells, setup.time_step))
 }
 
 // The wave was followed and didn't pass the true one, or it wasn't and its weights are too slow.
