@@ -488,6 +488,14 @@ test "smearing doesn't come and go with where the exact shape ends" with scenari
   })
 }
 
+test "a loss of exactly 5% smears" with scenarios {
+  arguments =
+    each("--cells 20 -c 1.5 beam-warming", "--shape spike --cells 40 -c 0.95 lax-friedrichs")
+  with_tool(() => {
+    expect words_for("--steps 1 {arguments}").contains("YES. It only keeps 95.0%")
+  })
+}
+
 test "a shape that ends between cells is measured against its start" with scenarios {
   (arguments, expected) = each(
     ("-c 0.95 lax-wendroff beam-warming", square_between_cells),
