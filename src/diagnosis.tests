@@ -175,6 +175,18 @@ test "a loss is excused with an error under 5%, and over 95% of the exact shape'
   expect verdict_for(Findings { ..halved, error: 0.05 }) == :faulty([:smears])
 }
 
+test "any shape smears from a loss of exactly 5%, and is only faint below 1%" (
+  shape: Shape,
+  cells: SmallRing,
+) {
+  kept = each(0.95, 0.01) + each(-1e-9, 0.0, 1e-9)
+  setup = Setup { shape, cells, time_step: 1.0, steps: 1 }
+  entry = compare(setup, [Scheme { name: "dim", weights: [kept.sqrt(), 0.0, 0.0] }])[0]
+  :finished(findings) = entry.outcome else panic("it only fades")
+  expect findings.smears() == (kept <= 0.95)
+  expect (findings.lag is none) == (kept < 0.01)
+}
+
 test "an overshoot that may be growth doesn't excuse a scheme's smearing" {
   overshooting = Findings { ..faultless, error: 0.05, overshoots: true }
   expect not overshooting.smears()
