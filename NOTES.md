@@ -56,6 +56,7 @@
 - Weights that put such a wave short of half a lap by a trillionth of that distance, or less, count
   as half a lap out. Otherwise rounding would rank `-c 0.9 --steps 320 fast=0.9,0,0`.
 - Weights such as `0.1,0.2,-0.3`, whose sum is only above 0 by rounding, add up to 0 for rule 16.
+- A share of the energy that's within a trillionth of 95%, or of 1%, is judged as exactly that.
 - An overshoot is measured from the true shape's highest and lowest levels, between cells too.
 - Faults are judged before a number is rounded for the report, so a lag of 0.246 is "only 0.25".
 - A wavelength has two decimals, or as many as tell it from the next one that fits the ring.

@@ -19,6 +19,9 @@ const center_rounding = 1e-6
 // With less of its starting energy left than this, a wave is too faint to say where it is.
 const faintest_energy = 0.01
 
+// A share of the energy that's this near to one of its limits is on it, but for rounding.
+const energy_rounding = 1e-12
+
 // Rounding can leave weights this share short of half a lap when they're exactly that far out. For
 // example, (1 - 0.9) * 320 comes to just under 32.
 const drift_rounding = 1e-12
@@ -43,21 +46,22 @@ pub data Findings {
 }
 
 pub fn Findings.smears(self) -> Bool {
-  loss = 1.0 - @energy_kept
-  if loss >= smearing_loss { return not @has_excused_loss() }
+  if @has_large_loss() { return not @has_excused_loss() }
 
   // On a fine ring, blurred cliffs cost little energy. That's still smearing if it accounts for a
   // large error that no other fault explains.
   has_other_fault = @ripples() or @lags() or @leads()
-  not has_other_fault and @error >= accurate_error and loss >= @error * @error
+  not has_other_fault and @error >= accurate_error and 1.0 - @energy_kept >= @error * @error
 }
+
+fn Findings.has_large_loss(self) -> Bool { 1.0 - @energy_kept >= smearing_loss - energy_rounding }
 
 // The exact shape loses energy too, when a cliff or a spike is shared between two cells. A result
 // that's close to it isn't blamed for doing the same.
 pub fn Findings.has_excused_loss(self) -> Bool {
-  1.0 - @energy_kept >= smearing_loss
+  @has_large_loss()
     and @error < accurate_error
-    and @energy_kept > (1.0 - smearing_loss) * @exact_energy_kept
+    and @energy_kept > (1.0 - smearing_loss) * @exact_energy_kept + energy_rounding
 }
 
 // A single false dip makes no crest, but is a ripple too. An unstable scheme isn't blamed for one,
@@ -179,7 +183,7 @@ fn examine(setup: Setup, scheme: Scheme, run: Run, truth: Truth, is_stable: Bool
   // An exact shift keeps pace with the wave, so its verdict needn't rest on the tracker's angles.
   lag: F64? = if scheme.is_exact_shift(setup.time_step) {
     0.0
-  } else if energy_kept < faintest_energy {
+  } else if energy_kept < faintest_energy - energy_rounding {
     none
   } else {
     credible(setup, scheme, run.lag)

@@ -59,14 +59,17 @@ test "the Smearing line gives shares of the start, and only excuses a loss like 
   for entry in diagnosis.compare(setup, entrants) {
     :finished(found) = entry.outcome else continue
     kept = variance(entry.run.values) / at_start
-    is_excused = kept <= 0.95 and found.error < 0.05 and kept > 0.95 * exact_kept
+
+    // Some results are exactly on a limit.
+    has_lost = kept.round_to(12) <= 0.95
+    is_excused = has_lost and found.error < 0.05 and (kept / exact_kept).round_to(12) > 0.95
     explains_error = found.error >= 0.05
       and 1.0 - kept >= found.error.powi(2)
       and not (found.ripples() or found.lags() or found.leads())
 
     rest = details(setup, entry).cut_text("Smearing:  ").1 else panic("there's a Smearing line")
     line = rest.cut_text("Ripples:").0
-    expect line.starts_with("YES") == ((kept <= 0.95 and not is_excused) or explains_error)
+    expect line.starts_with("YES") == ((has_lost and not is_excused) or explains_error)
 
     shown =
       line.words().filter(word => word.has('%')).filter_map(word => word.cut('%').0.to_float())
