@@ -34,7 +34,7 @@ in `c` with `+ - * / ^` and parentheses.
        -  centered      -  BLEW UP, stopped at step 47
 
 Without `--brief`, each scheme also gets a plot, the measurements behind its verdict, and a table of
-what happens to each wavelength. [test/default.out](test/default.out) is a whole report.
+what happens to each wavelength. [test/reports/overview/default.out](test/reports/overview/default.out) is a whole report.
 
 | Verdict | What it means |
 |-|-|
@@ -119,7 +119,7 @@ exactly twice the steps of the one before, at the same time step, so `--laps` is
 A run *counts* if it has a rank, and an error above rounding, which is 1e-13% for each step. A row's
 order is log2(the error above it / its own error), from unrounded errors, if both runs count.
 Without `--brief`, the runs that count are also plotted on log scales, as in
-[test/refined/whole.out](test/refined/whole.out).
+[test/reports/refined/whole.out](test/reports/refined/whole.out).
 
 The weights have an order too. Let k be how many cells a weight stands left of the middle. They
 *pass test j* if the sum of `weight * k^j` is `c^j`, to within a billionth of the sum of those

@@ -2,32 +2,14 @@
 import server/scenarios { CommandResult, run_command }
 import ./schemes { Classic }
 
-const default_report: [u8] = embed "../test/default.out"
-const faint_behind_report: [u8] = embed "../test/faint_behind.out"
-const faint_ahead_report: [u8] = embed "../test/faint_ahead.out"
-const overshoot_report: [u8] = embed "../test/overshoot.out"
-const slight_overshoot_report: [u8] = embed "../test/slight_overshoot.out"
-const refined_bell: [u8] = embed "../test/refined/bell.out"
-const refined_sine: [u8] = embed "../test/refined/sine.out"
-const refined_square: [u8] = embed "../test/refined/square.out"
-const refined_triangle: [u8] = embed "../test/refined/triangle.out"
-const refined_wrong_weights: [u8] = embed "../test/refined/wrong_weights.out"
-const refined_packet: [u8] = embed "../test/refined/packet.out"
-const refined_whole: [u8] = embed "../test/refined/whole.out"
-const leftward_square: [u8] = embed "../test/leftward/square.out"
-const leftward_own_weights: [u8] = embed "../test/leftward/own_weights.out"
-const leftward_triangle: [u8] = embed "../test/leftward/triangle.out"
-const leftward_whole: [u8] = embed "../test/leftward/whole.out"
-const leftward_packet: [u8] = embed "../test/leftward/packet.out"
-const leftward_refined: [u8] = embed "../test/leftward/refined.out"
-const slow_bell: [u8] = embed "../test/diagnoses/slow_bell.out"
-const fast_bell: [u8] = embed "../test/diagnoses/fast_bell.out"
-const square_between_cells: [u8] = embed "../test/diagnoses/square_between_cells.out"
-const spike_between_cells: [u8] = embed "../test/diagnoses/spike_between_cells.out"
-const rounded_weights: [u8] = embed "../test/diagnoses/rounded_weights.out"
-const steady_level: [u8] = embed "../test/diagnoses/steady_level.out"
-const half_a_lap: [u8] = embed "../test/diagnoses/half_a_lap.out"
-const quarter_of_a_cell: [u8] = embed "../test/diagnoses/quarter_of_a_cell.out"
+const reports: [(Str, Str)] = embed "../test/reports/"
+
+// Returns the report that's saved as test/reports/NAME.out.
+fn saved(name: Str) -> Text {
+  (_, report) = reports.first_where(((path, _)) => path == "{name}.out")
+    else panic("no report is saved as {name}")
+  report
+}
 
 fn with_tool(scene: fn()) { scenarios.run(main, autostart: false, scene) }
 
@@ -35,9 +17,9 @@ fn refused(message: Str) -> CommandResult {
   CommandResult { exit_code: 2, stderr: "wavelab: {message}\n" }
 }
 
-fn expect_report(arguments: Str, expected: [u8]) {
+fn expect_report(arguments: Str, expected: Str) {
   with_tool(() => {
-    expect run_command(arguments) == CommandResult { stdout: expected.utf8_lossy() }
+    expect run_command(arguments) == CommandResult { stdout: expected }
   })
 }
 
@@ -138,9 +120,7 @@ test "the list describes the shapes and the schemes" with scenarios {
 }
 
 test "the whole report, with no arguments" with scenarios {
-  with_tool(() => {
-    expect run_command("") == CommandResult { stdout: default_report.utf8_lossy() }
-  })
+  expect_report("", saved("overview/default"))
 }
 
 test "a scheme that's written backward is lost, though its wave is faint" with scenarios {
@@ -202,8 +182,8 @@ test "a faint wave is lost at half a lap, but not for fading or vanishing" with 
 
 test "a lost wave's Lag line says where its weights would put it" with scenarios {
   (arguments, expected) = each(
-    ("--shape packet back=0,1-c,c", faint_behind_report),
-    ("--steps 64 fast=0.9,0,0", faint_ahead_report),
+    ("--shape packet back=0,1-c,c", saved("lost/faint_behind")),
+    ("--steps 64 fast=0.9,0,0", saved("lost/faint_ahead")),
   )
   expect_report(arguments, expected)
 }
@@ -229,12 +209,12 @@ test "rounding doesn't rank a faint wave that's exactly half a lap out" with sce
 }
 
 test "an unstable scheme that overshoots perhaps ripples" with scenarios {
-  expect_report("--steps 1 centered", overshoot_report)
+  expect_report("--steps 1 centered", saved("ripples/overshoot"))
 }
 
 test "an unstable scheme's overshoot of 2% is told, and one of 0.5% isn't" with scenarios {
   arguments = "--shape sine -c 1 --steps 1 slight=1.005,0,0 more=1.02,0,0"
-  expect_report(arguments, slight_overshoot_report)
+  expect_report(arguments, saved("ripples/slight_overshoot"))
 }
 
 // Returns the words of each row of a scheme's table, in a report with that many `rings`.
@@ -338,34 +318,37 @@ test "orders come from errors that haven't been rounded" with scenarios {
 }
 
 test "finer rings cure a bell's error, and Lax-Wendroff's faster than upwind's" with scenarios {
-  expect_report("--brief --shape bell --refine 2 upwind lax-wendroff", refined_bell)
+  expect_report("--brief --shape bell --refine 2 upwind lax-wendroff", saved("refined/bell"))
 }
 
 test "a sine shows the order of a classic scheme, and of a student's" with scenarios {
   third = "third=c*(c^2-1)/6,c*(c+1)*(2-c)/2,(1-c^2)*(2-c)/2,c*(c-1)*(2-c)/6,0"
-  expect_report("--brief --shape sine -c 0.9 --refine 4 fromm {third}", refined_sine)
+  expect_report("--brief --shape sine -c 0.9 --refine 4 fromm {third}", saved("refined/sine"))
 }
 
 test "a blow-up stops only its own run, and a square hides the order" with scenarios {
-  expect_report("--brief --refine 2 centered upwind fromm", refined_square)
+  expect_report("--brief --refine 2 centered upwind fromm", saved("refined/square"))
 }
 
 test "a scheme that's exact on every ring converges, and an unstable one doesn't" with scenarios {
   expect_report(
     "--brief --shape triangle -c 1 --steps 5 --refine 2 upwind centered",
-    refined_triangle,
+    saved("refined/triangle"),
   )
 }
 
 test "weights with the wrong sum or speed don't converge" with scenarios {
   expect_report(
     "--brief --shape bell --refine 2 slow=0.48,0.52,0 leaky=0.5,0.499,0 still=1",
-    refined_wrong_weights,
+    saved("refined/wrong_weights"),
   )
 }
 
 test "an order is negative while the error still rises" with scenarios {
-  expect_report("--brief --shape packet -c 0.8 --laps 6 --refine 2 lax-wendroff", refined_packet)
+  expect_report(
+    "--brief --shape packet -c 0.8 --laps 6 --refine 2 lax-wendroff",
+    saved("refined/packet"),
+  )
 }
 
 test "the highest order is 10 or more, and a long Converges line is wrapped" with scenarios {
@@ -390,7 +373,7 @@ test "advice is given if the last order is over 0.2 short, before it is rounded"
 }
 
 test "the whole refined report, with its plot and its key" with scenarios {
-  expect_report("--shape bell --refine 3", refined_whole)
+  expect_report("--shape bell --refine 3", saved("refined/whole"))
 }
 
 test "the plot is left out if each run is exact, lost, unstable or stopped" with scenarios {
@@ -402,42 +385,42 @@ test "the plot is left out if each run is exact, lost, unstable or stopped" with
 }
 
 test "a negative time step sends the wave to the left" with scenarios {
-  expect_report("--brief -c -0.5 lax-friedrichs lax-wendroff centered", leftward_square)
+  expect_report("--brief -c -0.5 lax-friedrichs lax-wendroff centered", saved("leftward/square"))
 }
 
 test "a student's c keeps its sign, and lag is measured toward the left" with scenarios {
   expect_report(
     "--brief --shape bell --cells 33 -c -0.8 --steps 13 lax-wendroff "
       + "mine=c*(c+1)/2,1-c^2,c*(c-1)/2 slow=0,0.4,0.6 fast=0,0.1,0.9",
-    leftward_own_weights,
+    saved("leftward/own_weights"),
   )
 }
 
 test "laps are counted in the wave's own direction" with scenarios {
   expect_report(
     "--brief --shape triangle --time-step=-1 --laps 0.3 left=0,0,1 right=1,0,0 still=0,1,0",
-    leftward_triangle,
+    saved("leftward/triangle"),
   )
 }
 
 test "the whole leftward report, with its plots, advice and speeds" with scenarios {
   expect_report(
     "--shape bell --cells 32 -c -1.2 --steps 7 lax-wendroff slow=0,0.1,0.9",
-    leftward_whole,
+    saved("leftward/whole"),
   )
 }
 
 test "a faint wave that went right instead of left is lost" with scenarios {
   expect_report(
     "--brief --shape packet -c -0.4 lax-friedrichs left=0,0.6,0.4 right=0.4,0.6,0",
-    leftward_packet,
+    saved("leftward/packet"),
   )
 }
 
 test "a leftward wave can be refined" with scenarios {
   expect_report(
     "--brief --shape sine --cells 32 -c -0.9 --steps 6 --refine 2 lax-wendroff right=0.9,0.1,0",
-    leftward_refined,
+    saved("leftward/refined"),
   )
 }
 
@@ -463,8 +446,8 @@ test "a wave can go no further to the left than to the right" with scenarios {
 
 test "a misshapen wave isn't followed to a side where its speeds can't take it" with scenarios {
   (arguments, expected) = each(
-    ("--shape bell --cells 32 -c -0.1 --laps 15 lax-wendroff", slow_bell),
-    ("--brief --shape bell --cells 32 -c 0.9 --steps 4800 beam-warming", fast_bell),
+    ("--shape bell --cells 32 -c -0.1 --laps 15 lax-wendroff", saved("lag/slow_bell")),
+    ("--brief --shape bell --cells 32 -c 0.9 --steps 4800 beam-warming", saved("lag/fast_bell")),
   )
   expect_report(arguments, expected)
 }
@@ -498,8 +481,8 @@ test "a loss of exactly 5% smears" with scenarios {
 
 test "a shape that ends between cells is measured against its start" with scenarios {
   (arguments, expected) = each(
-    ("-c 0.95 lax-wendroff beam-warming", square_between_cells),
-    ("--shape spike --steps 1 upwind still=1 lax-wendroff", spike_between_cells),
+    ("-c 0.95 lax-wendroff beam-warming", saved("smearing/square_between_cells")),
+    ("--shape spike --steps 1 upwind still=1 lax-wendroff", saved("smearing/spike_between_cells")),
   )
   expect_report(arguments, expected)
 }
@@ -516,21 +499,24 @@ test "weights that make long waves grow don't converge, though every ring is sta
   expect_report(
     "--brief --shape sine --cells 16 -c 0.25 --refine 2 lw=0.1562,0.9376,-0.0938 "
       + "safe=0.1563,0.9374,-0.0937 lax-wendroff",
-    rounded_weights,
+    saved("refined/rounded_weights"),
   )
 }
 
 test "large weights that add up to 1 aren't said to make the level grow" with scenarios {
   expect_report(
     "-c 23.1 lax-wendroff mine=c*(c+1)/2,1-c^2,c*(c-1)/2 more=c*(c+1)/2,1.001-c^2,c*(c-1)/2",
-    steady_level,
+    saved("stability/steady_level"),
   )
 }
 
 test "a wave that's exactly on a limit has reached it" with scenarios {
   (arguments, expected) = each(
-    ("--cells 100 --steps 40 --refine 3 back=0,0,1", half_a_lap),
-    ("--cells 50 --steps 1 still=1 half=0.5,0.5,0 near=0.001,0.999,0", quarter_of_a_cell),
+    ("--cells 100 --steps 40 --refine 3 back=0,0,1", saved("lost/half_a_lap")),
+    (
+      "--cells 50 --steps 1 still=1 half=0.5,0.5,0 near=0.001,0.999,0",
+      saved("lag/quarter_of_a_cell"),
+    ),
   )
   expect_report("--brief --shape sine -c 0.25 {arguments}", expected)
 }
