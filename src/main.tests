@@ -1,27 +1,9 @@
 // These tests run the real main on a simulated machine.
 import server/scenarios { CommandResult, run_command }
+import ./command/helpers { expect_report, refused, saved, words_for }
 import ./schemes { Classic }
 
-const reports: [(Str, Str)] = embed "../test/reports/"
-
-// Returns the report that's saved as test/reports/NAME.out.
-fn saved(name: Str) -> Text {
-  (_, report) = reports.first_where(((path, _)) => path == "{name}.out")
-    else panic("no report is saved as {name}")
-  report
-}
-
-fn with_tool(scene: fn()) { scenarios.run(main, autostart: false, scene) }
-
-fn refused(message: Str) -> CommandResult {
-  CommandResult { exit_code: 2, stderr: "wavelab: {message}\n" }
-}
-
-fn expect_report(arguments: Str, expected: Str) {
-  with_tool(() => {
-    expect run_command(arguments) == CommandResult { stdout: expected }
-  })
-}
+pub fn with_tool(scene: fn()) { scenarios.run(main, autostart: false, scene) }
 
 test "upwind at one cell per step is exact, and a blow-up goes unranked" with scenarios {
   expected = """
@@ -36,27 +18,6 @@ test "upwind at one cell per step is exact, and a blow-up goes unranked" with sc
   with_tool(() => {
     expect run_command("downwind upwind -c 1 --steps 37 --brief")
       == CommandResult { stdout: expected }
-  })
-}
-
-test "a run that makes no sense is refused" with scenarios {
-  with_tool(() => {
-    expect run_command("sideways") == refused(
-      "there's no scheme called \"sideways\". See --list, or write your own as in mine=c,1-c,0"
-    )
-    expect run_command("-c 1e-300") == refused("that would take too many steps to count")
-    expect run_command("-c 1e300")
-      == refused("the wave would travel too far to say which cell it's in")
-    for arguments in ["-c 0", "-c nan", "--laps 0", "--steps -1", "--laps 1 --steps 1"] {
-      expect run_command(arguments).exit_code == 2
-    }
-  })
-}
-
-test "a time step that's out of reach is refused, even if no step is taken" with scenarios {
-  with_tool(() => {
-    expect run_command("--steps 0 -c 1e300 lax-wendroff")
-      == refused("the wave would travel too far to say which cell it's in")
   })
 }
 
@@ -105,106 +66,6 @@ test "weights that overflow, or wipe the wave out, still get a report" with scen
     expect not result.stdout.contains("NaN")
     expect result.stdout.contains("== huge: BLEW UP, stopped at step 1 ==")
     expect result.stdout.contains("== nothing: smears ==")
-  })
-}
-
-test "the list describes the shapes and the schemes" with scenarios {
-  with_tool(() => {
-    lines = run_command("--list").stdout.lines().map(line => "{line}")
-    expect lines.has("bell      a smooth bump")
-    expect lines.has("upwind          |c| <= 1  c, 1-c, 0")
-    expect lines.has("centered        never     c/2, 1, -c/2")
-    expect lines.has("upwind        0, 1+c, -c")
-    expect lines.all(line => line.size <= 78)
-  })
-}
-
-test "the whole report, with no arguments" with scenarios {
-  expect_report("", saved("overview/default"))
-}
-
-test "a scheme that's written backward is lost, though its wave is faint" with scenarios {
-  expected = """
-    A packet on a ring of 64 cells moves 0.5 cells to the right in each step. In
-    128 steps it should travel 64 cells, or 1 lap.
-
-    rank  scheme         error  verdict
-       1  upwind         99.9%  smears
-       2  lax-wendroff  122.4%  smears, lags
-       -  back           99.9%  LOST, half a lap or more out of place
-
-    """
-  expect_report("--brief --shape packet upwind back=0,1-c,c lax-wendroff", expected)
-}
-
-test "a spike that went backward is lost on a large ring" with scenarios {
-  expected = """
-    A spike on a ring of 4,000 cells moves 0.5 cells to the right in each step. In
-    8,000 steps it should travel 4000 cells, or 1 lap.
-
-    rank  scheme  error  verdict
-       1  upwind  99.4%  smears
-       -  back    99.4%  LOST, half a lap or more out of place
-
-    """
-  expect_report("--brief --shape spike --cells 4000 upwind back=0,1-c,c", expected)
-}
-
-test "a faint wave is ranked if its weights put it under half a lap out" with scenarios {
-  expected = """
-    A packet on a ring of 64 cells moves 0.5 cells to the right in each step. In
-    63 steps it should travel 31.5 cells, or 0.49 laps.
-
-    rank  scheme   error  verdict
-       1  fast    100.0%  smears
-       2  blur    100.0%  smears
-
-    """
-  expect_report("--brief --shape packet --steps 63 blur=0.25,0.5,0.25 fast=0.9,0,0", expected)
-}
-
-test "a faint wave is lost at half a lap, but not for fading or vanishing" with scenarios {
-  expected = """
-    A packet on a ring of 64 cells moves 0.5 cells to the right in each step. In
-    64 steps it should travel 32 cells, or 0.5 laps.
-
-    rank  scheme    error  verdict
-       1  faded    100.0%  smears
-       2  nothing  100.0%  smears
-       -  blur     100.0%  LOST, half a lap or more out of place
-
-    """
-  expect_report(
-    "--brief --shape packet --steps 64 blur=0.25,0.5,0.25 faded=0.9*c,0.9*(1-c),0 nothing=0",
-    expected,
-  )
-}
-
-test "a lost wave's Lag line says where its weights would put it" with scenarios {
-  (arguments, expected) = each(
-    ("--shape packet back=0,1-c,c", saved("lost/faint_behind")),
-    ("--steps 64 fast=0.9,0,0", saved("lost/faint_ahead")),
-  )
-  expect_report(arguments, expected)
-}
-
-// Returns the report's words, without its line breaks and indents.
-fn words_for(arguments: Str) -> Text { run_command(arguments).stdout.words().list().join(" ") }
-
-test "only weights that are half a lap out add to the Lag line, stable or not" with scenarios {
-  untold = "Lag: can't be told. The wave is too faint or too spread out."
-  with_tool(() => {
-    expect words_for("--steps 63 fast=0.9,0,0").contains("{untold} Stability:")
-    unstable = words_for("--shape packet back=0,0.5,0.51")
-    expect unstable.contains("== back: UNSTABLE, but hasn't blown up yet ==")
-    expect unstable.contains("{untold} Its weights would put it 128.63 cells behind. Stability:")
-  })
-}
-
-test "rounding doesn't rank a faint wave that's exactly half a lap out" with scenarios {
-  with_tool(() => {
-    expect words_for("-c 0.9 --steps 320 fast=0.9,0,0").contains("== fast: LOST,")
-    expect words_for("-c 0.9000000001 --steps 320 fast=0.9,0,0").contains("== fast: smears ==")
   })
 }
 
@@ -301,12 +162,6 @@ test "refining is refused if the weights only fit the finer rings" with scenario
   with_tool(() => {
     expect run_command("--cells 8 --refine 1 wide=0,0,0,c,1-c,0,0,0,0")
       == refused("wide: it has 9 weights, but the ring has only 8 cells")
-  })
-}
-
-test "the list ignores --refine" with scenarios {
-  with_tool(() => {
-    expect run_command("--list --refine 2") == run_command("--list")
   })
 }
 
@@ -410,38 +265,11 @@ test "the whole leftward report, with its plots, advice and speeds" with scenari
   )
 }
 
-test "a faint wave that went right instead of left is lost" with scenarios {
-  expect_report(
-    "--brief --shape packet -c -0.4 lax-friedrichs left=0,0.6,0.4 right=0.4,0.6,0",
-    saved("leftward/packet"),
-  )
-}
-
 test "a leftward wave can be refined" with scenarios {
   expect_report(
     "--brief --shape sine --cells 32 -c -0.9 --steps 6 --refine 2 lax-wendroff right=0.9,0.1,0",
     saved("leftward/refined"),
   )
-}
-
-test "a time step of zero is refused, whatever its sign, and so is an infinite one" with scenarios {
-  time_step = each("0", "-0", "-0.0", "-1e-999", "-inf")
-  with_tool(() => {
-    result = run_command("-c {time_step} lax-wendroff")
-    expect result.exit_code == 2 and result.stdout == "" and result.stderr.contains("time-step")
-  })
-}
-
-test "a wave can go no further to the left than to the right" with scenarios {
-  too_far = "the wave would travel too far to say which cell it's in"
-  with_tool(() => {
-    expect run_command("-c -1e13 --steps 1000 lax-wendroff") == refused(too_far)
-    expect run_command("-c -1e13 --steps 900 lax-wendroff").exit_code == 0
-    expect run_command("-c -1e300 --steps 0") == refused(too_far)
-    expect run_command("-c -1e-300") == refused("that would take too many steps to count")
-    expect run_command("-c -1 --steps 9000000000000 --refine 10")
-      == refused("--refine 10 is too many doublings: {too_far}")
-  })
 }
 
 test "a misshapen wave isn't followed to a side where its speeds can't take it" with scenarios {
@@ -519,10 +347,4 @@ test "a wave that's exactly on a limit has reached it" with scenarios {
     ),
   )
   expect_report("--brief --shape sine -c 0.25 {arguments}", expected)
-}
-
-test "a spike that's copied to exactly half a lap behind is lost" with scenarios {
-  with_tool(() => {
-    expect words_for("--shape spike -c 0.6 --steps 20 back=0,0,1").contains("== back: LOST,")
-  })
 }
