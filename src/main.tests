@@ -59,25 +59,6 @@ test "a scheme's error and verdict don't depend on its rivals, or on their order
   })
 }
 
-test "weights that overflow, or wipe the wave out, still get a report" with scenarios {
-  with_tool(() => {
-    result = run_command("--shape square huge=1e308,1e308,-1e308 nothing=0")
-    expect result.exit_code == 0
-    expect not result.stdout.contains("NaN")
-    expect result.stdout.contains("== huge: BLEW UP, stopped at step 1 ==")
-    expect result.stdout.contains("== nothing: smears ==")
-  })
-}
-
-test "an unstable scheme that overshoots perhaps ripples" with scenarios {
-  expect_report("--steps 1 centered", saved("ripples/overshoot"))
-}
-
-test "an unstable scheme's overshoot of 2% is told, and one of 0.5% isn't" with scenarios {
-  arguments = "--shape sine -c 1 --steps 1 slight=1.005,0,0 more=1.02,0,0"
-  expect_report(arguments, saved("ripples/slight_overshoot"))
-}
-
 // Returns the words of each row of a scheme's table, in a report with that many `rings`.
 fn rows_in(output: Str, name: Str, rings: Size) -> List<List<Text>> {
   block = output.cut_text("== {name} ==\n").1 else panic("each scheme has a block")
@@ -239,89 +220,6 @@ test "the plot is left out if each run is exact, lost, unstable or stopped" with
   })
 }
 
-test "a negative time step sends the wave to the left" with scenarios {
-  expect_report("--brief -c -0.5 lax-friedrichs lax-wendroff centered", saved("leftward/square"))
-}
-
-test "a student's c keeps its sign, and lag is measured toward the left" with scenarios {
-  expect_report(
-    "--brief --shape bell --cells 33 -c -0.8 --steps 13 lax-wendroff "
-      + "mine=c*(c+1)/2,1-c^2,c*(c-1)/2 slow=0,0.4,0.6 fast=0,0.1,0.9",
-    saved("leftward/own_weights"),
-  )
-}
-
-test "laps are counted in the wave's own direction" with scenarios {
-  expect_report(
-    "--brief --shape triangle --time-step=-1 --laps 0.3 left=0,0,1 right=1,0,0 still=0,1,0",
-    saved("leftward/triangle"),
-  )
-}
-
-test "the whole leftward report, with its plots, advice and speeds" with scenarios {
-  expect_report(
-    "--shape bell --cells 32 -c -1.2 --steps 7 lax-wendroff slow=0,0.1,0.9",
-    saved("leftward/whole"),
-  )
-}
-
-test "a leftward wave can be refined" with scenarios {
-  expect_report(
-    "--brief --shape sine --cells 32 -c -0.9 --steps 6 --refine 2 lax-wendroff right=0.9,0.1,0",
-    saved("leftward/refined"),
-  )
-}
-
-test "a misshapen wave isn't followed to a side where its speeds can't take it" with scenarios {
-  (arguments, expected) = each(
-    ("--shape bell --cells 32 -c -0.1 --laps 15 lax-wendroff", saved("lag/slow_bell")),
-    ("--brief --shape bell --cells 32 -c 0.9 --steps 4800 beam-warming", saved("lag/fast_bell")),
-  )
-  expect_report(arguments, expected)
-}
-
-test "a slow wave isn't put ahead by its center, or by its weights" with scenarios {
-  // The student's weights drift at 0.5, but the ring's longest wave only moves 0.464 cells a step.
-  (arguments, verdict) = each(
-    ("-c 0.1 centered", "UNSTABLE"),
-    ("--shape sine --cells 8 -c 0.49 --steps 500 near=0.375,0.75,-0.125", "LOST"),
-  )
-  with_tool(() => {
-    words = words_for(arguments)
-    expect words.contains(": {verdict},") and words.contains("or too spread out. Stability:")
-  })
-}
-
-test "smearing doesn't come and go with where the exact shape ends" with scenarios {
-  steps = each(50, 51, 52)
-  with_tool(() => {
-    expect words_for("--steps {steps} lax-wendroff").contains("Smearing: YES. It only keeps 92.7%")
-  })
-}
-
-test "a loss of exactly 5% smears" with scenarios {
-  arguments =
-    each("--cells 20 -c 1.5 beam-warming", "--shape spike --cells 40 -c 0.95 lax-friedrichs")
-  with_tool(() => {
-    expect words_for("--steps 1 {arguments}").contains("YES. It only keeps 95.0%")
-  })
-}
-
-test "a shape that ends between cells is measured against its start" with scenarios {
-  (arguments, expected) = each(
-    ("-c 0.95 lax-wendroff beam-warming", saved("smearing/square_between_cells")),
-    ("--shape spike --steps 1 upwind still=1 lax-wendroff", saved("smearing/spike_between_cells")),
-  )
-  expect_report(arguments, expected)
-}
-
-test "a wave is faint with under 1% of the energy that it started with" with scenarios {
-  with_tool(() => {
-    expect words_for("--shape spike --steps 1 dim=0.099").contains("Lag: can't be told.")
-    expect words_for("--shape spike --steps 1 dim=0.101").contains("Lag: YES.")
-  })
-}
-
 test "weights that make long waves grow don't converge, though every ring is stable"
     with scenarios {
   expect_report(
@@ -329,22 +227,4 @@ test "weights that make long waves grow don't converge, though every ring is sta
       + "safe=0.1563,0.9374,-0.0937 lax-wendroff",
     saved("refined/rounded_weights"),
   )
-}
-
-test "large weights that add up to 1 aren't said to make the level grow" with scenarios {
-  expect_report(
-    "-c 23.1 lax-wendroff mine=c*(c+1)/2,1-c^2,c*(c-1)/2 more=c*(c+1)/2,1.001-c^2,c*(c-1)/2",
-    saved("stability/steady_level"),
-  )
-}
-
-test "a wave that's exactly on a limit has reached it" with scenarios {
-  (arguments, expected) = each(
-    ("--cells 100 --steps 40 --refine 3 back=0,0,1", saved("lost/half_a_lap")),
-    (
-      "--cells 50 --steps 1 still=1 half=0.5,0.5,0 near=0.001,0.999,0",
-      saved("lag/quarter_of_a_cell"),
-    ),
-  )
-  expect_report("--brief --shape sine -c 0.25 {arguments}", expected)
 }

@@ -3,6 +3,13 @@ import server/scenarios
 import /src/main { with_tool }
 import ./helpers { expect_report, saved, words_for }
 
+test "a wave that's exactly half a lap out is lost on every ring" with scenarios {
+  expect_report(
+    "--brief --shape sine -c 0.25 --cells 100 --steps 40 --refine 3 back=0,0,1",
+    saved("lost/half_a_lap"),
+  )
+}
+
 test "a spike that's copied to exactly half a lap behind is lost" with scenarios {
   with_tool(() => {
     expect words_for("--shape spike -c 0.6 --steps 20 back=0,0,1").contains("== back: LOST,")
