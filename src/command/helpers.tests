@@ -23,3 +23,10 @@ pub fn expect_report(arguments: Str, expected: Str) {
 
 // Returns the report's words, without its line breaks and indents.
 pub fn words_for(arguments: Str) -> Text { run_command(arguments).stdout.words().list().join(" ") }
+
+// Returns the words of each row of the first table of verdicts in `text`, without its headings.
+// The table has to end with the text, or at a Converges line.
+pub fn table_in(text: Str) -> List<List<Text>> {
+  below = text.cut_text("verdict\n").1 else panic("there's a table of verdicts")
+  below.cut_text("Converges:").0.lines().map(line => line.words().map(word => "{word}"))
+}

@@ -3,6 +3,7 @@ import server/scenarios { CommandResult, run_command }
 import /src/main { with_tool }
 import /src/schemes { Classic }
 import /src/shapes { Shape }
+import ./helpers { table_in }
 
 test "upwind at one cell per step is exact, and a blow-up goes unranked" with scenarios {
   expected = """
@@ -31,11 +32,8 @@ test "a student's copy of a classic scheme does just as well" with scenarios {
   })
 }
 
-// Returns the words of each line of the ranking.
 fn ranking_for(arguments: Str) -> List<List<Text>> {
-  output = run_command("--brief --cells 16 {arguments}").stdout
-  table = output.cut_text("verdict\n").1 else panic("there's a ranking")
-  table.lines().map(line => line.words().map(word => "{word}"))
+  table_in(run_command("--brief --cells 16 {arguments}").stdout)
 }
 
 test "a scheme's error and verdict don't depend on its rivals, or on their order" (

@@ -4,12 +4,10 @@ import /src/main { with_tool }
 import /src/report
 import /src/schemes { Classic }
 import /src/shapes { Shape }
-import ./helpers { expect_report, refused, saved, words_for }
+import ./helpers { expect_report, refused, saved, table_in, words_for }
 
-// Returns the words of each row of a scheme's table, in a report with that many `rings`.
-fn rows_in(output: Str, name: Str, rings: Size) -> List<List<Text>> {
-  block = output.cut_text("== {name} ==\n").1 else panic("each scheme has a block")
-  block.lines()[1..rings + 1].map(line => line.words().map(word => "{word}"))
+fn rows_in(output: Str, name: Str) -> List<List<Text>> {
+  table_in(output.cut_text("== {name} ==\n").1 else panic("each scheme has a block"))
 }
 
 type FirstRing = Int where 32 <= it <= 50
@@ -31,9 +29,8 @@ test "the rows and the ranking are a plain run's, and an unranked run gives no o
     for ring, scale in [1, 2, 4] {
       plain = run_command("{common} --cells {scale * cells} --steps {scale * steps}").stdout
       ranking = plain.cut_text("\n\n").1 else panic("there's a ranking")
-      for line in ranking.lines()[1..] {
-        words = line.words().map(word => "{word}")
-        rows = rows_in(refined, words[1], 3)
+      for words in table_in(ranking) {
+        rows = rows_in(refined, words[1])
         row = rows[ring]
         expect row[..3] == ["{scale * cells}", "{scale * steps}", words[2]]
         expect row[4..] == words[3..]
@@ -52,14 +49,14 @@ test "the rows and the ranking are a plain run's, and an unranked run gives no o
 test "laps are rounded to steps on the first ring alone" with scenarios {
   with_tool(() => {
     output = run_command("-c 0.9 --refine 4 upwind").stdout
-    expect rows_in(output, "upwind", 5).map(row => row[1]) == ["71", "142", "284", "568", "1,136"]
+    expect rows_in(output, "upwind").map(row => row[1]) == ["71", "142", "284", "568", "1,136"]
   })
 }
 
 test "orders come from errors that haven't been rounded" with scenarios {
   with_tool(() => {
     output = run_command("--shape sine -c 0.9 --refine 3 fromm").stdout
-    expect rows_in(output, "fromm", 4).map(row => row[3]) == ["-", "2.01", "2.00", "2.00"]
+    expect rows_in(output, "fromm").map(row => row[3]) == ["-", "2.01", "2.00", "2.00"]
   })
 }
 
