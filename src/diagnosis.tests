@@ -1,3 +1,4 @@
+import ./samples { HundredthsTo100, SmallRing, true_values }
 import ./schemes { Classic }
 import ./shapes { Shape }
 
@@ -38,9 +39,6 @@ test "an unstable scheme has no rank, even while its error is the least" {
   expect ranks(setup, [:lax_wendroff, :beam_warming]) == [none, 1]
 }
 
-type SmallRing = Int where 8 <= it <= 80
-type Hundredths = Int where 1 <= it <= 100
-
 fn diagnosed(setup: Setup, classic: Classic) -> Diagnosis {
   compare(setup, [classic.scheme(setup.time_step)])[0]
 }
@@ -63,7 +61,7 @@ test "Lax-Friedrichs splits a spike between odd and even cells, without overshoo
 test "upwind, which only averages, is never blamed for ripples" (
   shape: Shape,
   cells: SmallRing,
-  step: Hundredths,
+  step: HundredthsTo100,
   steps: u8,
 ) {
   setup = Setup { shape, cells, time_step: F64(step) / 100.0, steps }
@@ -74,7 +72,7 @@ test "a scheme ties with a copy whose weights are rounded the other way" (
   classic: Classic,
   shape: Shape,
   small: SmallRing,
-  step: Hundredths,
+  step: HundredthsTo100,
   steps: u8,
 ) {
   setup = Setup { shape, cells: 3 * small, time_step: F64(step) / 100.0, steps }
@@ -86,14 +84,14 @@ test "a scheme ties with a copy whose weights are rounded the other way" (
   expect diagnoses[0].rank(diagnoses) == diagnoses[1].rank(diagnoses)
 }
 
-test "a sine keeps the energy that its gain predicts" (step: Hundredths, steps: u8) {
+test "a sine keeps the energy that its gain predicts" (step: HundredthsTo100, steps: u8) {
   setup = Setup { shape: :sine, cells: 16, time_step: F64(step) / 100.0, steps }
   gain = spectrum.response(Classic.upwind.weights(setup.time_step), 16, 1).gain
   expect diagnosed(setup, :upwind).outcome is :finished(findings)
     and findings.energy_kept.is_near(gain.powi(2 * Int(steps)), 1e-9)
 }
 
-test "a sine lags by as much as its speed predicts" (step: Hundredths) {
+test "a sine lags by as much as its speed predicts" (step: HundredthsTo100) {
   setup = Setup { shape: :sine, cells: 16, time_step: F64(step) / 100.0, steps: 60 }
   weights = Classic.lax_wendroff.weights(setup.time_step)
   speed = spectrum.speed(weights, 16, 1, setup.time_step) else panic("it has a speed")
@@ -208,8 +206,7 @@ test "any shape ripples from 1% beyond the range of its true values" (
   shape: Shape,
   cells: SmallRing,
 ) {
-  // The true shape is seen at a hundred places between each cell and the next.
-  seen = List.filled_by(100, part => shape.shifted(cells, F64(part) / 100.0)).flat_map(row => row)
+  seen = true_values(shape, cells)
   setup = Setup { shape, cells, time_step: 0.5, steps: 0 }
   beyond = each(0.009, 0.011)
   var values = setup.exact(0)
@@ -257,7 +254,7 @@ test "a center reaches a limit from a millionth of a cell short of it, behind or
 test "after a lap, a scheme that only averages has a rank, and its mirror image has none" (
   shape: Shape,
   cells: SmallRing,
-  step: Hundredths,
+  step: HundredthsTo100,
 ) {
   time_step = each(1.0, -1.0) * F64(step) / 100.0
   setup = Setup { shape, cells, time_step, steps: 100 * cells / step }
@@ -285,7 +282,7 @@ type Tenths = Int where -2 <= it <= 4
 test "a wave that can't be followed is lost from the step when its weights put it half a lap out" (
   tenths: [Tenths; 5],
   cells: SmallRing,
-  step: Hundredths,
+  step: HundredthsTo100,
 ) {
   // Whole numbers make this exact. Each step puts the wave `slip / half_lap` half laps out.
   [far_left, left, _, right, far_right] = tenths
@@ -308,7 +305,7 @@ test "a wave that can't be followed is lost from the step when its weights put i
 test "a stable classic scheme keeps its rank, however long its wave has been fading" (
   classic: Classic,
   cells: SmallRing,
-  step: Hundredths,
+  step: HundredthsTo100,
   steps: u32,
 ) {
   limit = classic.stable_up_to else return
@@ -335,7 +332,7 @@ test "a leftward run is measured like its mirror image" (
   classic: Classic,
   shape: Shape,
   small: SmallRing,
-  step: Hundredths,
+  step: HundredthsTo100,
   steps: u8,
 ) {
   // An unstable scheme magnifies rounding, which differs between the two.

@@ -1,12 +1,11 @@
 import math { tau }
 import ./measures
 import ./ring { plain_step }
+import ./samples { AnyRing, SmallRing }
 import ./schemes { Classic }
 
-type SmallRing = Int where 8 <= it <= 80
 type FewSteps = Int where 0 <= it <= 100
 type Tenths = Int where 1 <= it <= 25
-type AnyRing = Int where 8 <= it <= 200
 
 test "upwind at one cell per step is exact" (shape: Shape, cells: SmallRing, steps: u8) {
   setup = Setup { shape, cells, time_step: each(1.0, -1.0), steps }

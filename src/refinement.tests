@@ -1,4 +1,5 @@
 import ./ring { Weights }
+import ./samples { HundredthsTo100 }
 import ./schemes { Classic }
 import ./shapes { Shape }
 import ./spectrum
@@ -41,12 +42,11 @@ test "a scheme isn't exact on every ring if any one ring says otherwise" {
   expect shifting.convergence(0) == :order(10)
 }
 
-type Hundredths = Int where 1 <= it <= 100
 type Nudge = Int where -9 <= it <= 9
 
 test "weights with the right sum and speed converge unless they grow, even on a far finer ring" (
   classic: Classic,
-  step: Hundredths,
+  step: HundredthsTo100,
   nudge: Nudge,
 ) {
   // A little blurring or sharpening changes neither the sum nor the drift.

@@ -1,19 +1,17 @@
 import math
+import ./samples { HundredthsTo150, SmallRing, true_values }
 import ./schemes { Scheme }
 import ./spectrum
 
-type SmallRing = Int where 8 <= it <= 80
-type Hundredths = Int where 1 <= it <= 150
 type FewSteps = Int where 1 <= it <= 6
 
 test "the Ripples line says no just when a result has no overshoot and no false crest" (
   shape: Shape,
   cells: SmallRing,
-  step: Hundredths,
+  step: HundredthsTo150,
   steps: FewSteps,
 ) {
-  // The true shape is seen at a hundred places between each cell and the next.
-  seen = List.filled_by(100, part => shape.shifted(cells, F64(part) / 100.0)).flat_map(row => row)
+  seen = true_values(shape, cells)
   setup = Setup { shape, cells, time_step: F64(step) / 100.0, steps }
   gain = each(1.0, 1.003)
   entrants = Classic.all.map(classic => {
@@ -49,7 +47,7 @@ fn variance(values: [F64]) -> F64 {
 test "the Smearing line gives shares of the start, and only excuses a loss like the exact shape's" (
   shape: Shape,
   cells: SmallRing,
-  step: Hundredths,
+  step: HundredthsTo150,
   steps: FewSteps,
 ) {
   setup = Setup { shape, cells, time_step: each(1.0, -1.0) * F64(step) / 100.0, steps }
@@ -81,7 +79,7 @@ test "the Smearing line gives shares of the start, and only excuses a loss like 
 test "a wave that falls short is behind, and one that goes too far is ahead, in either direction" (
   shape: Shape,
   cells: SmallRing,
-  step: Hundredths,
+  step: HundredthsTo150,
   steps: u8,
 ) {
   // Each step shifts the wave `pace` cells along its way. One that fades is judged by its weights.
@@ -108,7 +106,7 @@ test "a wave that falls short is behind, and one that goes too far is ahead, in 
 test "no report puts a wave ahead if every wavelength is too slow, or behind if too fast" (
   shape: Shape,
   extra_cells: u8,
-  step: Hundredths,
+  step: HundredthsTo150,
   twenties: u8,
 ) {
   // Long runs on small rings lose their shape. Weights for a nearby time step drift out of place.
@@ -134,7 +132,10 @@ test "no report puts a wave ahead if every wavelength is too slow, or behind if 
   }
 }
 
-test "the opening paragraph only tells left from right by a word" (step: Hundredths, steps: u8) {
+test "the opening paragraph only tells left from right by a word" (
+  step: HundredthsTo150,
+  steps: u8,
+) {
   rightward = Setup { shape: :bell, cells: 64, time_step: F64(step) / 100.0, steps }
   leftward = Setup { ..rightward, time_step: -rightward.time_step }
   expect introduction(leftward).words().list()

@@ -1,6 +1,6 @@
 import random
 
-type SmallRing = Int where 1 <= it <= 100
+type ExtraCells = Int where 1 <= it <= 100
 type SmallReach = Int where 0 <= it <= 4
 
 // The textbook step: one cell at a time, with its neighbors found by remainders.
@@ -16,7 +16,7 @@ pub fn plain_step(values: [F64], weights: [F64]) -> List<F64> {
 }
 
 test "the vector step gives the textbook's numbers" (
-  extra: SmallRing,
+  extra: ExtraCells,
   sides: SmallReach,
   seed: u32,
 ) {

@@ -1,6 +1,5 @@
 import ./formula
-
-type Hundredths = Int where 1 <= it <= 300
+import ./samples { HundredthsTo300 }
 
 // Returns what one step leaves at x = 0, if the cells hold x to the given power.
 fn stepped_power(weights: [F64], power: Int) -> F64 {
@@ -14,14 +13,17 @@ table order(classic: Classic) -> Int {
   :lax_wendroff or :beam_warming or :fromm             => 2
 }
 
-test "a scheme moves polynomials exactly, up to its order" (classic: Classic, step: Hundredths) {
+test "a scheme moves polynomials exactly, up to its order" (
+  classic: Classic,
+  step: HundredthsTo300,
+) {
   c = each(1.0, -1.0) * F64(step) / 100.0
   for power in 0..=order(classic) {
     expect stepped_power(classic.weights(c), power).is_near((-c).powi(power), 1e-12)
   }
 }
 
-test "Fromm's scheme is the mean of Lax-Wendroff and Beam-Warming" (step: Hundredths) {
+test "Fromm's scheme is the mean of Lax-Wendroff and Beam-Warming" (step: HundredthsTo300) {
   c = F64(step) / 100.0
   wendroff = Classic.lax_wendroff.weights(c)
   warming = Classic.beam_warming.weights(c)
@@ -36,7 +38,10 @@ expect Classic.lax_friedrichs.weights(0.5) == [0.75, 0.0, 0.25]
 expect Classic.centered.weights(0.5) == [0.25, 1.0, -0.25]
 expect Classic.downwind.weights(0.5) == [0.0, 1.5, -0.5]
 
-test "the listed formulas give the weights that are used" (classic: Classic, step: Hundredths) {
+test "the listed formulas give the weights that are used" (
+  classic: Classic,
+  step: HundredthsTo300,
+) {
   c = each(1.0, -1.0) * F64(step) / 100.0
   listed = if c < 0.0 and leftward_formulas(classic) is some(own) { own } else { formulas(classic) }
   typed = formula.evaluate_list(listed, c)
@@ -71,7 +76,7 @@ expect own_drift([-1e-9, 0.0, 0.0]) == 1.0
 expect own_drift([9e-10, 0.0, 0.0]) is none
 expect own_drift([0.5, 0.0, -0.5]) is none
 
-test "the weights of every classic scheme drift at c" (classic: Classic, step: Hundredths) {
+test "the weights of every classic scheme drift at c" (classic: Classic, step: HundredthsTo300) {
   c = each(1.0, -1.0) * F64(step) / 100.0
   expect own_drift(classic.weights(c)) is some(drift) and drift.is_near(c, 1e-12)
 }

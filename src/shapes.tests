@@ -1,4 +1,4 @@
-type SmallRing = Int where 8 <= it <= 200
+import ./samples { AnyRing }
 
 expect Shape.square.start(8) == [0.0, 0.0, 0.0, 1.0, 1.0, 1.0, 0.0, 0.0]
 expect Shape.triangle.start(8) == [0.0, 0.0, 0.0, 0.5, 1.0, 0.5, 0.0, 0.0]
@@ -9,13 +9,13 @@ test "a cliff inside a cell fills a part of it, even where the ring joins" {
   expect Shape.square.shifted(8, -3.25) == [1.0, 1.0, 0.75, 0.0, 0.0, 0.0, 0.0, 0.25]
 }
 
-test "every shape is 1 high, with its peak in the middle" (shape: Shape, cells: SmallRing) {
+test "every shape is 1 high, with its peak in the middle" (shape: Shape, cells: AnyRing) {
   start = shape.start(cells)
   expect start[cells / 2] == 1.0
   expect start.all(value => value.abs() <= 1.0)
 }
 
-test "a whole distance only rotates the values" (shape: Shape, cells: SmallRing, distance: u32) {
+test "a whole distance only rotates the values" (shape: Shape, cells: AnyRing, distance: u32) {
   start = shape.start(cells)
   turn = each(1, -1) * Int(distance)
   moved = shape.shifted(cells, F64(turn))
@@ -24,7 +24,7 @@ test "a whole distance only rotates the values" (shape: Shape, cells: SmallRing,
 
 test "a shape that moves left mirrors one that moves right" (
   shape: Shape,
-  cells: SmallRing,
+  cells: AnyRing,
   hundredths: u16,
 ) {
   distance = F64(hundredths) / 100.0
@@ -34,20 +34,17 @@ test "a shape that moves left mirrors one that moves right" (
   }
 }
 
-test "a distance that's rounded down gives nearly the same shape" (shape: Shape, cells: SmallRing) {
+test "a distance that's rounded down gives nearly the same shape" (shape: Shape, cells: AnyRing) {
   whole = shape.shifted(cells, 63.0)
   for cell, value in shape.shifted(cells, 63.0 - 1e-13) { expect value.is_near(whole[cell], 1e-12) }
 }
 
-test "a shape stays between its floor and 1" (shape: Shape, cells: SmallRing, distance: u8) {
+test "a shape stays between its floor and 1" (shape: Shape, cells: AnyRing, distance: u8) {
   expect shape.shifted(cells, F64(distance) / 64.0).all(value => shape.floor(cells) <= value <= 1.0)
 }
 
 // A value like that would fail the check on `Height`, and end the program.
-test "no starting value is so tiny that a step would make it zero" (
-  shape: Shape,
-  cells: SmallRing,
-) {
+test "no starting value is so tiny that a step would make it zero" (shape: Shape, cells: AnyRing) {
   for size in [cells, 16 * cells + 1] {
     expect shape.start(size).all(value => value == 0.0 or 1e-200 <= value.abs() <= 1.0)
   }

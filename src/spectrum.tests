@@ -1,10 +1,10 @@
 import random
 import ./ring { Ring }
+import ./samples { HundredthsTo300 }
 import ./schemes { Classic }
 
-type SmallRing = Int where 8 <= it <= 40
+type TinyRing = Int where 8 <= it <= 40
 type SmallReach = Int where 0 <= it <= 3
-type Hundredths = Int where 1 <= it <= 300
 
 // Takes a real step with one wave, and returns by how much its height changed. A sine and a cosine
 // go side by side, so that the height can be read at any cell.
@@ -18,7 +18,7 @@ fn measured_gain(weights: Weights, cells: Size, waves: Size) -> F64 {
 }
 
 test "the waves that are said to grow are those that do" (
-  cells: SmallRing,
+  cells: TinyRing,
   sides: SmallReach,
   seed: u32,
 ) {
@@ -39,7 +39,7 @@ test "the waves that are said to grow are those that do" (
 
 test "the classic schemes are stable up to their textbook limits" (
   classic: Classic,
-  n: Hundredths,
+  n: HundredthsTo300,
 ) {
   direction = each(1.0, -1.0)
   for c in [F64(n) / 100.0, 1.0, 1.000001, 2.0, 2.000001] {
@@ -107,9 +107,9 @@ fn followed_move(weights: Weights, cells: Size, waves: Size) -> F64 {
 
 test "each wave's speed is on the textbook's curve, whatever the true speed is" (
   classic: Classic,
-  cells: SmallRing,
-  own: Hundredths,
-  truth: Hundredths,
+  cells: TinyRing,
+  own: HundredthsTo300,
+  truth: HundredthsTo300,
 ) {
   forward = classic.weights(F64(own) / 100.0)
   weights = each(forward, forward.reversed())
