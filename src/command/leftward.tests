@@ -6,6 +6,14 @@ test "a negative time step sends the wave to the left" with scenarios {
   expect_report("--brief -c -0.5 lax-friedrichs lax-wendroff centered", saved("leftward/square"))
 }
 
+test "at one cell per step to the left, the schemes that turn round are exact" with scenarios {
+  expect_report(
+    "--brief --shape packet --cells 131 -c -1 --steps 200 downwind upwind beam-warming fromm "
+      + "old=c,1-c,0",
+    saved("leftward/exact"),
+  )
+}
+
 test "a student's c keeps its sign, and lag is measured toward the left" with scenarios {
   expect_report(
     "--brief --shape bell --cells 33 -c -0.8 --steps 13 lax-wendroff "

@@ -87,12 +87,23 @@ test "rounding doesn't rank a faint wave that's exactly half a lap out" with sce
   })
 }
 
+test "a wave that's exactly half a lap out is listed below the ranked ones" with scenarios {
+  expect_report("--brief -c 0.9 --steps 320 fast=0.9,0,0 upwind", saved("lost/rounded_half_lap"))
+}
+
 test "a lost wave's Lag line says where its weights would put it" with scenarios {
   (arguments, expected) = each(
     ("--shape packet back=0,1-c,c", saved("lost/faint_behind")),
     ("--steps 64 fast=0.9,0,0", saved("lost/faint_ahead")),
   )
   expect_report(arguments, expected)
+}
+
+test "a wave is still lost if its speeds rule out the distance, which isn't given" with scenarios {
+  expect_report(
+    "--shape sine --cells 8 -c 0.49 --steps 500 near=0.375,0.75,-0.125",
+    saved("lost/no_distance"),
+  )
 }
 
 test "only weights that are half a lap out add to the Lag line, stable or not" with scenarios {

@@ -7,6 +7,10 @@ test "the whole report, with no arguments" with scenarios {
   expect_report("", saved("overview/default"))
 }
 
+test "the brief report is just the opening and the ranking" with scenarios {
+  expect_report("--brief", saved("overview/brief"))
+}
+
 test "the list describes the shapes and the schemes" with scenarios {
   with_tool(() => {
     lines = run_command("--list").stdout.lines().map(line => "{line}")
@@ -19,7 +23,5 @@ test "the list describes the shapes and the schemes" with scenarios {
 }
 
 test "the list ignores --refine" with scenarios {
-  with_tool(() => {
-    expect run_command("--list --refine 2") == run_command("--list")
-  })
+  expect_report(each("--list", "--list --refine 2"), saved("overview/list"))
 }

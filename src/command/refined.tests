@@ -128,6 +128,10 @@ test "the whole refined report, with its plot and its key" with scenarios {
   expect_report("--shape bell --refine 3", saved("refined/whole"))
 }
 
+test "a scheme that's unstable or stopped on each ring isn't plotted" with scenarios {
+  expect_report("--shape bell --refine 2 upwind lax-wendroff centered", saved("refined/unstable"))
+}
+
 test "the plot is left out if each run is exact, lost, unstable or stopped" with scenarios {
   arguments = "-c 1 --refine 1 upwind still=1 slight=1.001,0,0 downwind"
   with_tool(() => {

@@ -17,6 +17,13 @@ test "a run that makes no sense is refused" with scenarios {
   })
 }
 
+test "an even number of weights is refused, and the other schemes get no report" with scenarios {
+  with_tool(() => {
+    expect run_command("upwind mine=c,1-c")
+      == refused("mine: give an odd number of weights, with the cell's own in the middle")
+  })
+}
+
 test "a time step of zero is refused, whatever its sign, and so is an infinite one" with scenarios {
   time_step = each("0", "-0", "-0.0", "-1e-999", "-inf")
   with_tool(() => {

@@ -11,6 +11,13 @@ test "a loss of exactly 5% smears" with scenarios {
   })
 }
 
+test "the verdict counts a loss of exactly 5% too" with scenarios {
+  expect_report(
+    "--brief --shape spike --cells 40 -c 0.95 --steps 1 lax-friedrichs",
+    saved("smearing/five_percent"),
+  )
+}
+
 test "smearing doesn't come and go with where the exact shape ends" with scenarios {
   steps = each(50, 51, 52)
   with_tool(() => {
