@@ -42,7 +42,7 @@ pub data Findings {
   overshoots: Bool,  // It leaves the shape's range, by a ripple's depth or more.
   lag: F64?,         // in cells, and negative if it's ahead
   drift_lag: F64?,   // where its weights would put it, if that's credible and `lag` is none
-  is_lapped: Bool,   // By `lag`, or else by its weights, it's half a lap or more out of place.
+  is_lost: Bool,     // By `lag`, or else by its weights, it's half a lap or more out of place.
 }
 
 pub fn Findings.smears(self) -> Bool {
@@ -83,18 +83,18 @@ pub fn is_noticeable(lag: F64) -> Bool { lag.abs() >= 0.005 }
 // What the Lag line says, which leaves out an unnoticeable lag, and a drift of under half a lap.
 pub spec fn Findings.is_said_ahead(self) -> Bool {
   if @lag is some(seen) { return seen <= -0.005 }
-  @is_lapped and @drift_lag is some(cells) and cells < 0.0
+  @is_lost and @drift_lag is some(cells) and cells < 0.0
 }
 
 pub spec fn Findings.is_said_behind(self) -> Bool {
   if @lag is some(seen) { return seen >= 0.005 }
-  @is_lapped and @drift_lag is some(cells) and not (cells < 0.0)
+  @is_lost and @drift_lag is some(cells) and not (cells < 0.0)
 }
 
 pub type Verdict =
   | blew_up
   | unstable
-  | lapped
+  | lost
   | exact
   | accurate
   | faulty(List<Fault>)
@@ -149,7 +149,7 @@ fn diagnose(
   claim if result.outcome is :finished(found) {
     identical(result.exact.value, truth.exact.value)
       and found.is_exact == (result.run.values == truth.exact.value)
-      and not (found.is_lapped and scheme.is_exact_shift(setup.time_step))
+      and not (found.is_lost and scheme.is_exact_shift(setup.time_step))
       and identical(found.energy_kept, energy(result.run.values) / truth.starting_energy)
       and found.heeds_drift(setup, scheme)
       and found.heeds_speeds(setup, scheme)
@@ -169,7 +169,7 @@ fn diagnose(
 
 fn examine(setup: Setup, scheme: Scheme, run: Run, truth: Truth, is_stable: Bool) -> Findings {
   claim result.is_exact == (run.values == truth.exact.value)
-  claim not (result.is_lapped and scheme.is_exact_shift(setup.time_step))
+  claim not (result.is_lost and scheme.is_exact_shift(setup.time_step))
   claim identical(result.energy_kept, energy(run.values) / truth.starting_energy)
   claim result.heeds_drift(setup, scheme)
   claim result.heeds_speeds(setup, scheme)
@@ -202,7 +202,7 @@ fn examine(setup: Setup, scheme: Scheme, run: Run, truth: Truth, is_stable: Bool
     overshoots: overshoot >= ripple_depth,
     lag,
     drift_lag: credible(setup, scheme, drift_lag),
-    is_lapped: (lag is some(seen) and reaches(seen.abs(), half_lap))
+    is_lost: (lag is some(seen) and reaches(seen.abs(), half_lap))
       or (drift_lag is some(cells) and cells.abs() >= half_lap * (1.0 - drift_rounding)),
   }
 }
@@ -239,7 +239,7 @@ spec fn drifts_half_a_lap(setup: Setup, scheme: Scheme) -> Bool {
 
 spec fn Findings.heeds_drift(self, setup: Setup, scheme: Scheme) -> Bool {
   if @lag is not none { return true }
-  if @is_lapped { scheme.classic is none } else { not drifts_half_a_lap(setup, scheme) }
+  if @is_lost { scheme.classic is none } else { not drifts_half_a_lap(setup, scheme) }
 }
 
 spec fn Findings.heeds_speeds(self, setup: Setup, scheme: Scheme) -> Bool {
@@ -262,7 +262,7 @@ pub fn Diagnosis.verdict(self) -> Verdict {
   claim (result is :blew_up) == (@outcome is :blew_up)
   claim if result is :accurate | :exact { @growth is none }
   claim (result is :exact)
-    == (@outcome is :finished(found) and found.is_exact and not found.is_lapped and @growth is none)
+    == (@outcome is :finished(found) and found.is_exact and not found.is_lost and @growth is none)
 
   // A scheme is blamed for just the faults that were measured, and is only accurate without any.
   claim if result is :faulty(faults) {
@@ -276,16 +276,12 @@ pub fn Diagnosis.verdict(self) -> Verdict {
   claim if result is :accurate {
     @outcome is :finished(found)
       and found.error < 0.05
-      and not (found.smears()
-        or found.ripples()
-        or found.lags()
-        or found.leads()
-        or found.is_lapped)
+      and not (found.smears() or found.ripples() or found.lags() or found.leads() or found.is_lost)
   }
 
   :finished(findings) = @outcome else return :blew_up
   if @growth is not none { return :unstable }
-  if findings.is_lapped { return :lapped }
+  if findings.is_lost { return :lost }
   if findings.is_exact { return :exact }
   faults = findings.faults()
   if not faults.is_empty() { return :faulty(faults) }
@@ -298,11 +294,11 @@ pub fn Diagnosis.score(self) -> F64? {
   claim identical(result, @ranked_error())
 
   :finished(findings) = @outcome else return none
-  if @growth is none and not findings.is_lapped { findings.error } else { none }
+  if @growth is none and not findings.is_lost { findings.error } else { none }
 }
 
 pub spec fn Diagnosis.ranked_error(self) -> F64? {
-  if @outcome is :finished(found) and @growth is none and not found.is_lapped {
+  if @outcome is :finished(found) and @growth is none and not found.is_lost {
     found.error
   } else {
     none
@@ -320,7 +316,7 @@ pub spec fn Diagnosis.beats(self, other: Diagnosis) -> Bool {
 // place.
 pub fn Diagnosis.rank(self, rivals: [Diagnosis]) -> Int? {
   claim (result is not none)
-    == (@outcome is :finished(found) and @growth is none and not found.is_lapped)
+    == (@outcome is :finished(found) and @growth is none and not found.is_lost)
   claim if result is some(place) { place == 1 + rivals.count(rival => rival.beats(self)) }
 
   own = try @score()

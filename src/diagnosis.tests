@@ -110,7 +110,7 @@ test "a wave that outruns its scheme's reach isn't a lap behind" {
 test "a wave that stands still for a lap has no error, and no rank" {
   diagnoses = compare(one_lap(:square, 0.5), [Scheme { name: "still", weights: [1.0] }])
   expect diagnoses[0].outcome is :finished(findings) and findings.error == 0.0
-  expect diagnoses[0].verdict() == :lapped
+  expect diagnoses[0].verdict() == :lost
   expect diagnoses[0].rank(diagnoses) is none
 }
 
@@ -148,7 +148,7 @@ const faultless = Findings {
   overshoots: false,
   lag: 0.24,
   drift_lag: none,
-  is_lapped: false,
+  is_lost: false,
 }
 
 fn verdict_for(findings: Findings) -> Verdict {
@@ -224,7 +224,7 @@ test "a packet that dips far below its true troughs ripples, on a small ring too
 test "a wave is lost from half a lap out of place" {
   setup = Setup { shape: :bell, cells: 64, time_step: 0.5, steps: each(62, 66) }
   still = compare(setup, [Scheme { name: "still", weights: [1.0] }])[0]
-  expect still.verdict() == if setup.steps < 64 { :faulty([:lags]) } else { :lapped }
+  expect still.verdict() == if setup.steps < 64 { :faulty([:lags]) } else { :lost }
 }
 
 test "a center reaches a limit from a millionth of a cell short of it, behind or ahead" (
@@ -245,7 +245,7 @@ test "a center reaches a limit from a millionth of a cell short of it, behind or
   misplaced = Verdict.faulty([if gap * time_step > 0.0 { :lags } else { :leads }])
   has_reached = short_by < 1e-6
   if is_half_lap {
-    expect verdict == if has_reached { :lapped } else { misplaced }
+    expect verdict == if has_reached { :lost } else { misplaced }
   } else {
     expect (verdict == misplaced) == has_reached
   }
@@ -293,10 +293,10 @@ test "a wave that can't be followed is lost from the step when its weights put i
 
   setup = Setup { shape: :square, cells, time_step: F64(step) / 100.0, steps }
   entry = unfollowed(setup, Scheme { name: "own", weights: tenths.map(part => F64(part) / 10.0) })
-  expect entry.outcome is :finished(findings) and findings.is_lapped == is_lost
+  expect entry.outcome is :finished(findings) and findings.is_lost == is_lost
   expect (entry.rank([entry]) is none) == (is_lost or entry.growth is not none)
   if entry.growth is none {
-    expect entry.verdict() == if is_lost { :lapped } else { :faulty([:smears]) }
+    expect entry.verdict() == if is_lost { :lost } else { :faulty([:smears]) }
   } else {
     expect entry.verdict() == :unstable
   }
@@ -345,6 +345,6 @@ test "a leftward run is measured like its mirror image" (
   if left.outcome is :finished(found) and right.outcome is :finished(mirrored) {
     expect found.error.is_near(mirrored.error, 1e-9)
     expect found.energy_kept.is_near(mirrored.energy_kept, 1e-9)
-    expect is_same_lag(found.lag, mirrored.lag) and found.is_lapped == mirrored.is_lapped
+    expect is_same_lag(found.lag, mirrored.lag) and found.is_lost == mirrored.is_lost
   }
 }

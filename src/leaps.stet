@@ -28,7 +28,7 @@ pub fn advance(stencil: Stencil, edit values: [F64], steps: Size) -> Size {
   var taken: Size = 0, turn = 0, peak = peak_of(values)
   while taken < steps {
     // The slides so far have left the ring turned by this much.
-    invariant taken <= steps and turn == wrapped(stencil.drift * taken, values.size)
+    invariant taken <= steps and turn == wrapped(stencil.offset * taken, values.size)
 
     // Apart from that, it holds the textbook's values, and the next leap is chosen by a true peak.
     invariant if is_sound {
@@ -46,7 +46,7 @@ pub fn advance(stencil: Stencil, edit values: [F64], steps: Size) -> Size {
     }
 
     taken += count
-    turn = (turn + stencil.drift * count).floor_mod(values.size)
+    turn = (turn + stencil.offset * count).floor_mod(values.size)
   }
 
   proof if is_sound { turning_back(start, stencil, taken, values, turn) }

@@ -80,6 +80,6 @@ pub fn Study.convergence(self, entrant: Size) -> Convergence {
 }
 
 // Whether the finest ring shows an order that's well below the one that's `expected`.
-pub fn Study.falls_short(self, entrant: Size, expected: Int) -> Bool {
+pub fn Study.shows_lower_order(self, entrant: Size, expected: Int) -> Bool {
   @order(@trials.size - 1, entrant) is some(seen) and F64(expected) - seen > 0.2
 }

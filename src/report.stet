@@ -64,7 +64,7 @@ pub fn details(setup: Setup, diagnosis: Diagnosis) -> Text {
   Diagnosis { scheme, run, exact, growth, outcome } = diagnosis
   steps = run.steps_taken.with_noun("step")
   findings = match outcome {
-    :finished(found) => faults(found, run.values, exact)
+    :finished(found) => measurement_lines(found, run.values, exact)
     :blew_up => paragraph(
       "Stopped:   ",
       "after {steps} of {setup.steps.with_commas()}, when a value passed {blow_up_limit} times the "
@@ -131,7 +131,7 @@ fn convergence(study: Study, entrant: Size) -> Text {
     :order(order) => {
       or_more = if order == max_order { " or more" } else { "" }
       answer = "yes. Its weights have order {order}{or_more}."
-      if not study.falls_short(entrant, order) { return answer }
+      if not study.shows_lower_order(entrant, order) { return answer }
       has_corners = study.finest().setup.shape is :square | :triangle
       "{answer} Try {if has_corners { "a smooth shape" } else { "finer rings" }} to see that."
     }
@@ -249,7 +249,7 @@ fn verdict(diagnosis: Diagnosis) -> Text {
   match diagnosis.verdict() {
     :blew_up => "BLEW UP, stopped at step {diagnosis.run.steps_taken.with_commas()}"
     :unstable => "UNSTABLE, but hasn't blown up yet"
-    :lapped => "LOST, half a lap or more out of place"
+    :lost => "LOST, half a lap or more out of place"
     :exact => "exact"
     :accurate => "accurate"
     :faulty(faults) => faults.map(fault => fault.name).join(", ")
@@ -257,7 +257,7 @@ fn verdict(diagnosis: Diagnosis) -> Text {
   }
 }
 
-fn faults(findings: Findings, values: [F64], exact: [F64]) -> Text {
+fn measurement_lines(findings: Findings, values: [F64], exact: [F64]) -> Text {
   kept = "keeps {percent(findings.energy_kept)} of the wave's energy"
   peak = "Its peak is {number(highest(values), 3)}, and should be {number(highest(exact), 3)}."
   smearing = if findings.smears() {
@@ -270,11 +270,11 @@ fn faults(findings: Findings, values: [F64], exact: [F64]) -> Text {
 
   spans = "Its values go {span(values)}, and should go {span(exact)}."
   paragraph("Smearing:  ", smearing)
-    + paragraph("Ripples:   ", ripples(findings, spans))
-    + paragraph("Lag:       ", lag(findings))
+    + paragraph("Ripples:   ", ripples_line(findings, spans))
+    + paragraph("Lag:       ", lag_line(findings))
 }
 
-fn ripples(findings: Findings, spans: Str) -> Text {
+fn ripples_line(findings: Findings, spans: Str) -> Text {
   claim result.starts_with("no") == not (findings.overshoots or findings.false_crests > 0)
 
   if findings.false_crests > 0 {
@@ -288,7 +288,7 @@ fn ripples(findings: Findings, spans: Str) -> Text {
   }
 }
 
-fn lag(findings: Findings) -> Text {
+fn lag_line(findings: Findings) -> Text {
   claim if result.ends_with("ahead.") or result.starts_with("YES, in reverse") {
     findings.is_ahead() and findings.is_said_ahead()
   }
@@ -307,7 +307,7 @@ fn lag(findings: Findings) -> Text {
 
 fn untold_lag(findings: Findings) -> Text {
   untold = "can't be told. The wave is too faint or too spread out."
-  if findings.is_lapped and findings.drift_lag is some(cells) {
+  if findings.is_lost and findings.drift_lag is some(cells) {
     return "{untold} Its weights would put it {offset(cells)}."
   }
 

@@ -153,9 +153,9 @@ pub proof fn slides_settle(start: [F64], taps: [F64], steps: Int) {
   claim is_ordinary(after_slides(start, taps, steps))
 }
 
-// The taps are the weights from `drift` cells to the right of the middle, and the others are zero.
-pub spec fn is_trimmed(taps: [F64], drift: Int, weights: [F64]) -> Bool {
-  first = weights.size / 2 + drift
+// The taps are the weights from `offset` cells to the right of the middle, and the others are zero.
+pub spec fn is_trimmed(taps: [F64], offset: Int, weights: [F64]) -> Bool {
+  first = weights.size / 2 + offset
   0 <= first and first + taps.size <= weights.size and every at, weight in weights {
     if first <= at < first + taps.size {
       identical(weight, taps[at - first])
@@ -172,25 +172,25 @@ pub spec fn is_turned(turned: [F64], values: [F64], turn: Int) -> Bool {
 }
 
 // Slides give the textbook's numbers, but leave the ring turned.
-pub proof fn slides_are_steps(start: [F64], taps: [F64], drift: Int, weights: [F64], steps: Int) {
-  require start.size > 0, steps >= 0, is_trimmed(taps, drift, weights)
+pub proof fn slides_are_steps(start: [F64], taps: [F64], offset: Int, weights: [F64], steps: Int) {
+  require start.size > 0, steps >= 0, is_trimmed(taps, offset, weights)
   require stays_bounded(start, taps, steps)
   claim is_turned(
     after_steps(start, weights, steps),
     after_slides(start, taps, steps),
-    drift * steps,
+    offset * steps,
   )
   claim is_bounded(after_steps(start, weights, steps))
   decreases steps
 
   if steps > 0 {
-    slides_are_steps(start, taps, drift, weights, steps - 1)
+    slides_are_steps(start, taps, offset, weights, steps - 1)
     slide_is_step(
       after_steps(start, weights, steps - 1),
       after_slides(start, taps, steps - 1),
-      drift * (steps - 1),
+      offset * (steps - 1),
       taps,
-      drift,
+      offset,
       weights,
     )
   }
@@ -201,18 +201,18 @@ proof fn slide_is_step(
   values: [F64],
   turn: Int,
   taps: [F64],
-  drift: Int,
+  offset: Int,
   weights: [F64],
 ) {
   require values.size > 0, is_bounded(values), is_turned(turned, values, turn)
-  require is_trimmed(taps, drift, weights)
-  claim is_turned(stepped(turned, weights), slid(values, taps), turn + drift)
+  require is_trimmed(taps, offset, weights)
+  claim is_turned(stepped(turned, weights), slid(values, taps), turn + offset)
 
   prove every cell in 0..values.size {
-    identical(stepped(turned, weights)[cell], around(slid(values, taps), cell + turn + drift))
+    identical(stepped(turned, weights)[cell], around(slid(values, taps), cell + turn + offset))
   } by {
-    zeros_add_nothing(turned, values, turn, taps, drift, weights, cell, weights.size)
-    one_slide(values, taps, cell + turn + drift)
+    zeros_add_nothing(turned, values, turn, taps, offset, weights, cell, weights.size)
+    one_slide(values, taps, cell + turn + offset)
   }
 }
 
@@ -221,25 +221,25 @@ proof fn zeros_add_nothing(
   values: [F64],
   turn: Int,
   taps: [F64],
-  drift: Int,
+  offset: Int,
   weights: [F64],
   cell: Int,
   count: Int,
 ) {
-  require is_bounded(values), is_turned(turned, values, turn), is_trimmed(taps, drift, weights)
+  require is_bounded(values), is_turned(turned, values, turn), is_trimmed(taps, offset, weights)
   require 0 <= cell < values.size, 0 <= count <= weights.size
 
-  spec used = min(max(count - weights.size / 2 - drift, 0), taps.size)
+  spec used = min(max(count - weights.size / 2 - offset, 0), taps.size)
   claim identical(
     ring_sum(turned, weights, cell, count),
-    partial_sum(values, taps, cell + turn + drift, used),
+    partial_sum(values, taps, cell + turn + offset, used),
   )
   claim not identical(ring_sum(turned, weights, cell, count), -0.0)
 
   decreases count
 
   if count > 0 {
-    zeros_add_nothing(turned, values, turn, taps, drift, weights, cell, count - 1)
+    zeros_add_nothing(turned, values, turn, taps, offset, weights, cell, count - 1)
     spec neighbor = cell + count - 1 - weights.size / 2
     wrapping_first(values, neighbor, turn)
     adding_a_product(

@@ -31,16 +31,16 @@ pub spec fn Pattern.fits(self, taps: [F64]) -> Bool {
 }
 
 // A scheme's weights without the zeros at their ends. Its step gives a cell the sum that starts at
-// that cell, and so leaves the ring turned by `drift` cells to the right of the scheme's own step.
+// that cell, and so leaves the ring turned by `offset` cells to the right of the scheme's own step.
 pub type Stencil {
   pub readonly weights: ProofOnly<List<F64>>,
   pub readonly taps: List<F64>,
   pub readonly pattern: Pattern,
-  pub readonly drift: Int,
+  pub readonly offset: Int,
   pub readonly least_tap: F64,
   pub readonly swells: Swells,
 }
-  claim is_trimmed(@taps, @drift, @weights)
+  claim is_trimmed(@taps, @offset, @weights)
   claim @pattern.fits(@taps) and @swells.are_for(@taps)
   claim fade.has_floor(@taps, @least_tap) and @least_tap <= 1.0
 
@@ -61,12 +61,12 @@ pub fn Stencil.of(weights: Weights) -> Stencil? {
   last = try weights.find_last_where(weight => weight != 0.0)
   taps = weights[first..last + 1]
   pattern = try pattern_of(taps)
-  drift = first - ring.reach(weights)
+  offset = first - ring.reach(weights)
   Stencil {
     weights: proof_only(weights),
     taps,
     pattern,
-    drift,
+    offset,
     least_tap: fade.least_tap(taps),
     swells: Swells.of(taps),
   }

@@ -32,7 +32,7 @@ test "the zeros at the ends are dropped" {
   stencils = Classic.all.map(classic => stencil_of(classic.weights(0.8)))
   expect stencils.map(found => found.pattern)
     == [:two, :two_apart, :three, :three, :four_like_ends, :three, :two]
-  expect stencils.map(found => found.drift) == [-1, -1, -1, -2, -2, -1, 0]
+  expect stencils.map(found => found.offset) == [-1, -1, -1, -2, -2, -1, 0]
 }
 
 expect Stencil.of([0.0, 0.0, 0.0]) is none

@@ -13,7 +13,7 @@ fn check_steps(start: [F64], weights: Weights, own_size: Size, steps: Size) {
   stencil = stencil_of(weights)
   var expected = copy start, own = copy start[..own_size]
   for _ in 0..steps { expected = plain_step(expected, weights) }
-  expected.rotate_left((-stencil.drift * steps).floor_mod(start.size))
+  expected.rotate_left((-stencil.offset * steps).floor_mod(start.size))
   advance(stencil, edit own, start[own_size..], steps)
   expect same_bits(own, expected[..own_size])
 }

@@ -231,20 +231,20 @@ proof fn turning_back(start: [F64], stencil: Stencil, steps: Int, values: [F64],
   spec weights = stencil.weights
 
   require start.size > 0, steps >= 0, has_slid(start, stencil.taps, steps, values)
-  require turn == wrapped(stencil.drift * steps, start.size)
+  require turn == wrapped(stencil.offset * steps, start.size)
 
   spec turned = values[turn..] + values[..turn]
   claim is_calm_run(start, weights, steps, turned) and is_ordinary(turned)
 
   prove every step in 1..steps + 1 { is_bounded(after_steps(start, weights, step)) } by {
-    sliding.slides_are_steps(start, stencil.taps, stencil.drift, weights, step)
+    sliding.slides_are_steps(start, stencil.taps, stencil.offset, weights, step)
   }
 
-  sliding.slides_are_steps(start, stencil.taps, stencil.drift, weights, steps)
+  sliding.slides_are_steps(start, stencil.taps, stencil.offset, weights, steps)
   prove every cell in 0..start.size {
     identical(turned[cell], after_steps(start, weights, steps)[cell])
   } by {
-    sliding.wrapping_first(values, stencil.drift * steps, cell)
+    sliding.wrapping_first(values, stencil.offset * steps, cell)
     sliding.around_the_ring(values, turn + cell - start.size)
   }
 }
