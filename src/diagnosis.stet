@@ -5,26 +5,19 @@ import parallel
 import ./exactness { direction_of, is_upwind_at_one, takes_from_behind }
 import ./experiment { Run, Setup }
 import ./measures { energy, highest, lowest }
+import ./placement { Placement, drifts_half_a_lap }
 import ./schemes { Scheme }
-import ./spectrum { Growth, is_never_fast, is_never_slow }
+import ./spectrum { Growth }
 
 // What it takes to be blamed for a fault.
 const smearing_loss = 0.05  // of the wave's energy
 const ripple_depth = 0.01   // of the shape's height
-const lag_cells = 0.25
-
-// A center that's this many cells short of a limit has reached it, since it's found from an angle.
-const center_rounding = 1e-6
 
 // With less of its starting energy left than this, a wave is too faint to say where it is.
 const faintest_energy = 0.01
 
 // A share of the energy that's this near to one of its limits is on it, but for rounding.
 const energy_rounding = 1e-12
-
-// Rounding can leave weights this share short of half a lap when they're exactly that far out. For
-// example, (1 - 0.9) * 320 comes to just under 32.
-const drift_rounding = 1e-12
 
 // A run with no fault is called accurate if its error is below this.
 const accurate_error = 0.05
@@ -40,9 +33,7 @@ pub data Findings {
   exact_energy_kept: F64,  // the same, for the exact shape
   false_crests: Int,
   overshoots: Bool,  // It leaves the shape's range, by a ripple's depth or more.
-  lag: F64?,         // in cells, and negative if it's ahead
-  drift_lag: F64?,   // where its weights would put it, if that's credible and `lag` is none
-  is_lost: Bool,     // By `lag`, or else by its weights, it's half a lap or more out of place.
+  placement: Placement,
 }
 
 pub fn Findings.smears(self) -> Bool {
@@ -50,7 +41,7 @@ pub fn Findings.smears(self) -> Bool {
 
   // On a fine ring, blurred cliffs cost little energy. That's still smearing if it accounts for a
   // large error that no other fault explains.
-  has_other_fault = @ripples() or @lags() or @leads()
+  has_other_fault = @ripples() or @placement.lags() or @placement.leads()
   not has_other_fault and @error >= accurate_error and 1.0 - @energy_kept >= @error * @error
 }
 
@@ -68,29 +59,6 @@ pub fn Findings.has_excused_loss(self) -> Bool {
 // since it can leave the shape's range just by growing.
 pub fn Findings.ripples(self) -> Bool { @false_crests > 0 or (@overshoots and @is_stable) }
 
-pub fn Findings.lags(self) -> Bool { @lag is some(cells) and reaches(cells, lag_cells) }
-pub fn Findings.leads(self) -> Bool { @lag is some(cells) and reaches(-cells, lag_cells) }
-
-fn reaches(cells_out: F64, limit: F64) -> Bool { cells_out >= limit - center_rounding }
-
-pub spec fn Findings.is_ahead(self) -> Bool {
-  (@lag is some(seen) and seen < 0.0) or (@drift_lag is some(cells) and cells < 0.0)
-}
-
-// A lag is given to two decimals, so any less than this is "in the right place".
-pub fn is_noticeable(lag: F64) -> Bool { lag.abs() >= 0.005 }
-
-// What the Lag line says, which leaves out an unnoticeable lag, and a drift of under half a lap.
-pub spec fn Findings.is_said_ahead(self) -> Bool {
-  if @lag is some(seen) { return seen <= -0.005 }
-  @is_lost and @drift_lag is some(cells) and cells < 0.0
-}
-
-pub spec fn Findings.is_said_behind(self) -> Bool {
-  if @lag is some(seen) { return seen >= 0.005 }
-  @is_lost and @drift_lag is some(cells) and not (cells < 0.0)
-}
-
 pub type Verdict =
   | blew_up
   | unstable
@@ -106,8 +74,8 @@ fn Findings.faults(self) -> List<Fault> {
   Fault.all.filter(fault => match fault {
     :smears => @smears()
     :ripples => @ripples()
-    :lags => @lags()
-    :leads => @leads()
+    :lags => @placement.lags()
+    :leads => @placement.leads()
   })
 }
 
@@ -149,11 +117,8 @@ fn diagnose(
   claim if result.outcome is :finished(found) {
     identical(result.exact.value, truth.exact.value)
       and found.is_exact == (result.run.values == truth.exact.value)
-      and not (found.is_lost and scheme.is_exact_shift(setup.time_step))
       and identical(found.energy_kept, energy(result.run.values) / truth.starting_energy)
-      and found.heeds_drift(setup, scheme)
-      and found.heeds_speeds(setup, scheme)
-      and not (found.is_short(setup, scheme, result.run) and found.is_ahead())
+      and found.placement.keeps_rules(setup, scheme, result.run)
       and found.overshoots == leaves_range(setup, result.run.values)
   }
 
@@ -169,29 +134,14 @@ fn diagnose(
 
 fn examine(setup: Setup, scheme: Scheme, run: Run, truth: Truth, is_stable: Bool) -> Findings {
   claim result.is_exact == (run.values == truth.exact.value)
-  claim not (result.is_lost and scheme.is_exact_shift(setup.time_step))
   claim identical(result.energy_kept, energy(run.values) / truth.starting_energy)
-  claim result.heeds_drift(setup, scheme)
-  claim result.heeds_speeds(setup, scheme)
-  claim not (result.is_short(setup, scheme, run) and result.is_ahead())
+  claim result.placement.keeps_rules(setup, scheme, run)
   claim result.overshoots == leaves_range(setup, run.values)
 
   exact = truth.exact.value
   overshoot = max(highest(run.values) - 1.0, setup.shape.floor(setup.cells) - lowest(run.values))
   energy_kept = energy(run.values) / truth.starting_energy
-
-  // An exact shift keeps pace with the wave, so its verdict needn't rest on the tracker's angles.
-  lag: F64? = if scheme.is_exact_shift(setup.time_step) {
-    0.0
-  } else if energy_kept < faintest_energy - energy_rounding {
-    none
-  } else {
-    credible(setup, scheme, run.lag)
-  }
-
-  drift_lag = if lag is none { lag_by_weights(setup, scheme) } else { none }
-  half_lap = F64(setup.cells) / 2.0
-  proof rounding_only_shortens(half_lap)
+  is_faint = energy_kept < faintest_energy - energy_rounding
   Findings {
     is_exact: run.values == exact,
     is_stable,
@@ -200,58 +150,8 @@ fn examine(setup: Setup, scheme: Scheme, run: Run, truth: Truth, is_stable: Bool
     exact_energy_kept: energy(exact) / truth.starting_energy,
     false_crests: max(measures.count_crests(run.values, ripple_depth) - truth.crests, 0),
     overshoots: overshoot >= ripple_depth,
-    lag,
-    drift_lag: credible(setup, scheme, drift_lag),
-    is_lost: (lag is some(seen) and reaches(seen.abs(), half_lap))
-      or (drift_lag is some(cells) and cells.abs() >= half_lap * (1.0 - drift_rounding)),
+    placement: placement.locate(setup, scheme, run, is_faint),
   }
-}
-
-// Returns none for a lag that the scheme's speeds rule out. A wave that has lost its shape can have
-// its center anywhere, and the drift is that of waves longer than any that fit the ring.
-fn credible(setup: Setup, scheme: Scheme, lag: F64?) -> F64? {
-  behind = try lag
-  is_ruled_out = is_noticeable(behind)
-    and spectrum.speeds_rule_out(scheme.weights, setup.cells, setup.time_step, behind)
-  if is_ruled_out { none } else { behind }
-}
-
-// Returns how many cells behind a scheme's weights put the wave, or none if they have no drift.
-fn lag_by_weights(setup: Setup, scheme: Scheme) -> F64? {
-  claim if scheme.drift(setup.time_step) is some(pace)
-      and setup.falls_short(pace, setup.time_step) {
-    result is some(behind) and not (behind < 0.0)
-  }
-
-  claim if drifts_half_a_lap(setup, scheme) {
-    result is some(cells) and cells.abs() >= F64(setup.cells) / 2.0
-  }
-
-  drift = try scheme.drift(setup.time_step)
-  proof gap_keeps_its_sign(setup.time_step, drift, setup.steps)
-  setup.forward((setup.time_step - drift) * F64(setup.steps))
-}
-
-spec fn drifts_half_a_lap(setup: Setup, scheme: Scheme) -> Bool {
-  scheme.drift(setup.time_step) is some(drift)
-    and ((setup.time_step - drift) * F64(setup.steps)).abs() >= F64(setup.cells) / 2.0
-}
-
-spec fn Findings.heeds_drift(self, setup: Setup, scheme: Scheme) -> Bool {
-  if @lag is not none { return true }
-  if @is_lost { scheme.classic is none } else { not drifts_half_a_lap(setup, scheme) }
-}
-
-spec fn Findings.heeds_speeds(self, setup: Setup, scheme: Scheme) -> Bool {
-  (ahead, behind) = (@is_said_ahead() or @leads(), @is_said_behind() or @lags())
-  not (ahead and is_never_fast(scheme.weights, setup.cells, setup.time_step))
-    and not (behind and is_never_slow(scheme.weights, setup.cells, setup.time_step))
-}
-
-// The wave was followed and didn't pass the true one, or it wasn't and its weights are too slow.
-spec fn Findings.is_short(self, setup: Setup, scheme: Scheme, run: Run) -> Bool {
-  if @lag is not none { return run.lag is some(behind) and behind >= 0.0 }
-  scheme.drift(setup.time_step) is some(drift) and setup.falls_short(drift, setup.time_step)
 }
 
 spec fn leaves_range(setup: Setup, values: List<F64>) -> Bool {
@@ -262,26 +162,33 @@ pub fn Diagnosis.verdict(self) -> Verdict {
   claim (result is :blew_up) == (@outcome is :blew_up)
   claim if result is :accurate | :exact { @growth is none }
   claim (result is :exact)
-    == (@outcome is :finished(found) and found.is_exact and not found.is_lost and @growth is none)
+    == (@outcome is :finished(found)
+      and found.is_exact
+      and not found.placement.is_lost()
+      and @growth is none)
 
   // A scheme is blamed for just the faults that were measured, and is only accurate without any.
   claim if result is :faulty(faults) {
     @outcome is :finished(found)
       and faults.has(:smears) == found.smears()
       and faults.has(:ripples) == found.ripples()
-      and faults.has(:lags) == found.lags()
-      and faults.has(:leads) == found.leads()
+      and faults.has(:lags) == found.placement.lags()
+      and faults.has(:leads) == found.placement.leads()
   }
 
   claim if result is :accurate {
     @outcome is :finished(found)
       and found.error < 0.05
-      and not (found.smears() or found.ripples() or found.lags() or found.leads() or found.is_lost)
+      and not (found.smears()
+        or found.ripples()
+        or found.placement.lags()
+        or found.placement.leads()
+        or found.placement.is_lost())
   }
 
   :finished(findings) = @outcome else return :blew_up
   if @growth is not none { return :unstable }
-  if findings.is_lost { return :lost }
+  if findings.placement.is_lost() { return :lost }
   if findings.is_exact { return :exact }
   faults = findings.faults()
   if not faults.is_empty() { return :faulty(faults) }
@@ -294,11 +201,11 @@ pub fn Diagnosis.score(self) -> F64? {
   claim identical(result, @ranked_error())
 
   :finished(findings) = @outcome else return none
-  if @growth is none and not findings.is_lost { findings.error } else { none }
+  if @growth is none and not findings.placement.is_lost() { findings.error } else { none }
 }
 
 pub spec fn Diagnosis.ranked_error(self) -> F64? {
-  if @outcome is :finished(found) and @growth is none and not found.is_lost {
+  if @outcome is :finished(found) and @growth is none and not found.placement.is_lost() {
     found.error
   } else {
     none
@@ -316,7 +223,7 @@ pub spec fn Diagnosis.beats(self, other: Diagnosis) -> Bool {
 // place.
 pub fn Diagnosis.rank(self, rivals: [Diagnosis]) -> Int? {
   claim (result is not none)
-    == (@outcome is :finished(found) and @growth is none and not found.is_lost)
+    == (@outcome is :finished(found) and @growth is none and not found.placement.is_lost())
   claim if result is some(place) { place == 1 + rivals.count(rival => rival.beats(self)) }
 
   own = try @score()
@@ -397,28 +304,25 @@ pub fn compare(setup: Setup, entrants: [Scheme]) -> List<Diagnosis> {
 
   // A wave that can't be followed is never ranked if its weights put it half a lap or more out.
   claim every entry in result {
-    if entry.outcome is :finished(found) and found.lag is none {
+    if entry.outcome is :finished(found) and found.placement.lag() is none {
       not drifts_half_a_lap(setup, entry.scheme) or entry.rank(result) is none
     }
   }
 
   // A stable classic scheme keeps its rank when its wave can't be followed.
   claim every entry in result {
-    if entry.outcome is :finished(found) and found.lag is none and entry.growth is none {
+    if entry.outcome is :finished(found)
+        and found.placement.lag() is none
+        and entry.growth is none {
       entry.scheme.classic is none or entry.rank(result) is not none
     }
   }
 
-  // Whichever way it goes, a wave that falls short is never found to be ahead, or to lead.
+  // A wave is never put on a side that its shortfall or its speeds rule out.
   claim every entry in result {
-    if entry.outcome is :finished(found) and found.is_short(setup, entry.scheme, entry.run) {
-      not found.is_ahead() and not found.leads()
+    if entry.outcome is :finished(found) {
+      found.placement.keeps_rules(setup, entry.scheme, entry.run)
     }
-  }
-
-  // A wave is only said to be ahead if some wavelength is too fast, or behind if one is too slow.
-  claim every entry in result {
-    if entry.outcome is :finished(found) { found.heeds_speeds(setup, entry.scheme) }
   }
 
   // The share of energy that a result keeps depends only on that result and the starting shape.

@@ -96,14 +96,14 @@ test "a sine lags by as much as its speed predicts" (step: HundredthsTo100) {
   weights = Classic.lax_wendroff.weights(setup.time_step)
   speed = spectrum.speed(weights, 16, 1, setup.time_step) else panic("it has a speed")
   expect diagnosed(setup, :lax_wendroff).outcome is :finished(findings)
-    and findings.lag is some(lag)
+    and findings.placement.lag() is some(lag)
     and lag.is_near((1.0 - speed) * setup.distance(60), 1e-9)
 }
 
 test "a wave that outruns its scheme's reach isn't a lap behind" {
   setup = Setup { shape: :sine, cells: 64, time_step: 2.5, steps: 20 }
   expect diagnosed(setup, :upwind).outcome is :finished(findings)
-    and findings.lag is some(lag)
+    and findings.placement.lag() is some(lag)
     and lag.is_near(0.47, 0.01)
 }
 
@@ -146,9 +146,7 @@ const faultless = Findings {
   exact_energy_kept: 1.0,
   false_crests: 0,
   overshoots: false,
-  lag: 0.24,
-  drift_lag: none,
-  is_lost: false,
+  placement: :followed(0.24),
 }
 
 fn verdict_for(findings: Findings) -> Verdict {
@@ -161,9 +159,9 @@ test "each fault starts where the README says" {
   expect verdict_for(Findings { ..faultless, energy_kept: 0.949 }) == :faulty([:smears])
   expect verdict_for(Findings { ..faultless, error: 0.05 }) == :faulty([:smears])
   expect verdict_for(Findings { ..faultless, error: 0.05, energy_kept: 0.999 }) == :distorted
-  expect verdict_for(Findings { ..faultless, lag: 0.25 }) == :faulty([:lags])
-  expect verdict_for(Findings { ..faultless, lag: -0.24 }) == :accurate
-  expect verdict_for(Findings { ..faultless, lag: -0.25 }) == :faulty([:leads])
+  expect verdict_for(Findings { ..faultless, placement: :followed(0.25) }) == :faulty([:lags])
+  expect verdict_for(Findings { ..faultless, placement: :followed(-0.24) }) == :accurate
+  expect verdict_for(Findings { ..faultless, placement: :followed(-0.25) }) == :faulty([:leads])
 }
 
 test "a loss is excused with an error under 5%, and over 95% of the exact shape's energy" {
@@ -182,7 +180,7 @@ test "any shape smears from a loss of exactly 5%, and is only faint below 1%" (
   entry = compare(setup, [Scheme { name: "dim", weights: [kept.sqrt(), 0.0, 0.0] }])[0]
   :finished(findings) = entry.outcome else panic("it only fades")
   expect findings.smears() == (kept <= 0.95)
-  expect (findings.lag is none) == (kept < 0.01)
+  expect (findings.placement.lag() is none) == (kept < 0.01)
 }
 
 test "an overshoot that may be growth doesn't excuse a scheme's smearing" {
@@ -293,7 +291,7 @@ test "a wave that can't be followed is lost from the step when its weights put i
 
   setup = Setup { shape: :square, cells, time_step: F64(step) / 100.0, steps }
   entry = unfollowed(setup, Scheme { name: "own", weights: tenths.map(part => F64(part) / 10.0) })
-  expect entry.outcome is :finished(findings) and findings.is_lost == is_lost
+  expect entry.outcome is :finished(findings) and findings.placement.is_lost() == is_lost
   expect (entry.rank([entry]) is none) == (is_lost or entry.growth is not none)
   if entry.growth is none {
     expect entry.verdict() == if is_lost { :lost } else { :faulty([:smears]) }
@@ -345,6 +343,7 @@ test "a leftward run is measured like its mirror image" (
   if left.outcome is :finished(found) and right.outcome is :finished(mirrored) {
     expect found.error.is_near(mirrored.error, 1e-9)
     expect found.energy_kept.is_near(mirrored.energy_kept, 1e-9)
-    expect is_same_lag(found.lag, mirrored.lag) and found.is_lost == mirrored.is_lost
+    expect is_same_lag(found.placement.lag(), mirrored.placement.lag())
+      and found.placement.is_lost() == mirrored.placement.is_lost()
   }
 }

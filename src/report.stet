@@ -5,6 +5,7 @@ import ./error_plot { Series }
 import ./experiment { Setup }
 import ./measures { highest, lowest }
 import ./ordering { has_each_once }
+import ./placement { Placement }
 import ./plot
 import ./refinement { Study }
 import ./ring { blow_up_limit }
@@ -271,7 +272,7 @@ fn measurement_lines(findings: Findings, values: [F64], exact: [F64]) -> Text {
   spans = "Its values go {span(values)}, and should go {span(exact)}."
   paragraph("Smearing:  ", smearing)
     + paragraph("Ripples:   ", ripples_line(findings, spans))
-    + paragraph("Lag:       ", lag_line(findings))
+    + paragraph("Lag:       ", lag_line(findings.placement))
 }
 
 fn ripples_line(findings: Findings, spans: Str) -> Text {
@@ -288,30 +289,27 @@ fn ripples_line(findings: Findings, spans: Str) -> Text {
   }
 }
 
-fn lag_line(findings: Findings) -> Text {
+fn lag_line(place: Placement) -> Text {
   claim if result.ends_with("ahead.") or result.starts_with("YES, in reverse") {
-    findings.is_ahead() and findings.is_said_ahead()
+    place.is_said_ahead()
   }
 
-  claim if result.ends_with("behind.") { findings.is_said_behind() }
+  claim if result.ends_with("behind.") { place.is_said_behind() }
 
-  cells = findings.lag else return untold_lag(findings)
-  if findings.lags() { return "YES. The wave's center is {offset(cells)}." }
-  if findings.leads() {
-    return "YES, in reverse. The wave's center is {offset(cells)}."
-  }
-
-  if not diagnosis.is_noticeable(cells) { return "no. The wave's center is in the right place." }
-  "no. The wave's center is only {offset(cells)}."
-}
-
-fn untold_lag(findings: Findings) -> Text {
   untold = "can't be told. The wave is too faint or too spread out."
-  if findings.is_lost and findings.drift_lag is some(cells) {
-    return "{untold} Its weights would put it {offset(cells)}."
+  match place {
+    :untold | :lost_by_weights(none) => untold
+    :lost_by_weights(some(cells)) => "{untold} Its weights would put it {offset(cells)}."
+    :followed(cells) | :lost_by_center(cells) => if place.lags() {
+      "YES. The wave's center is {offset(cells)}."
+    } else if place.leads() {
+      "YES, in reverse. The wave's center is {offset(cells)}."
+    } else if placement.is_noticeable(cells) {
+      "no. The wave's center is only {offset(cells)}."
+    } else {
+      "no. The wave's center is in the right place."
+    }
   }
-
-  untold
 }
 
 fn offset(cells_behind: F64) -> Text {

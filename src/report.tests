@@ -63,7 +63,7 @@ test "the Smearing line gives shares of the start, and only excuses a loss like 
     is_excused = has_lost and found.error < 0.05 and (kept / exact_kept).round_to(12) > 0.95
     explains_error = found.error >= 0.05
       and 1.0 - kept >= found.error.powi(2)
-      and not (found.ripples() or found.lags() or found.leads())
+      and not (found.ripples() or found.placement.lags() or found.placement.leads())
 
     rest = details(setup, entry).cut_text("Smearing:  ").1 else panic("there's a Smearing line")
     line = rest.cut_text("Ripples:").0

@@ -29,13 +29,3 @@ proof fn upwind_keeps_pace(scheme: Scheme, time_step: F64) {
   require takes_from_behind(scheme.weights, direction_of(time_step)), time_step.abs() == 1.0
   claim scheme.is_exact_shift(time_step) and spectrum.only_averages(scheme.weights)
 }
-
-proof fn gap_keeps_its_sign(time_step: F64, drift: F64, steps: Size) {
-  claim if drift < time_step { not ((time_step - drift) * F64(steps) < 0.0) }
-  claim if drift > time_step { not ((time_step - drift) * F64(steps) > 0.0) }
-}
-
-proof fn rounding_only_shortens(half_lap: F64) {
-  require half_lap >= 4.0
-  claim 0.0 < half_lap * (1.0 - drift_rounding) <= half_lap
-}
