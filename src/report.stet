@@ -1,8 +1,9 @@
 // Writes what the student reads.
 import unicode
-import ./diagnosis { Diagnosis, Findings }
+import ./diagnosis { Diagnosis }
 import ./error_plot { Series }
 import ./experiment { Setup }
+import ./findings { Findings }
 import ./measures { highest, lowest }
 import ./ordering { has_each_once }
 import ./placement { Placement }
@@ -64,7 +65,7 @@ pub fn details(setup: Setup, diagnosis: Diagnosis) -> Text {
 
   Diagnosis { scheme, run, exact, growth, outcome } = diagnosis
   steps = run.steps_taken.with_noun("step")
-  findings = match outcome {
+  lines = match outcome {
     :finished(found) => measurement_lines(found, run.values, exact)
     :blew_up => paragraph(
       "Stopped:   ",
@@ -77,7 +78,7 @@ pub fn details(setup: Setup, diagnosis: Diagnosis) -> Text {
     "== {scheme.name}: {verdict(diagnosis)} ==\n"
       + paragraph("Weights, left to right: ", scheme.weights.map(each => number(each)).join(", ")),
     "After {steps} (* the scheme, . the exact shape):\n" + plot.draw(run.values, exact),
-    findings + paragraph("Stability: ", wavelengths.stability(setup, scheme, growth)),
+    lines + paragraph("Stability: ", wavelengths.stability(setup, scheme, growth)),
     wavelengths.table(setup, scheme.weights, run.steps_taken),
   ].join("\n")
 }
@@ -220,7 +221,7 @@ fn ranking_row(entry: Diagnosis, all: [Diagnosis]) -> List<Text> {
 }
 
 fn shown_error(entry: Diagnosis) -> Text {
-  if entry.outcome is :finished(findings) { percent(findings.error) } else { "-" }
+  if entry.outcome is :finished(found) { percent(found.error) } else { "-" }
 }
 
 pub fn ranking_key(explains_order: Bool = false) -> Text {
@@ -258,31 +259,31 @@ fn verdict(diagnosis: Diagnosis) -> Text {
   }
 }
 
-fn measurement_lines(findings: Findings, values: [F64], exact: [F64]) -> Text {
-  kept = "keeps {percent(findings.energy_kept)} of the wave's energy"
+fn measurement_lines(found: Findings, values: [F64], exact: [F64]) -> Text {
+  kept = "keeps {percent(found.energy_kept)} of the wave's energy"
   peak = "Its peak is {number(highest(values), 3)}, and should be {number(highest(exact), 3)}."
-  smearing = if findings.smears() {
+  smearing = if found.smears() {
     "YES. It only {kept}. {peak}"
-  } else if findings.has_excused_loss() {
-    "no. It {kept}. The exact shape keeps {percent(findings.exact_energy_kept)}."
+  } else if found.has_excused_loss() {
+    "no. It {kept}. The exact shape keeps {percent(found.exact_energy_kept)}."
   } else {
     "no. It {kept}."
   }
 
   spans = "Its values go {span(values)}, and should go {span(exact)}."
   paragraph("Smearing:  ", smearing)
-    + paragraph("Ripples:   ", ripples_line(findings, spans))
-    + paragraph("Lag:       ", lag_line(findings.placement))
+    + paragraph("Ripples:   ", ripples_line(found, spans))
+    + paragraph("Lag:       ", lag_line(found.placement))
 }
 
-fn ripples_line(findings: Findings, spans: Str) -> Text {
-  claim result.starts_with("no") == not (findings.overshoots or findings.false_crests > 0)
+fn ripples_line(found: Findings, spans: Str) -> Text {
+  claim result.starts_with("no") == not (found.overshoots or found.false_crests > 0)
 
-  if findings.false_crests > 0 {
-    "YES. It has {findings.false_crests.with_noun("false crest")}. {spans}"
-  } else if findings.ripples() {
+  if found.false_crests > 0 {
+    "YES. It has {found.false_crests.with_noun("false crest")}. {spans}"
+  } else if found.ripples() {
     "YES. It overshoots. {spans}"
-  } else if findings.overshoots {
+  } else if found.overshoots {
     "perhaps. It overshoots, but growth alone can do that. {spans}"
   } else {
     "no. It has no false crests."

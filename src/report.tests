@@ -19,13 +19,13 @@ test "the Ripples line says no just when a result has no overshoot and no false 
   })
 
   for entry in diagnosis.compare(setup, entrants) {
-    :finished(findings) = entry.outcome else continue
+    :finished(found) = entry.outcome else continue
     values = entry.run.values
     beyond = max(highest(values) - highest(seen), lowest(seen) - lowest(values))
 
     // Those places can miss the bottom of a packet's trough by this much.
     if shape is :packet and beyond.is_near(0.01, 1e-4) { continue }
-    answer = if findings.false_crests > 0 {
+    answer = if found.false_crests > 0 {
       "YES"
     } else if beyond < 0.01 {
       "no"
