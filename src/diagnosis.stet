@@ -1,12 +1,11 @@
 // Judges each run, and ranks those that can be trusted.
-part proofs/diagnosis
-
 import parallel
 import ./exactness { direction_of, is_upwind_at_one, takes_from_behind }
 import ./experiment { Run, Setup }
 import ./findings { Fault, Findings, Truth, accurate_error, examine, leaves_range }
 import ./measures { energy }
 import ./placement { drifts_half_a_lap }
+import ./ranking { rank }
 import ./schemes { Scheme }
 import ./spectrum { Growth }
 
@@ -96,80 +95,6 @@ pub fn Diagnosis.verdict(self) -> Verdict {
   if found.error < accurate_error { :accurate } else { :distorted }
 }
 
-// Returns the error that a scheme is ranked by, or none if it may not be ranked. An unstable
-// scheme can have a tiny error just before it blows up, and so can one that's a whole lap out.
-pub fn Diagnosis.score(self) -> F64? {
-  claim identical(result, @ranked_error())
-
-  :finished(found) = @outcome else return none
-  if @growth is none and not found.placement.is_lost() { found.error } else { none }
-}
-
-pub spec fn Diagnosis.ranked_error(self) -> F64? {
-  if @outcome is :finished(found) and @growth is none and not found.placement.is_lost() {
-    found.error
-  } else {
-    none
-  }
-}
-
-// Rounding can account for a billionth of an error, and for 1e-15 more in each step.
-pub spec fn Diagnosis.beats(self, other: Diagnosis) -> Bool {
-  @ranked_error() is some(own)
-    and other.ranked_error() is some(theirs)
-    and own + 1e-15 * F64(@run.steps_taken) < theirs * (1.0 - 1e-9)
-}
-
-// Returns this scheme's place among `rivals`, from 1. Errors that only differ by rounding share a
-// place.
-pub fn Diagnosis.rank(self, rivals: [Diagnosis]) -> Int? {
-  claim (result is not none)
-    == (@outcome is :finished(found) and @growth is none and not found.placement.is_lost())
-  claim if result is some(place) { place == 1 + rivals.count(rival => rival.beats(self)) }
-
-  own = try @score()
-  1 + rivals.count(rival => {
-    rounding = 1e-15 * F64(rival.run.steps_taken)
-    rival.score() is some(other) and other + rounding < own * (1.0 - 1e-9)
-  })
-}
-
-spec fn Diagnosis.has_least_error(self, all: [Diagnosis]) -> Bool {
-  @ranked_error() is some(own) and every rival in all {
-    if rival.ranked_error() is some(other) { own <= other } else { true }
-  }
-}
-
-// No scheme is ranked above one with a smaller error, or level with one that's clearly better. The
-// least error comes first.
-pub proof fn ranks_follow_errors(all: [Diagnosis], better_at: Size, worse_at: Size) {
-  require better_at < all.size, worse_at < all.size
-
-  spec better = all[better_at]
-  spec worse = all[worse_at]
-
-  require better.ranked_error() is some(less)
-    and worse.ranked_error() is some(more)
-    and less <= more
-
-  claim better.rank(all) is some(high)
-    and worse.rank(all) is some(low)
-    and 1 <= high <= low <= all.size
-    and (high < low or not better.beats(worse))
-  claim if better.has_least_error(all) { better.rank(all) == 1 }
-
-  prove every rival in all { not rival.beats(better) or rival.beats(worse) } by {
-    beats_both(rival, better, worse)
-  }
-
-  beats_both(better, better, worse)
-  prove if better.has_least_error(all) {
-    every rival in all { not rival.beats(better) }
-  } by {
-    prove every rival in all { not rival.beats(better) } by { beats_only_worse(rival, better) }
-  }
-}
-
 // Runs every scheme, and returns what became of each, in order.
 pub fn compare(setup: Setup, entrants: [Scheme]) -> List<Diagnosis> {
   claim result.size == entrants.size
@@ -191,7 +116,7 @@ pub fn compare(setup: Setup, entrants: [Scheme]) -> List<Diagnosis> {
 
   // A run that blew up is never ranked, and no verdict hides it.
   claim every entry in result {
-    if entry.run.blew_up { entry.rank(result) is none and entry.verdict() is :blew_up }
+    if entry.run.blew_up { rank(entry, result) is none and entry.verdict() is :blew_up }
   }
 
   // Upwind at one cell per step is called exact, and nothing is unless it equals the shifted shape.
@@ -206,7 +131,7 @@ pub fn compare(setup: Setup, entrants: [Scheme]) -> List<Diagnosis> {
   // A wave that can't be followed is never ranked if its weights put it half a lap or more out.
   claim every entry in result {
     if entry.outcome is :finished(found) and found.placement.lag() is none {
-      not drifts_half_a_lap(setup, entry.scheme) or entry.rank(result) is none
+      not drifts_half_a_lap(setup, entry.scheme) or rank(entry, result) is none
     }
   }
 
@@ -215,7 +140,7 @@ pub fn compare(setup: Setup, entrants: [Scheme]) -> List<Diagnosis> {
     if entry.outcome is :finished(found)
         and found.placement.lag() is none
         and entry.growth is none {
-      entry.scheme.classic is none or entry.rank(result) is not none
+      entry.scheme.classic is none or rank(entry, result) is not none
     }
   }
 
@@ -257,4 +182,9 @@ pub fn compare(setup: Setup, entrants: [Scheme]) -> List<Diagnosis> {
   }
 
   diagnoses
+}
+
+proof fn upwind_keeps_pace(scheme: Scheme, time_step: F64) {
+  require takes_from_behind(scheme.weights, direction_of(time_step)), time_step.abs() == 1.0
+  claim scheme.is_exact_shift(time_step) and spectrum.only_averages(scheme.weights)
 }

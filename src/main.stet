@@ -110,12 +110,12 @@ fn Options.output(self) -> Text {
 fn Options.report(self) -> Text {
   // The ranking is that of the one comparison, and the report has it whole.
   claim diagnosis.compare.calls.size <= 1
-  claim before report.ranking(shown) {
+  claim before report.ranking_table(shown) {
     last diagnosis.compare returned found and identical(found, shown)
   }
 
   claim if succeeds and not @list {
-    any report.ranking(_) returned table { result.contains(table) }
+    any report.ranking_table(_) returned table { result.contains(table) }
   }
 
   if @list { return report.catalog() }
@@ -127,7 +127,7 @@ fn Options.report(self) -> Text {
   }
 
   spec table_at = parts.size
-  parts.push(report.ranking(diagnoses))
+  parts.push(report.ranking_table(diagnoses))
   if not @brief { parts.push(report.ranking_key()) }
   proof joining_keeps(parts, table_at)
   parts.join("\n")
@@ -148,7 +148,7 @@ fn Options.refined_report(self, doublings: Doublings) -> Text {
   var parts: List<Text> = [report.introduction(setups[0], refined_to: finest.setup.cells)]
   for entrant in 0..entrants.size { parts.push(report.refined_details(study, entrant)) }
   if not @brief and report.refined_plot(study) is some(picture) { parts.push(picture) }
-  parts.push("On {finest.setup.cells.with_noun("cell")}:\n{report.ranking(finest.diagnoses)}")
+  parts.push("On {finest.setup.cells.with_noun("cell")}:\n{report.ranking_table(finest.diagnoses)}")
   if not @brief { parts.push(report.ranking_key(explains_order: true)) }
   parts.join("\n")
 }

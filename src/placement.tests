@@ -1,5 +1,6 @@
 import ./diagnosis { Diagnosis, Verdict, compare, diagnose, diagnosed, one_lap }
 import ./findings { Truth }
+import ./ranking { rank }
 import ./samples { HundredthsTo100, SmallRing }
 import ./schemes { Classic }
 import ./shapes { Shape }
@@ -66,7 +67,7 @@ test "a wave that stands still for a lap has no error, and no rank" {
   diagnoses = compare(one_lap(:square, 0.5), [Scheme { name: "still", weights: [1.0] }])
   expect diagnoses[0].outcome is :finished(found) and found.error == 0.0
   expect diagnoses[0].verdict() == :lost
-  expect diagnoses[0].rank(diagnoses) is none
+  expect rank(diagnoses[0], diagnoses) is none
 }
 
 test "after a lap, a scheme that only averages has a rank, and its mirror image has none" (
@@ -79,7 +80,7 @@ test "after a lap, a scheme that only averages has a rank, and its mirror image 
   forward = each(Classic.upwind, :lax_friedrichs).scheme(setup.time_step)
   backward = Scheme { name: "back", weights: forward.weights.reversed() }
   diagnoses = compare(setup, [forward, backward])
-  expect diagnoses.map(entry => entry.rank(diagnoses)) == [1, none]
+  expect diagnoses.map(entry => rank(entry, diagnoses)) == [1, none]
 }
 
 // Judges a scheme as if its run had left a wave that's too faint, or too spread out, to follow.
@@ -112,7 +113,7 @@ test "a wave that can't be followed is lost from the step when its weights put i
   setup = Setup { shape: :square, cells, time_step: F64(step) / 100.0, steps }
   entry = unfollowed(setup, Scheme { name: "own", weights: tenths.map(part => F64(part) / 10.0) })
   expect entry.outcome is :finished(found) and found.placement.is_lost() == is_lost
-  expect (entry.rank([entry]) is none) == (is_lost or entry.growth is not none)
+  expect (rank(entry, [entry]) is none) == (is_lost or entry.growth is not none)
   if entry.growth is none {
     expect entry.verdict() == if is_lost { :lost } else { :faulty([:smears]) }
   } else {
@@ -130,5 +131,5 @@ test "a stable classic scheme keeps its rank, however long its wave has been fad
   setup = Setup { shape: :square, cells, time_step: limit * F64(step) / 100.0, steps }
   original = classic.scheme(setup.time_step)
   entry = unfollowed(setup, each(original, Scheme { name: "copy", weights: original.weights }))
-  expect entry.rank([entry]) == 1
+  expect rank(entry, [entry]) == 1
 }

@@ -1,6 +1,7 @@
 // Runs the schemes on finer and finer rings, to see whether that cures their errors, and how fast.
 import ./diagnosis { Diagnosis }
 import ./experiment { Setup }
+import ./ranking { rank, ranked_error, score }
 import ./schemes { Scheme, max_order }
 
 // What became of every scheme on one ring. A scheme has the same place, `entrant`, in each trial.
@@ -27,7 +28,7 @@ pub fn study(setups: [Setup], entrants: [Scheme]) -> Study {
 pub fn Study.finest(self) -> read Trial { @trials[@trials.size - 1] }
 
 pub spec fn Trial.has_rank(self, entrant: Size) -> Bool {
-  entrant < @diagnoses.size and @diagnoses[entrant].rank(@diagnoses) is not none
+  entrant < @diagnoses.size and rank(@diagnoses[entrant], @diagnoses) is not none
 }
 
 spec fn Trial.counts(self, entrant: Size) -> Bool {
@@ -41,10 +42,10 @@ pub fn Trial.counted_error(self, entrant: Size) -> F64? {
   require entrant < @diagnoses.size
   claim (result is not none) == @counts(entrant)
   claim if result is not none {
-    @has_rank(entrant) and identical(result, @diagnoses[entrant].ranked_error())
+    @has_rank(entrant) and identical(result, ranked_error(@diagnoses[entrant]))
   }
 
-  error = try @diagnoses[entrant].score()
+  error = try score(@diagnoses[entrant])
   if error > 1e-15 * F64(@setup.steps) { error } else { none }
 }
 

@@ -28,7 +28,7 @@ test "a ranked run only counts if its error is above rounding, which grows with 
   // Each step shifts the shape, and takes this share off its height.
   (loss, counts) = each((0.0, false), (7e-16, false), (1.3e-15, true))
   fading = study_of(:square, 1.0, 100, [1.0 - loss, 0.0, 0.0])
-  expect fading.trials.all(trial => trial.diagnoses[0].rank(trial.diagnoses) == 1)
+  expect fading.trials.all(trial => rank(trial.diagnoses[0], trial.diagnoses) == 1)
   expect fading.counts() == [counts, counts, counts]
   expect fading.has_orders() == [false, counts, counts]
 }

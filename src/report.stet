@@ -8,6 +8,7 @@ import ./measures { highest, lowest }
 import ./ordering { has_each_once }
 import ./placement { Placement }
 import ./plot
+import ./ranking { rank }
 import ./refinement { Study }
 import ./ring { blow_up_limit }
 import ./schemes { Classic, max_order }
@@ -160,7 +161,7 @@ pub fn refined_plot(study: Study) -> Text? {
 }
 
 // Lists the ranked schemes from the best, and then the others in the order that they were given.
-pub fn ranking(diagnoses: [Diagnosis]) -> Text {
+pub fn ranking_table(diagnoses: [Diagnosis]) -> Text {
   claim before unicode.format_table(rows, _) { is_ranking(rows, diagnoses) }
   claim unicode.format_table returned result
 
@@ -182,14 +183,14 @@ fn listing_order(diagnoses: [Diagnosis]) -> List<Int> {
     every earlier in 0..later { is_listed_before(diagnoses, result[earlier], result[later]) }
   }
 
-  ranks = diagnoses.map(entry => entry.rank(diagnoses))
-  ordering.sorted_places(ranks.map(rank => rank else diagnoses.size + 2))
+  ranks = diagnoses.map(entry => rank(entry, diagnoses))
+  ordering.sorted_places(ranks.map(place => place else diagnoses.size + 2))
 }
 
 spec fn is_listed_before(all: [Diagnosis], upper: Int, lower: Int) -> Bool {
   require 0 <= upper < all.size, 0 <= lower < all.size
 
-  match (all[upper].rank(all), all[lower].rank(all)) {
+  match (rank(all[upper], all), rank(all[lower], all)) {
     (some(high), some(low)) => high < low or (high == low and upper < lower)
     (some(_), none) => true
     (none, some(_)) => false
@@ -199,7 +200,7 @@ spec fn is_listed_before(all: [Diagnosis], upper: Int, lower: Int) -> Bool {
 
 spec fn shows(row: [Text], entry: Diagnosis, all: [Diagnosis]) -> Bool {
   row.size == 4
-    and (if entry.rank(all) is some(place) {
+    and (if rank(entry, all) is some(place) {
       row[0] == signed_decimal(place)
     } else {
       row[0] == "-"
@@ -216,8 +217,8 @@ spec fn shows(row: [Text], entry: Diagnosis, all: [Diagnosis]) -> Bool {
 fn ranking_row(entry: Diagnosis, all: [Diagnosis]) -> List<Text> {
   claim shows(result, entry, all)
 
-  rank = if entry.rank(all) is some(place) { "{place}" } else { "-" }
-  [rank, entry.scheme.name, shown_error(entry), verdict(entry)]
+  shown_rank = if rank(entry, all) is some(place) { "{place}" } else { "-" }
+  [shown_rank, entry.scheme.name, shown_error(entry), verdict(entry)]
 }
 
 fn shown_error(entry: Diagnosis) -> Text {
