@@ -1,16 +1,5 @@
+import ./comparison { diagnosed, one_lap }
 import ./findings { faultless }
-import ./samples { HundredthsTo100, SmallRing }
-import ./schemes { Classic }
-import ./shapes { Shape }
-
-pub fn one_lap(shape: Shape, time_step: F64) -> Setup {
-  steps = experiment.steps_for_laps(1.0, 64, time_step) else panic("a lap can be counted")
-  Setup { shape, cells: 64, time_step, steps }
-}
-
-pub fn diagnosed(setup: Setup, classic: Classic) -> Diagnosis {
-  compare(setup, [classic.scheme(setup.time_step)])[0]
-}
 
 test "the classic schemes get their textbook verdicts" {
   expect diagnosed(one_lap(:square, 1.0), :upwind).verdict() == :exact
@@ -33,18 +22,6 @@ test "blurred cliffs are smearing, even if they cost little energy" {
   expect blurred.outcome is :finished(found) and found.energy_kept > 0.95
   expect blurred.verdict() == :faulty([:smears])
   expect diagnosed(setup, :lax_wendroff).verdict() == :faulty([:ripples])
-}
-
-test "upwind at one cell per step is always called exact, and comes first" (
-  shape: Shape,
-  cells: SmallRing,
-  steps: u8,
-) {
-  setup = Setup { shape, cells, time_step: each(1.0, -1.0), steps }
-  diagnoses = compare(setup, Classic.all.map(classic => classic.scheme(setup.time_step)))
-  expect diagnoses[0].verdict() == :exact
-  expect rank(diagnoses[0], diagnoses) == 1
-  expect diagnoses[0].outcome is :finished(found) and found.faults().is_empty()
 }
 
 fn verdict_for(found: Findings) -> Verdict {
@@ -72,31 +49,4 @@ test "a loss is excused with an error under 5%, and over 95% of the exact shape'
 test "a packet that dips far below its true troughs ripples, on a small ring too" {
   setup = Setup { shape: :packet, cells: 16, time_step: 0.1, steps: 16 }
   expect diagnosed(setup, :lax_wendroff).verdict() == :faulty([:smears, :ripples, :lags])
-}
-
-fn is_same_lag(left: F64?, right: F64?) -> Bool {
-  cells = left else return right is none
-  right is some(other) and cells.is_near(other, 1e-6)
-}
-
-test "a leftward run is measured like its mirror image" (
-  classic: Classic,
-  shape: Shape,
-  small: SmallRing,
-  step: HundredthsTo100,
-  steps: u8,
-) {
-  // An unstable scheme magnifies rounding, which differs between the two.
-  taken = if classic.stable_up_to is none { steps % 8 } else { steps }
-  rightward = Setup { shape, cells: 3 * small, time_step: F64(step) / 100.0, steps: taken }
-  right = diagnosed(rightward, classic)
-  left = diagnosed(Setup { ..rightward, time_step: -rightward.time_step }, classic)
-  expect (left.run.blew_up, left.run.steps_taken) == (right.run.blew_up, right.run.steps_taken)
-  expect left.growth?.bands == right.growth?.bands
-  if left.outcome is :finished(found) and right.outcome is :finished(mirrored) {
-    expect found.error.is_near(mirrored.error, 1e-9)
-    expect found.energy_kept.is_near(mirrored.energy_kept, 1e-9)
-    expect is_same_lag(found.placement.lag(), mirrored.placement.lag())
-      and found.placement.is_lost() == mirrored.placement.is_lost()
-  }
 }

@@ -1,4 +1,4 @@
-import ./diagnosis { compare, diagnosed }
+import ./comparison { compare, diagnosed }
 import ./samples { HundredthsTo100, SmallRing, true_values }
 import ./schemes { Classic }
 import ./shapes { Shape }

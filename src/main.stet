@@ -4,7 +4,7 @@ import io
 import parallel
 import system
 import ./choices { Refusal }
-import ./diagnosis
+import ./comparison
 import ./experiment { Setup, TimeStep }
 import ./refinement
 import ./report
@@ -109,9 +109,9 @@ fn Options.output(self) -> Text {
 
 fn Options.report(self) -> Text {
   // The ranking is that of the one comparison, and the report has it whole.
-  claim diagnosis.compare.calls.size <= 1
+  claim comparison.compare.calls.size <= 1
   claim before report.ranking_table(shown) {
-    last diagnosis.compare returned found and identical(found, shown)
+    last comparison.compare returned found and identical(found, shown)
   }
 
   claim if succeeds and not @list {
@@ -120,7 +120,7 @@ fn Options.report(self) -> Text {
 
   if @list { return report.catalog() }
   setup = @setup()
-  diagnoses = diagnosis.compare(setup, choices.read_all(@schemes, setup))
+  diagnoses = comparison.compare(setup, choices.read_all(@schemes, setup))
   var parts: List<Text> = [report.introduction(setup)]
   if not @brief {
     parts.append(parallel.map(diagnoses, entry => report.details(setup, entry)))

@@ -1,4 +1,5 @@
-import ./diagnosis { Diagnosis, Verdict, compare, diagnose, diagnosed, one_lap }
+import ./comparison { compare, diagnosed, one_lap }
+import ./diagnosis { Diagnosis, Verdict, diagnose }
 import ./findings { Truth }
 import ./ranking { rank }
 import ./samples { HundredthsTo100, SmallRing }

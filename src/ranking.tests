@@ -1,4 +1,4 @@
-import ./diagnosis { compare, one_lap }
+import ./comparison { compare, one_lap }
 import ./experiment { Setup }
 import ./samples { HundredthsTo100, SmallRing }
 import ./schemes { Classic, Scheme }

@@ -1,4 +1,5 @@
 // Runs the schemes on finer and finer rings, to see whether that cures their errors, and how fast.
+import ./comparison
 import ./diagnosis { Diagnosis }
 import ./experiment { Setup }
 import ./ranking { rank, ranked_error, score }
@@ -17,11 +18,11 @@ pub fn study(setups: [Setup], entrants: [Scheme]) -> Study {
   claim result.trials.size == setups.size
   claim every ring, trial in result.trials {
     identical(trial.setup, setups[ring])
-      and identical(trial.diagnoses, diagnosis.compare(setups[ring], entrants))
+      and identical(trial.diagnoses, comparison.compare(setups[ring], entrants))
   }
 
   Study {
-    trials: setups.map(setup => Trial { setup, diagnoses: diagnosis.compare(setup, entrants) }),
+    trials: setups.map(setup => Trial { setup, diagnoses: comparison.compare(setup, entrants) }),
   }
 }
 

@@ -1,4 +1,5 @@
 import math
+import ./comparison
 import ./samples { HundredthsTo150, SmallRing, true_values }
 import ./schemes { Scheme }
 import ./spectrum
@@ -18,7 +19,7 @@ test "the Ripples line says no just when a result has no overshoot and no false 
     Scheme { name: "own", weights: classic.weights(setup.time_step).map(weight => gain * weight) }
   })
 
-  for entry in diagnosis.compare(setup, entrants) {
+  for entry in comparison.compare(setup, entrants) {
     :finished(found) = entry.outcome else continue
     values = entry.run.values
     beyond = max(highest(values) - highest(seen), lowest(seen) - lowest(values))
@@ -54,7 +55,7 @@ test "the Smearing line gives shares of the start, and only excuses a loss like 
   at_start = variance(shape.start(cells))
   exact_kept = variance(setup.exact(steps)) / at_start
   entrants = Classic.all.map(classic => classic.scheme(setup.time_step))
-  for entry in diagnosis.compare(setup, entrants) {
+  for entry in comparison.compare(setup, entrants) {
     :finished(found) = entry.outcome else continue
     kept = variance(entry.run.values) / at_start
 
@@ -86,7 +87,7 @@ test "a wave that falls short is behind, and one that goes too far is ahead, in 
   (direction, pace, gain) = (each(1, -1), each(-1..=2), each(1.0, 0.5))
   setup = Setup { shape, cells, time_step: F64(direction * step) / 100.0, steps }
   weights = List.filled_by(5, at => if 2 - at == direction * pace { gain } else { 0.0 })
-  text = details(setup, diagnosis.compare(setup, [Scheme { name: "own", weights }])[0])
+  text = details(setup, comparison.compare(setup, [Scheme { name: "own", weights }])[0])
 
   // These are in hundredths of a cell.
   shortfall = (step - 100 * pace) * steps
@@ -114,7 +115,7 @@ test "no report puts a wave ahead if every wavelength is too slow, or behind if 
   setup = Setup { shape, cells, time_step, steps: 20 * Int(twenties) }
   own_step = each(1.0, 0.98, 1.02) * time_step
   entrants = Classic.all.map(classic => Scheme { name: "own", weights: classic.weights(own_step) })
-  for entry in diagnosis.compare(setup, entrants) {
+  for entry in comparison.compare(setup, entrants) {
     speeds = List
       .filled_by(cells / 2 + 1, waves => {
         spectrum.speed(entry.scheme.weights, cells, waves, time_step)
