@@ -3,8 +3,7 @@ import parallel
 import ./diagnosis { Diagnosis, diagnose }
 import ./exactness { direction_of, is_upwind_at_one, takes_from_behind }
 import ./experiment { Setup }
-import ./findings { Truth, leaves_range }
-import ./measures { energy }
+import ./findings { Truth }
 import ./placement { drifts_half_a_lap }
 import ./ranking { rank }
 import ./schemes { Scheme }
@@ -59,28 +58,9 @@ pub fn compare(setup: Setup, entrants: [Scheme]) -> List<Diagnosis> {
     }
   }
 
-  // A wave is never put on a side that its shortfall or its speeds rule out.
+  // The rules on energy, overshoots and a wave's place hold for each run that finished.
   claim every entry in result {
-    if entry.outcome is :finished(found) {
-      found.placement.keeps_rules(setup, entry.scheme, entry.run)
-    }
-  }
-
-  // The share of energy that a result keeps depends only on that result and the starting shape.
-  claim every entry in result {
-    if entry.outcome is :finished(found) {
-      identical(
-        found.energy_kept,
-        energy(entry.run.values) / energy(setup.shape.start(setup.cells)),
-      )
-    }
-  }
-
-  // An overshoot of 1% is always found, whether or not the scheme is stable.
-  claim every entry in result {
-    if entry.outcome is :finished(found) {
-      found.overshoots == leaves_range(setup, entry.run.values)
-    }
+    if entry.outcome is :finished(found) { found.keeps_rules(setup, entry.scheme, entry.run) }
   }
 
   runs = setup.run_all(entrants)
@@ -88,6 +68,10 @@ pub fn compare(setup: Setup, entrants: [Scheme]) -> List<Diagnosis> {
   truth = Truth(setup)
   var diagnoses = List<Diagnosis>()
   for at, run in take runs {
+    invariant every entry in diagnoses {
+      if entry.outcome is :finished(found) { found.keeps_rules(setup, entry.scheme, entry.run) }
+    }
+
     proof if is_upwind_at_one(setup, entrants[at].weights) {
       exactness.upwind_is_exact(setup, entrants[at].weights, run)
       upwind_keeps_pace(entrants[at], setup.time_step)

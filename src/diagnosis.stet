@@ -1,7 +1,6 @@
 // Says what became of one scheme, and gives its verdict.
 import ./experiment { Run, Setup }
-import ./findings { Fault, Findings, Truth, accurate_error, examine, leaves_range }
-import ./measures { energy }
+import ./findings { Fault, Findings, Truth, accurate_error, examine }
 import ./schemes { Scheme }
 import ./spectrum { Growth }
 
@@ -33,15 +32,13 @@ pub fn diagnose(
   growth: Growth?,
   take run: Run,
 ) -> Diagnosis {
+  proved require truth.is_for(setup)
   claim identical(result.scheme, scheme) and identical(result.run, old run)
   claim (result.outcome is :blew_up) == result.run.blew_up
   claim identical(result.growth, growth)
   claim if result.outcome is :finished(found) {
     identical(result.exact.value, truth.exact.value)
-      and found.is_exact == (result.run.values == truth.exact.value)
-      and identical(found.energy_kept, energy(result.run.values) / truth.starting_energy)
-      and found.placement.keeps_rules(setup, scheme, result.run)
-      and found.overshoots == leaves_range(setup, result.run.values)
+      and found.keeps_rules(setup, scheme, result.run)
   }
 
   exact = if run.blew_up { Frozen.of(setup.exact(run.steps_taken)) } else { truth.exact }

@@ -66,8 +66,7 @@ pub fn Findings.faults(self) -> List<Fault> {
 pub data Truth { exact: Frozen<List<F64>>, crests: Int, starting_energy: F64 }
 
 pub fn Truth.new(setup: Setup) -> Truth {
-  claim identical(result.exact.value, setup.exact(setup.steps))
-  claim identical(result.starting_energy, energy(setup.shape.start(setup.cells)))
+  claim result.is_for(setup)
 
   start = setup.shape.start(setup.cells)
 
@@ -79,10 +78,8 @@ pub fn Truth.new(setup: Setup) -> Truth {
 }
 
 pub fn examine(setup: Setup, scheme: Scheme, run: Run, truth: Truth, is_stable: Bool) -> Findings {
-  claim result.is_exact == (run.values == truth.exact.value)
-  claim identical(result.energy_kept, energy(run.values) / truth.starting_energy)
-  claim result.placement.keeps_rules(setup, scheme, run)
-  claim result.overshoots == leaves_range(setup, run.values)
+  proved require truth.is_for(setup)
+  claim result.keeps_rules(setup, scheme, run)
 
   exact = truth.exact.value
   overshoot = max(highest(run.values) - 1.0, setup.shape.floor(setup.cells) - lowest(run.values))
@@ -100,6 +97,28 @@ pub fn examine(setup: Setup, scheme: Scheme, run: Run, truth: Truth, is_stable: 
   }
 }
 
-pub spec fn leaves_range(setup: Setup, values: List<F64>) -> Bool {
-  max(highest(values) - 1.0, setup.shape.floor(setup.cells) - lowest(values)) >= 0.01
+// The rest of this file is the rules that findings have to keep.
+
+// `examine`, `diagnose` and `compare` each claim this, so a new rule is only written here.
+pub spec fn Findings.keeps_rules(self, setup: Setup, scheme: Scheme, run: Run) -> Bool {
+  @is_exact == (run.values == setup.exact(setup.steps))
+    and @measures_energy_from_start(setup, run)
+    and @finds_overshoot(setup, run)
+    and @placement.keeps_rules(setup, scheme, run)
+}
+
+// The share of energy that a result keeps depends only on that result and the starting shape.
+spec fn Findings.measures_energy_from_start(self, setup: Setup, run: Run) -> Bool {
+  identical(@energy_kept, energy(run.values) / energy(setup.shape.start(setup.cells)))
+}
+
+// An overshoot of 1% is always found, whether or not the scheme is stable.
+spec fn Findings.finds_overshoot(self, setup: Setup, run: Run) -> Bool {
+  beyond = max(highest(run.values) - 1.0, setup.shape.floor(setup.cells) - lowest(run.values))
+  @overshoots == (beyond >= 0.01)
+}
+
+pub spec fn Truth.is_for(self, setup: Setup) -> Bool {
+  identical(@exact.value, setup.exact(setup.steps))
+    and identical(@starting_energy, energy(setup.shape.start(setup.cells)))
 }
