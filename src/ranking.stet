@@ -3,6 +3,12 @@ part proofs/ranking
 
 import ./diagnosis { Diagnosis }
 
+// Adding up an error rounds it too, so two that differ by this share of the larger are equal.
+const summing_rounding = 1e-9
+
+// Returns how much error rounding alone can give a run, since each step adds a little.
+pub fn rounding_error(steps: Size) -> F64 { 1e-15 * F64(steps) }
+
 // Returns the error that a scheme is ranked by, or none if it may not be ranked. An unstable
 // scheme can have a tiny error just before it blows up, and so can one that's a whole lap out.
 pub fn score(entry: Diagnosis) -> F64? {
@@ -23,8 +29,8 @@ pub fn rank(entry: Diagnosis, rivals: [Diagnosis]) -> Int? {
 
   own = try score(entry)
   1 + rivals.count(rival => {
-    rounding = 1e-15 * F64(rival.run.steps_taken)
-    score(rival) is some(other) and other + rounding < own * (1.0 - 1e-9)
+    rounding = rounding_error(rival.run.steps_taken)
+    score(rival) is some(other) and other + rounding < own * (1.0 - summing_rounding)
   })
 }
 

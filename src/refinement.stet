@@ -2,7 +2,7 @@
 import ./comparison
 import ./diagnosis { Diagnosis }
 import ./experiment { Setup }
-import ./ranking { rank, ranked_error, score }
+import ./ranking { rank, ranked_error, rounding_error, score }
 import ./schemes { Scheme, max_order }
 
 // What became of every scheme on one ring. A scheme has the same place, `entrant`, in each trial.
@@ -47,7 +47,7 @@ pub fn Trial.counted_error(self, entrant: Size) -> F64? {
   }
 
   error = try score(@diagnoses[entrant])
-  if error > 1e-15 * F64(@setup.steps) { error } else { none }
+  if error > rounding_error(@setup.steps) { error } else { none }
 }
 
 // Returns how many times a scheme's error halved from the ring before, if both runs count.

@@ -3,6 +3,12 @@
 import math
 import ./ring { Weights }
 
+// Weights whose sum is smaller than this have canceled, and what's left may be only rounding.
+const canceled_sum = 1e-9
+
+// A moment is right if it's within this share of its terms' sizes, since each term is rounded.
+const moment_rounding = 1e-9
+
 // `stable_up_to` is the largest size of time step at which no wavelength grows, if there's any.
 pub table Classic | title: Str       | stable_up_to: F64? {
   upwind          | "upwind"         | 1.0
@@ -75,21 +81,19 @@ pub fn Scheme.drift(self, time_step: F64) -> F64? {
   if @classic is not none { return time_step }
 
   total = math.sum(@weights)
-  if total.abs() < 1e-9 { return none }
-  var moment = 0.0
-  for at, weight in @weights { moment += weight * F64(ring.reach(@weights) - at) }
-  moment / total
+  if total.abs() < canceled_sum { return none }
+  @moment(1).sum / total
 }
 
 // Weights are only tested up to this order.
 pub const max_order = 10
 
-// Returns the lowest power of x that a step doesn't move exactly, to within a billionth. Returns
+// Returns the lowest power of x that a step doesn't move exactly, apart from rounding. Returns
 // none if it moves them all, up to `max_order`.
 pub fn Scheme.first_wrong_power(self, time_step: F64) -> Int? {
   for power in 0..=max_order {
     Moment { sum, sizes } = @moment(power)
-    if not sum.is_near(time_step.powi(power), 1e-9 * sizes) { return power }
+    if not sum.is_near(time_step.powi(power), moment_rounding * sizes) { return power }
   }
 
   none

@@ -5,6 +5,18 @@
 import math { tau }
 import ./ring { Weights }
 
+// A wave with a smaller gain than this is wiped out, so its phase may be only rounding.
+const wiped_out_gain = 1e-9
+
+// If a step should turn a wave by fewer radians than this, rounding in its phase hides the move.
+const least_turn = 1e-11
+
+// A speed that's within this share of the true one keeps pace, but for rounding.
+const speed_rounding = 1e-9
+
+// Rounding alone can lift a gain of exactly 1 by this much for each weight.
+const gain_rounding = 1e-14
+
 // One step multiplies a wave's height by `gain`, and adds `phase` radians to its phase.
 pub data Response { gain: F64, phase: F64 }
 
@@ -36,10 +48,10 @@ pub fn speed(weights: Weights, cells: Size, waves: Size, time_step: F64) -> F64?
   if time_step < 0.0 { return speed(weights.reversed(), cells, waves, -time_step) }
 
   Response { gain, phase } = response(weights, cells, waves)
-  if waves == 0 or 2 * waves == cells or gain < 1e-9 { return none }
+  if waves == 0 or 2 * waves == cells or gain < wiped_out_gain { return none }
   angle = tau * F64(waves) / F64(cells)
   true_turn = time_step * angle
-  if true_turn < 1e-11 { return none }
+  if true_turn < least_turn { return none }
 
   // A phase is only known up to whole turns, so this takes the one nearest to the scheme's pace.
   turns = ((phase + pace(weights) * angle) / tau).round()
@@ -47,7 +59,7 @@ pub fn speed(weights: Weights, cells: Size, waves: Size, time_step: F64) -> F64?
 }
 
 // Whether a wave can't end `cells_behind`, because none of its wavelengths is slow enough. If
-// that's negative, it's because none is fast enough. A speed within a billionth of 100% keeps pace.
+// that's negative, it's because none is fast enough.
 pub fn speeds_rule_out(weights: Weights, cells: Size, time_step: F64, cells_behind: F64) -> Bool {
   claim if cells_behind < 0.0 and is_never_fast(weights, cells, time_step) { result }
   claim if cells_behind > 0.0 and is_never_slow(weights, cells, time_step) { result }
@@ -57,7 +69,12 @@ pub fn speeds_rule_out(weights: Weights, cells: Size, time_step: F64, cells_behi
   var has_speed = false
   for waves in 0..cells / 2 + 1 {
     share = speed(weights, cells, waves, time_step) else continue
-    explains_it = if cells_behind < 0.0 { share > 1.0 + 1e-9 } else { share < 1.0 - 1e-9 }
+    explains_it = if cells_behind < 0.0 {
+      share > 1.0 + speed_rounding
+    } else {
+      share < 1.0 - speed_rounding
+    }
+
     if explains_it { return false }
     has_speed = true
   }
@@ -143,7 +160,7 @@ pub fn growth(weights: Weights, cells: Size) -> Growth? {
 
   if only_averages(weights) { return none }
 
-  margin = 1e-14 * F64(weights.size)
+  margin = gain_rounding * F64(weights.size)
   level_margin = share_of_sizes(weights, margin)
   var found = Growth { bands: [], fastest: 0, gain: 1.0 }
   for waves in 0..cells / 2 + 1 {

@@ -7,6 +7,9 @@ import ./schemes { Scheme }
 import ./spectrum { Band, Growth }
 import ./wording { number }
 
+// Weights whose sum is this near to 1 add up to 1. Very large ones can be rounded by more.
+const sum_rounding = 1e-9
+
 // Returns the numbers of waves to show: those nearest to some short wavelengths, and the longest.
 fn samples(cells: Size) -> List<Size> {
   var waves = List<Size>()
@@ -74,7 +77,7 @@ pub fn stability(setup: Setup, scheme: Scheme, growth: Growth?) -> Text {
   }
 
   total = math.sum(scheme.weights)
-  if not total.is_near(1.0, 1e-9) and scheme.classic is none {
+  if not total.is_near(1.0, sum_rounding) and scheme.classic is none {
     sentences.push(
       "The weights add up to {number(total, 10)} and not 1, so even a flat level would change."
     )
