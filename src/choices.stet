@@ -1,10 +1,28 @@
-// Turns the schemes that a student names, or writes out, into schemes that are ready to run.
+// Turns what a student asks for into a setup and schemes that are ready to run, or refuses it.
 import scan
-import ./experiment { Setup }
+import ./experiment { Setup, TimeStep }
 import ./formula
 import ./schemes { Classic, Scheme }
+import ./shapes { Cells, Shape }
 
 pub data Refusal { message: Text }
+
+pub const too_many_steps = "that would take too many steps to count"
+
+// A run as it's asked for, which may be too large or too long. Without `steps`, it goes round
+// `laps` times, or else once.
+pub data Request { shape: Shape, cells: Int, time_step: TimeStep, steps: Size?, laps: F64? = none }
+
+pub fn Request.setup(self) -> Setup {
+  cells = Cells.of(@cells) else fail Refusal { message: "no computer has room for so many cells" }
+  counted = @steps else experiment.steps_for_laps(@laps else 1.0, cells, @time_step)
+  steps = counted else fail Refusal { message: too_many_steps }
+  if not experiment.is_within_reach(@time_step, steps) {
+    fail Refusal { message: "the wave would travel too far to say which cell it's in" }
+  }
+
+  Setup { shape: @shape, cells, time_step: @time_step, steps }
+}
 
 // One that smears, one that smears more, one that lags, one that leads and one that blows up.
 const defaults: List<Classic> = [:upwind, :lax_friedrichs, :lax_wendroff, :beam_warming, :centered]

@@ -3,18 +3,16 @@ import cli
 import io
 import parallel
 import system
-import ./choices { Refusal }
+import ./choices { Request }
 import ./comparison
-import ./experiment { Setup, TimeStep }
+import ./doubling { Doublings }
+import ./experiment { TimeStep }
 import ./refinement
 import ./report
-import ./shapes { Cells, Shape }
+import ./shapes { Shape }
 
 type CellCount = Int where 8 <= it
 type Laps = F64 where it > 0.0 and it.is_finite(), "has to be a number above 0"
-type Doublings = Int where 1 <= it <= 10
-
-const too_many_steps = "that would take too many steps to count"
 
 // Moves a shape round a ring with several numerical schemes, and shows which
 // ones smear it, add ripples, lag behind or blow up.
@@ -48,59 +46,8 @@ Options is cli.Cli {
   schemes as "SCHEME", shape as "--shape", time_step as "-c --time-step C"
 }
 
-fn Options.setup(self) -> Setup {
-  cells = Cells.of(@cells) else fail Refusal { message: "no computer has room for so many cells" }
-  counted = @steps else experiment.steps_for_laps(@laps else 1.0, cells, @time_step)
-  steps = counted else fail Refusal { message: too_many_steps }
-  if not experiment.is_within_reach(@time_step, steps) {
-    fail Refusal { message: "the wave would travel too far to say which cell it's in" }
-  }
-
-  Setup { shape: @shape, cells, time_step: @time_step, steps }
-}
-
-// Returns the first ring's setup, and then one for each doubling.
-fn Options.refined_setups(self, doublings: Doublings) -> List<Setup> {
-  claim if succeeds {
-    result.size == doublings + 1
-      and every ring in 0..doublings { is_doubling(result[ring], result[ring + 1]) }
-  }
-
-  if @obstacle_to_refining() is some(reason) { fail Refusal { message: "--refine {reason}" } }
-  var setups: List<Setup> = [@setup()]
-  for ring in 0..doublings {
-    finer = @doubled(setups[ring]) catch refusal {
-      fail Refusal { message: "--refine {doublings} is too many doublings: {refusal.message}" }
-    }
-
-    setups.push(finer)
-  }
-
-  setups
-}
-
-spec fn is_doubling(coarser: Setup, finer: Setup) -> Bool {
-  finer.cells == 2 * coarser.cells
-    and finer.steps == 2 * coarser.steps
-    and finer.shape == coarser.shape
-    and identical(finer.time_step, coarser.time_step)
-}
-
-fn Options.obstacle_to_refining(self) -> Text? {
-  differs = "which would be a different shape on each ring"
-  if @shape is :spike { return "can't use a spike, {differs}" }
-  if @shape is :packet and @cells < 32 { return "can't use a packet on under 32 cells, {differs}" }
-  if @steps == 0 {
-    return "can't use --steps 0, which leaves no error to compare"
-  }
-
-  none
-}
-
-// A finer ring is set up as a plain run would be, so it's refused for the same reasons.
-fn Options.doubled(self, coarser: Setup) -> Setup {
-  steps = Size.of(2 * coarser.steps) else fail Refusal { message: too_many_steps }
-  Options { ..self, cells: 2 * coarser.cells, steps, laps: none }.setup()
+fn Options.request(self) -> Request {
+  Request { shape: @shape, cells: @cells, time_step: @time_step, steps: @steps, laps: @laps }
 }
 
 fn Options.output(self) -> Text {
@@ -119,7 +66,7 @@ fn Options.report(self) -> Text {
   }
 
   if @list { return report.catalog() }
-  setup = @setup()
+  setup = @request().setup()
   diagnoses = comparison.compare(setup, choices.read_all(@schemes, setup))
   var parts: List<Text> = [report.introduction(setup)]
   if not @brief {
@@ -139,7 +86,7 @@ proof fn joining_keeps(parts: [Text], at: Size) {
 }
 
 fn Options.refined_report(self, doublings: Doublings) -> Text {
-  setups = @refined_setups(doublings)
+  setups = doubling.ring_setups(@request(), doublings)
 
   // Weights that fit the first ring fit the finer ones too.
   entrants = choices.read_all(@schemes, setups[0])
