@@ -3,6 +3,7 @@ import cli
 import io
 import parallel
 import system
+import ./catalog
 import ./choices { Request }
 import ./comparison
 import ./doubling { Doublings }
@@ -51,7 +52,8 @@ fn Options.request(self) -> Request {
 }
 
 fn Options.output(self) -> Text {
-  if @refine is some(doublings) and not @list { @refined_report(doublings) } else { @report() }
+  if @list { return catalog.write() }
+  if @refine is some(doublings) { @refined_report(doublings) } else { @report() }
 }
 
 fn Options.report(self) -> Text {
@@ -61,11 +63,10 @@ fn Options.report(self) -> Text {
     last comparison.compare returned found and identical(found, shown)
   }
 
-  claim if succeeds and not @list {
+  claim if succeeds {
     any report.ranking_table(_) returned table { result.contains(table) }
   }
 
-  if @list { return report.catalog() }
   setup = @request().setup()
   diagnoses = comparison.compare(setup, choices.read_all(@schemes, setup))
   var parts: List<Text> = [report.introduction(setup)]

@@ -11,35 +11,10 @@ import ./plot
 import ./ranking { rank }
 import ./refinement { Study }
 import ./ring { blow_up_limit }
-import ./schemes { Classic, max_order }
-import ./shapes { Cells, Shape }
+import ./schemes { max_order }
+import ./shapes { Cells }
 import ./wavelengths
 import ./wording { amount_of, number, paragraph, percent, two_decimals }
-
-// Lists the shapes and the classic schemes.
-pub fn catalog() -> Text {
-  var shape_rows: List<List<Text>> = [["shape", "what it is"]]
-  for shape in Shape.all { shape_rows.push([shape.name, shape.description]) }
-
-  var scheme_rows: List<List<Text>> = [
-    ["scheme", "stable", "weights at time step c, left to right"],
-  ]
-  var leftward_rows = List<List<Text>>()
-  for classic in Classic.all {
-    stable = if classic.stable_up_to is some(limit) { "|c| <= {limit}" } else { "never" }
-    scheme_rows.push([classic.title, stable, schemes.formulas(classic)])
-    if schemes.leftward_formulas(classic) is some(formulas) {
-      leftward_rows.push([classic.title, formulas])
-    }
-  }
-
-  [
-    unicode.format_table(shape_rows, []),
-    unicode.format_table(scheme_rows, []),
-    "When c is below 0, the wave moves left, and these schemes turn round with it:\n"
-      + unicode.format_table(leftward_rows, []),
-  ].join("\n")
-}
 
 pub fn introduction(setup: Setup, refined_to: Cells? = none) -> Text {
   distance = setup.distance(setup.steps).abs()

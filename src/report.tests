@@ -1,7 +1,8 @@
 import math
 import ./comparison
 import ./samples { HundredthsTo150, SmallRing, true_values }
-import ./schemes { Scheme }
+import ./schemes { Classic, Scheme }
+import ./shapes { Shape }
 import ./spectrum
 
 type FewSteps = Int where 1 <= it <= 6
