@@ -8,9 +8,10 @@ import ./choices { Request }
 import ./comparison
 import ./doubling { Doublings }
 import ./experiment { TimeStep }
-import ./refinement
+import ./refined_report
 import ./report
 import ./shapes { Shape }
+import ./wording { paragraph }
 
 type CellCount = Int where 8 <= it
 type Laps = F64 where it > 0.0 and it.is_finite(), "has to be a number above 0"
@@ -53,7 +54,11 @@ fn Options.request(self) -> Request {
 
 fn Options.output(self) -> Text {
   if @list { return catalog.write() }
-  if @refine is some(doublings) { @refined_report(doublings) } else { @report() }
+  doublings = @refine else return @report()
+  setups = doubling.ring_setups(@request(), doublings)
+
+  // Weights that fit the first ring fit the finer ones too.
+  refined_report.write(setups, choices.read_all(@schemes, setups[0]), is_brief: @brief)
 }
 
 fn Options.report(self) -> Text {
@@ -69,14 +74,14 @@ fn Options.report(self) -> Text {
 
   setup = @request().setup()
   diagnoses = comparison.compare(setup, choices.read_all(@schemes, setup))
-  var parts: List<Text> = [report.introduction(setup)]
+  var parts: List<Text> = [paragraph("", report.describe(setup))]
   if not @brief {
     parts.append(parallel.map(diagnoses, entry => report.details(setup, entry)))
   }
 
   spec table_at = parts.size
   parts.push(report.ranking_table(diagnoses))
-  if not @brief { parts.push(report.ranking_key()) }
+  if not @brief { parts.push(paragraph("", report.ranking_key)) }
   proof joining_keeps(parts, table_at)
   parts.join("\n")
 }
@@ -84,21 +89,6 @@ fn Options.report(self) -> Text {
 proof fn joining_keeps(parts: [Text], at: Size) {
   require at < parts.size
   claim parts.join("\n").contains(parts[at])
-}
-
-fn Options.refined_report(self, doublings: Doublings) -> Text {
-  setups = doubling.ring_setups(@request(), doublings)
-
-  // Weights that fit the first ring fit the finer ones too.
-  entrants = choices.read_all(@schemes, setups[0])
-  study = refinement.study(setups, entrants)
-  finest = study.finest()
-  var parts: List<Text> = [report.introduction(setups[0], refined_to: finest.setup.cells)]
-  for entrant in 0..entrants.size { parts.push(report.refined_details(study, entrant)) }
-  if not @brief and report.refined_plot(study) is some(picture) { parts.push(picture) }
-  parts.push("On {finest.setup.cells.with_noun("cell")}:\n{report.ranking_table(finest.diagnoses)}")
-  if not @brief { parts.push(report.ranking_key(explains_order: true)) }
-  parts.join("\n")
 }
 
 fn main() -> u8 {

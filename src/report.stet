@@ -1,7 +1,6 @@
 // Writes what the student reads.
 import unicode
 import ./diagnosis { Diagnosis }
-import ./error_plot { Series }
 import ./experiment { Setup }
 import ./findings { Findings }
 import ./measures { highest, lowest }
@@ -9,30 +8,22 @@ import ./ordering { has_each_once }
 import ./placement { Placement }
 import ./plot
 import ./ranking { rank }
-import ./refinement { Study }
 import ./ring { blow_up_limit }
-import ./schemes { max_order }
-import ./shapes { Cells }
 import ./wavelengths
-import ./wording { amount_of, number, paragraph, percent, two_decimals }
+import ./wording { amount_of, number, paragraph, percent }
 
-pub fn introduction(setup: Setup, refined_to: Cells? = none) -> Text {
+pub const ranking_key = "The error is the root-mean-square difference from the exact shape, as a "
+  + "share of that shape's own size. A scheme gets no rank if it's unstable or lost."
+
+// Returns the sentences that open a report.
+pub fn describe(setup: Setup) -> Text {
   distance = setup.distance(setup.steps).abs()
   stride = setup.time_step.abs()
   pace = "{stride} {if stride == 1.0 { "cell" } else { "cells" }}"
   side = if setup.time_step < 0.0 { "left" } else { "right" }
-  sequel = if refined_to is some(cells) {
-    " The cells and steps are then doubled, up to {cells.with_noun("cell")}."
-  } else {
-    ""
-  }
-
-  paragraph(
-    "",
-    "A {setup.shape.name} on a ring of {setup.cells.with_noun("cell")} moves {pace} to the {side} "
-      + "in each step. In {setup.steps.with_noun("step")} it should travel "
-      + "{amount_of(distance, "cell")}, or {amount_of(distance / F64(setup.cells), "lap")}.{sequel}",
-  )
+  "A {setup.shape.name} on a ring of {setup.cells.with_noun("cell")} moves {pace} to the {side} "
+    + "in each step. In {setup.steps.with_noun("step")} it should travel "
+    + "{amount_of(distance, "cell")}, or {amount_of(distance / F64(setup.cells), "lap")}."
 }
 
 // Shows what became of one scheme.
@@ -57,82 +48,6 @@ pub fn details(setup: Setup, diagnosis: Diagnosis) -> Text {
     lines + paragraph("Stability: ", wavelengths.stability(setup, scheme, growth)),
     wavelengths.table(setup, scheme.weights, run.steps_taken),
   ].join("\n")
-}
-
-// Shows what became of one scheme on each ring.
-pub fn refined_details(study: Study, entrant: Size) -> Text {
-  claim before unicode.format_table(table, _) {
-    table.size == study.trials.size + 1
-      and every ring in 0..study.trials.size { shows_ring(table[ring + 1], study, ring, entrant) }
-  }
-
-  var rows: List<List<Text>> = [["cells", "steps", "error", "order", "verdict"]]
-  for ring in 0..study.trials.size { rows.push(ring_row(study, ring, entrant)) }
-  "== {study.finest().diagnoses[entrant].scheme.name} ==\n"
-    + unicode.format_table(rows, [:right, :right, :right, :right, :left])
-    + paragraph("Converges: ", convergence(study, entrant))
-}
-
-// The row has its own ring's error and verdict. It has no order unless both runs have a rank.
-spec fn shows_ring(row: [Text], study: Study, ring: Size, entrant: Size) -> Bool {
-  trial = study.trials.get(ring) else return false
-  entry = trial.diagnoses.get(entrant) else return false
-  row.size == 5
-    and row[0] == trial.setup.cells.with_commas()
-    and row[1] == trial.setup.steps.with_commas()
-    and (if entry.outcome is :finished(found) {
-      row[2] == percent(found.error)
-    } else {
-      row[2] == "-"
-    })
-    and (row[3] == "-"
-      or (ring > 0 and study.trials[ring - 1].has_rank(entrant) and trial.has_rank(entrant)))
-    and row[4] == verdict(entry)
-}
-
-fn ring_row(study: Study, ring: Size, entrant: Size) -> List<Text> {
-  claim shows_ring(result, study, ring, entrant)
-
-  setup = study.trials[ring].setup
-  entry = study.trials[ring].diagnoses[entrant]
-  order = if study.order(ring, entrant) is some(found) { two_decimals(found) } else { "-" }
-  [setup.cells.with_commas(), setup.steps.with_commas(), shown_error(entry), order, verdict(entry)]
-}
-
-fn convergence(study: Study, entrant: Size) -> Text {
-  match study.convergence(entrant) {
-    :unstable => "NO. It's unstable."
-    :wrong_sum => "NO. Its weights don't add up to 1."
-    :wrong_speed => "NO. Its weights move the wave at the wrong speed."
-    :long_waves_grow => "NO. Its weights make long waves grow."
-    :exact => "yes. It's exact on every ring."
-    :order(order) => {
-      or_more = if order == max_order { " or more" } else { "" }
-      answer = "yes. Its weights have order {order}{or_more}."
-      if not study.shows_lower_order(entrant, order) { return answer }
-      has_corners = study.finest().setup.shape is :square | :triangle
-      "{answer} Try {if has_corners { "a smooth shape" } else { "finer rings" }} to see that."
-    }
-  }
-}
-
-// Plots the runs that count, if there are any.
-pub fn refined_plot(study: Study) -> Text? {
-  claim before error_plot.draw(_, plotted) {
-    every entrant, series in plotted {
-      series.errors.size == study.trials.size and every ring, error in series.errors {
-        error is none or study.trials[ring].has_rank(entrant)
-      }
-    }
-  }
-
-  entries = study.finest().diagnoses
-  all = List.filled_by(entries.size, entrant => Series {
-    name: entries[entrant].scheme.name,
-    errors: study.trials.map(trial => trial.counted_error(entrant)),
-  })
-
-  error_plot.draw(study.trials.map(trial => Int(trial.setup.cells)), all)
 }
 
 // Lists the ranked schemes from the best, and then the others in the order that they were given.
@@ -196,27 +111,11 @@ fn ranking_row(entry: Diagnosis, all: [Diagnosis]) -> List<Text> {
   [shown_rank, entry.scheme.name, shown_error(entry), verdict(entry)]
 }
 
-fn shown_error(entry: Diagnosis) -> Text {
+pub fn shown_error(entry: Diagnosis) -> Text {
   if entry.outcome is :finished(found) { percent(found.error) } else { "-" }
 }
 
-pub fn ranking_key(explains_order: Bool = false) -> Text {
-  sequel = if explains_order {
-    " A row's order is log2 of the error above it divided by its own. So doubling the cells halves "
-      + "the error at order 1, and quarters it at order 2. A run gives no order or plotted point "
-      + "unless it has a rank, and an error above rounding."
-  } else {
-    ""
-  }
-
-  paragraph(
-    "",
-    "The error is the root-mean-square difference from the exact shape, as a share of that shape's "
-      + "own size. A scheme gets no rank if it's unstable or lost.{sequel}",
-  )
-}
-
-fn verdict(diagnosis: Diagnosis) -> Text {
+pub fn verdict(diagnosis: Diagnosis) -> Text {
   claim (result == "exact") == (diagnosis.verdict() is :exact)
   claim (result == "accurate") == (diagnosis.verdict() is :accurate)
   claim if diagnosis.verdict() is :unstable { result.starts_with("UNSTABLE") }

@@ -140,6 +140,6 @@ test "the opening paragraph only tells left from right by a word" (
 ) {
   rightward = Setup { shape: :bell, cells: 64, time_step: F64(step) / 100.0, steps }
   leftward = Setup { ..rightward, time_step: -rightward.time_step }
-  expect introduction(leftward).words().list()
-    == introduction(rightward).replace("right", "left").words().list()
+  expect describe(leftward).words().list()
+    == describe(rightward).replace("right", "left").words().list()
 }

@@ -1,7 +1,7 @@
 // --refine: its tables, its Converges line, its plot and its refusals.
 import server/scenarios { run_command }
 import /src/main { with_tool }
-import /src/report
+import /src/refined_report
 import /src/schemes { Classic }
 import /src/shapes { Shape }
 import ./helpers { expect_report, refused, saved, table_in, words_for }
@@ -136,7 +136,7 @@ test "the plot is left out if each run is exact, lost, unstable or stopped" with
   arguments = "-c 1 --refine 1 upwind still=1 slight=1.001,0,0 downwind"
   with_tool(() => {
     brief = run_command("--brief {arguments}").stdout
-    expect run_command(arguments).stdout == "{brief}\n{report.ranking_key(explains_order: true)}"
+    expect run_command(arguments).stdout == "{brief}\n{refined_report.key()}"
   })
 }
 
