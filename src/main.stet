@@ -1,17 +1,14 @@
 // The wavelab command: reads the options, and prints the report.
 import cli
 import io
-import parallel
 import system
 import ./catalog
 import ./choices { Request }
-import ./comparison
 import ./doubling { Doublings }
 import ./experiment { TimeStep }
+import ./plain_report
 import ./refined_report
-import ./report
 import ./shapes { Shape }
-import ./wording { paragraph }
 
 type CellCount = Int where 8 <= it
 type Laps = F64 where it > 0.0 and it.is_finite(), "has to be a number above 0"
@@ -54,41 +51,15 @@ fn Options.request(self) -> Request {
 
 fn Options.output(self) -> Text {
   if @list { return catalog.write() }
-  doublings = @refine else return @report()
-  setups = doubling.ring_setups(@request(), doublings)
+  if @refine is some(doublings) {
+    setups = doubling.ring_setups(@request(), doublings)
 
-  // Weights that fit the first ring fit the finer ones too.
-  refined_report.write(setups, choices.read_all(@schemes, setups[0]), is_brief: @brief)
-}
-
-fn Options.report(self) -> Text {
-  // The ranking is that of the one comparison, and the report has it whole.
-  claim comparison.compare.calls.size <= 1
-  claim before report.ranking_table(shown) {
-    last comparison.compare returned found and identical(found, shown)
+    // Weights that fit the first ring fit the finer ones too.
+    refined_report.write(setups, choices.read_all(@schemes, setups[0]), is_brief: @brief)
+  } else {
+    setup = @request().setup()
+    plain_report.write(setup, choices.read_all(@schemes, setup), is_brief: @brief)
   }
-
-  claim if succeeds {
-    any report.ranking_table(_) returned table { result.contains(table) }
-  }
-
-  setup = @request().setup()
-  diagnoses = comparison.compare(setup, choices.read_all(@schemes, setup))
-  var parts: List<Text> = [paragraph("", report.describe(setup))]
-  if not @brief {
-    parts.append(parallel.map(diagnoses, entry => report.details(setup, entry)))
-  }
-
-  spec table_at = parts.size
-  parts.push(report.ranking_table(diagnoses))
-  if not @brief { parts.push(paragraph("", report.ranking_key)) }
-  proof joining_keeps(parts, table_at)
-  parts.join("\n")
-}
-
-proof fn joining_keeps(parts: [Text], at: Size) {
-  require at < parts.size
-  claim parts.join("\n").contains(parts[at])
 }
 
 fn main() -> u8 {
