@@ -44,13 +44,14 @@
   it ever spread evenly round the ring.
 - Only wavelengths that fit the ring a whole number of times are examined.
 - A scheme's rank is 1, plus the number of ranked schemes whose error is less by more than rounding
-  explains.
+  explains. The schemes that have no rank are listed in the order given.
 
 ### Rounding
 - Faults are judged before a number is rounded for the report, so a lag of 0.246 is "only 0.25".
 - A share of the energy that's within a trillionth of 95%, or of 1%, is judged as exactly that.
-- Weights that put a wave short of half a lap by a trillionth of that distance, or less, count as
-  half a lap out. Otherwise rounding would rank `-c 0.9 --steps 320 fast=0.9,0,0`.
+- If a wave can't be followed, and its weights put it short of half a lap by a trillionth of that
+  distance or less, it's half a lap out. Otherwise rounding would rank
+  `-c 0.9 --steps 320 fast=0.9,0,0`.
 - Weights such as `0.1,0.2,-0.3`, whose sum is only above 0 by rounding, add up to 0 for rule 8.
 - A leftward run rounds differently from its mirror image. So a measurement that's just on a fault's
   limit can fall on the other side of it. An unstable scheme magnifies rounding, so its numbers can
