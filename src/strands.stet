@@ -96,6 +96,8 @@ simd fn cut(own: [F64], beyond: [F64]) -> List<Row> {
   rows.grow_to(length + margin, [0.0; lanes])
   for top in 0..length by lanes {
     turned = transposed(block_at(own, beyond, length, top))
+
+    // Transposing a block gives its rows, with one cell from each strand.
     prove every row in 0..lanes { is_row(turned[row], own + beyond, length, top + row) }
     for row in 0..lanes { rows[top + row] = turned[row] }
   }

@@ -244,7 +244,10 @@ proof fn turning_back(start: [F64], stencil: Stencil, steps: Int, values: [F64],
   prove every cell in 0..start.size {
     identical(turned[cell], after_steps(start, weights, steps)[cell])
   } by {
+    // The turn only matters up to whole laps.
     sliding.wrapping_first(values, stencil.offset * steps, cell)
+
+    // A cell that's turned past the end comes round to the start.
     sliding.around_the_ring(values, turn + cell - start.size)
   }
 }

@@ -226,6 +226,8 @@ proof fn rounding_a_sum(values: [F64], taps: [F64], cell: Int, count: Int) {
 
   if count > 0 {
     rounding_a_sum(values, taps, cell, count - 1)
+
+    // Each tap adds at most 21, so the sum stays small enough for its rounding to be bounded.
     growing_by_a_tap(
       partial_sum(values, taps, cell, count - 1),
       taps[count - 1],
