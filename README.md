@@ -193,8 +193,8 @@ the runs that count are plotted.
 The weights have an order too. Let k be how many cells a weight stands left of the middle. They
 *pass test j* if the sum of `weight * k^j` is `c^j`, to within a billionth of the sum of those
 terms' sizes. Their order is the largest p, up to 10, for which they pass tests 0 to p. It can
-depend on the time step: fromm's is 2, but 3 at `-c 0.5`. The Converges line gives the first of these
-answers that fits.
+depend on the time step: fromm's is 2, but 3 at `-c 0.5`. The Converges line gives the first of
+these answers that fits.
 
 | Converges | When |
 |-|-|
@@ -207,8 +207,8 @@ answers that fits.
 
 Other growth that the finest ring doesn't show can still be missed.
 
-If the last row's order is more than 0.2 below the weights', that last answer suggests a smooth
-shape in place of a square or a triangle, or else finer rings.
+If the last row's order is more than 0.2 below the weights', that last answer suggests a
+smooth shape in place of a square or a triangle, or else finer rings.
 
 ## What's proved, and what's tested
 
